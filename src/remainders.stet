@@ -1,0 +1,114 @@
+// What's known about an address: the remainders that it may leave when it's divided by 8. No access
+// is wider than 8 bytes, so nothing else about an address bears on alignment.
+
+pub type Remainder = Int where 0 <= it < 8
+
+// The size of an access or a register, in bytes.
+pub type Width = Int where it == 1 or it == 2 or it == 4 or it == 8
+
+pub const widths: [Width; 4] = [1, 2, 4, 8]
+
+// The addresses that leave `remainder` when they're divided by `modulus`.
+pub data Alignment { modulus: Width, remainder: Remainder } where remainder < modulus
+
+pub type Remainders { possible: [Bool; 8] }
+
+pub fn Remainders.matching(accepts: fn(Remainder) -> Bool) -> Remainders {
+  var possible = [false; 8]
+  for remainder in 0..8 { possible[remainder] = accepts(remainder) }
+  Remainders { possible }
+}
+
+// The remainders of the addresses that leave one of `listed` when they're divided by `modulus`,
+// which needn't be a power of two.
+pub fn Remainders.modulo(modulus: Size, listed: [Size]) -> Remainders {
+  claim every first in listed {
+    every steps: Size { result.covers(first + steps * modulus) }
+  }
+
+  var possible = [false; 8]
+  for at, first in listed {
+    invariant every done in listed[..at] { possible[done % 8] }
+
+    possible[first % 8] = true
+  }
+
+  Remainders { possible }.stepped(modulus, 8)
+}
+
+pub fn Remainders.has(self, remainder: Remainder) -> Bool { @possible[remainder] }
+
+pub spec fn Remainders.covers(self, address: Int) -> Bool {
+  address >= 0 and @possible[address % 8]
+}
+
+// The remainders after fewer than `count` steps of `stride` bytes, as when an array is indexed.
+pub fn Remainders.stepped(self, stride: Size, count: Size) -> Remainders {
+  claim every address: Int, steps: Int {
+    if @covers(address) and 0 <= steps and (steps < count or count >= 8) {
+      result.covers(address + steps * stride)
+    }
+  } by {
+    steps_repeat(address, steps, stride)
+  }
+
+  var possible = [false; 8]
+  for steps in 0..min(count, 8) {
+    invariant every done in 0..steps {
+      every from in 0..8 {
+        if @possible[from] { possible[advanced(from, done, stride)] }
+      }
+    }
+
+    spec before = possible
+    for from in 0..8 {
+      invariant every other in 0..8 {
+        if before[other] { possible[other] }
+      }
+
+      invariant every done in 0..from {
+        if @possible[done] { possible[advanced(done, steps, stride)] }
+      }
+
+      if @possible[from] { possible[(from + steps * stride) % 8] = true }
+    }
+  }
+
+  Remainders { possible }
+}
+
+spec fn advanced(address: Int, steps: Int, stride: Int) -> Int {
+  claim 0 <= result < 8
+
+  (address + steps * stride).floor_mod(8)
+}
+
+// Eight steps lead back to the same remainder, so a longer array adds no new ones.
+proof fn steps_repeat(address: Int, steps: Int, stride: Int) {
+  claim if address >= 0 and steps >= 0 and stride >= 0 {
+    advanced(address, steps, stride) == advanced(address % 8, steps % 8, stride)
+  }
+}
+
+// The distinct remainders by a width, in rising order.
+pub fn Remainders.list(self, modulus: Width) -> List<Remainder> {
+  var found = List<Remainder>()
+  for remainder in 0..8 {
+    if @possible[remainder] { found.push_unique(remainder % modulus) }
+  }
+
+  found.sort()
+  found
+}
+
+// The strongest alignment that all of these addresses share.
+pub fn Remainders.alignment(self) -> Alignment {
+  first = @possible.find(true) else panic("an address has some remainder")
+  var differing_bits = u8(8)
+  for other in 0..8 {
+    if @possible[other] { differing_bits |= u8(other ^ first) }
+  }
+
+  modulus = 1 << differing_bits.trailing_zeros()
+  Alignment { modulus, remainder: first % modulus }
+}
