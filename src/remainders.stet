@@ -23,7 +23,7 @@ pub fn Remainders.matching(accepts: fn(Remainder) -> Bool) -> Remainders {
 // which needn't be a power of two.
 pub fn Remainders.modulo(modulus: Size, listed: [Size]) -> Remainders {
   claim every first in listed {
-    every steps: Size { result.covers(first + steps * modulus) }
+    every steps: Size { result.covers_step(first, steps, modulus) }
   }
 
   var possible = [false; 8]
@@ -42,11 +42,15 @@ pub spec fn Remainders.covers(self, address: Int) -> Bool {
   address >= 0 and @possible[address % 8]
 }
 
+pub spec fn Remainders.covers_step(self, address: Int, steps: Int, stride: Int) -> Bool {
+  @covers(address + steps * stride)
+}
+
 // The remainders after fewer than `count` steps of `stride` bytes, as when an array is indexed.
 pub fn Remainders.stepped(self, stride: Size, count: Size) -> Remainders {
   claim every address: Int, steps: Int {
     if @covers(address) and 0 <= steps and (steps < count or count >= 8) {
-      result.covers(address + steps * stride)
+      result.covers_step(address, steps, stride)
     }
   } by {
     steps_repeat(address, steps, stride)
