@@ -1,0 +1,53 @@
+import ./access_path { Subscript, Term }
+import ./layout { Number, Record }
+
+// A request for cells of: record { cells: u8[3][5], lock: foreign u8 }
+fn for_cells(direction: Direction, cells: [(Subscript, Subscript)]) -> Request {
+  var layouts = Layouts(), record = Record()
+  byte = layouts.add_number(Number { size: 1, is_signed: false })
+  row = layouts.add_array(byte, 5)
+  grid = layouts.add_array(row, 3)
+  record.add_member(layouts, "cells", grid, is_foreign: false)
+  record.add_member(layouts, "lock", byte, is_foreign: true)
+  root = layouts.add_record(record)
+
+  var paths = List<AccessPath>()
+  for (down, across) in cells {
+    var path = AccessPath("r", root)
+    path.enter_member(layouts, "cells")
+    path.enter_element(layouts, down)
+    path.enter_element(layouts, across)
+    paths.push(path)
+  }
+
+  Request(layouts, direction, Remainders.modulo(8, [0]), 16, paths)
+}
+
+fn varying(index: Str, plus: Size = 0) -> Subscript {
+  Subscript { term: Term { index, scale: 1 }, first: plus }
+}
+
+test "fields are sorted, and an index keeps every subscript in bounds" {
+  request = for_cells(:load, [(varying("i"), varying("j", plus: 2)), (varying("i"), varying("j"))])
+  expect request.fields.map(field => field.name) == ["r.cells[i][j]", "r.cells[i][j+2]"]
+  expect request.pointer.indexes
+    == [Index { name: "i", stride: 5, count: 3 }, Index { name: "j", stride: 1, count: 3 }]
+}
+
+test "an index that's used twice moves by both strides" {
+  diagonal = for_cells(:load, [(varying("i"), varying("i"))])
+  expect diagonal.pointer.indexes == [Index { name: "i", stride: 6, count: 3 }]
+}
+
+test "a store knows of a lock that only its last index comes near" {
+  expect for_cells(:store, [(varying("i"), Subscript { first: 0 })]).foreign == Set.of([5])
+}
+
+test "paths have to be distinct, and move together" {
+  cell = (varying("i"), varying("j"))
+  expect for_cells(:load, [cell, cell]) fails RequestError.repeated(_)
+  expect for_cells(:load, [
+    cell,
+    (varying("j"), varying("i")),
+  ]) fails RequestError.different_pointers(_, _)
+}
