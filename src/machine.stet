@@ -1,0 +1,101 @@
+// The processor: its instructions, and what each one costs.
+//
+// A lane is one byte of a register. Lane 0 is the least significant.
+import ./remainders { Width, widths }
+
+pub type Cost = u32
+
+// Every machine can access a byte. `wider` is for 2, 4 and 8 bytes, with none for a width it lacks.
+pub data AccessCosts { byte: Cost, wider: [Cost?; 3] }
+
+pub fn AccessCosts.of(self, width: Width) -> Cost? {
+  if width == 1 { @byte } else { @wider[width / 4] }
+}
+
+pub type ByteOrder = little | big
+
+// The lowest lane of the `size` bytes at `offset` in a value of `whole` bytes.
+pub fn ByteOrder.lane(self, offset: Int, size: Int, whole: Int) -> Int {
+  match self {
+    :little => offset
+    :big => whole - offset - size
+  }
+}
+
+pub data Machine {
+  register_size: Width,
+  byte_order: ByteOrder,
+  loads: AccessCosts,
+  stores: AccessCosts,
+  shift: Cost,
+  mask: Cost,
+  merge: Cost,
+}
+
+pub fn Machine.widest_access(self) -> Width {
+  var widest: Width = 1
+  for width in widths {
+    if @loads.of(width) is not none or @stores.of(width) is not none { widest = width }
+  }
+
+  widest
+}
+
+// `offset` is from the request's pointer.
+pub data Access { offset: Int, width: Width }
+
+pub fn Access.end(self) -> Int { @offset + @width }
+
+// A set of lanes, with a bit for each.
+pub type Lanes = u8
+
+pub fn lane_run(first: Int, count: Int) -> Lanes { u8(((1 << count) - 1) << first) }
+
+// Shifts are by whole lanes. A mask keeps its lanes, and clears the others.
+pub type Operation = shift_left(Int) | shift_right(Int) | shift_right_signed(Int) | mask(Lanes)
+
+// A register is written once, and is named by the position of the instruction that writes it.
+pub type Register = index of Sequence.instructions
+
+pub type Instruction =
+  | input(field: Size)  // The value to store in a field. Lanes above the field's may hold anything.
+  | load(Access)        // This clears the lanes above those that it loads.
+  | apply(Operation, Register)
+  | merge(Register, Register)  // Bitwise or.
+  | store(Access, Register)
+  | output(field: Size, Register)  // A field's value, extended to fill the register.
+
+pub type Sequence { pub readonly instructions: List<Instruction> }
+
+pub fn Sequence.new() -> Sequence { Sequence { instructions: [] } }
+
+pub fn Sequence.emit(edit self, instruction: Instruction) -> Register {
+  @instructions.push(instruction)
+  Register.at(@instructions, @instructions.size - 1)
+}
+
+// Adds a part to a value that's being put together. The first part needs no instruction.
+pub fn Sequence.combine(edit self, so_far: Register?, part: Register) -> Register {
+  if so_far is some(others) { @emit(:merge(others, part)) } else { part }
+}
+
+pub fn Sequence.cost(self, machine: Machine) -> Int {
+  var total = 0
+  for instruction in @instructions {
+    total += machine.cost_of(instruction) else panic("only the machine's instructions are planned")
+  }
+
+  total
+}
+
+// Returns none if the machine has no such instruction.
+pub fn Machine.cost_of(self, instruction: Instruction) -> Cost? {
+  match instruction {
+    :input(_) | :output(_, _) => 0
+    :load(access) => @loads.of(access.width)
+    :store(access, _) => @stores.of(access.width)
+    :apply(:mask(_), _) => @mask
+    :apply(_, _) => @shift
+    :merge(_, _) => @merge
+  }
+}
