@@ -1,0 +1,76 @@
+// The cheapest shifts and masks that move a run of lanes within a register, and clear the rest.
+import ./machine { Lanes, Machine, Register, Sequence, lane_run }
+
+pub data Move {
+  size: Int,
+  from: Int,
+  to: Int,
+  source_size: Int,         // The source's lanes from here up are known to be zero.
+  target_size: Int,         // The result's lanes from here up are never used.
+  is_signed: Bool = false,  // Whether the lanes above the run take its sign, in place of zeros.
+}
+
+// Every move is these four steps, in order. A shift by no lanes is left out.
+pub type Recipe {
+  left: Int,
+  right: Int = 0,
+  is_right_signed: Bool = false,
+  last_left: Int = 0,
+  mask: Lanes? = none,
+}
+
+pub fn Move.cheapest(self, machine: Machine) -> Recipe {
+  // What a single shift into place would leave wrong.
+  has_junk_below = @from > 0 and @to > 0
+  has_room_above = @to + @size < @target_size
+  has_junk_above = has_room_above and @from + @size < @source_size
+  needs_sign = has_room_above and @is_signed
+
+  top = machine.register_size - @size
+  var by_mask = if needs_sign { by_way_of(top, @from, @to, true) } else { directly(@from, @to) }
+  if has_junk_below or (has_junk_above and not needs_sign) {
+    by_mask.mask = lane_run(@to, if needs_sign { @target_size - @to } else { @size })
+  }
+
+  // Without a mask, junk has to be pushed off each end of the register.
+  lowest = if has_junk_below { 0 } else { @to }
+  var by_shifts = if has_junk_above or needs_sign {
+    by_way_of(top, @from, lowest, needs_sign)
+  } else {
+    directly(@from, lowest)
+  }
+
+  by_shifts.last_left = @to - lowest
+
+  if by_shifts.cost(machine) < by_mask.cost(machine) { by_shifts } else { by_mask }
+}
+
+fn directly(from: Int, to: Int) -> Recipe {
+  if to >= from { Recipe { left: to - from } } else { Recipe { left: 0, right: from - to } }
+}
+
+fn by_way_of(top: Int, from: Int, to: Int, is_right_signed: Bool) -> Recipe {
+  Recipe { left: top - from, right: top - to, is_right_signed }
+}
+
+pub fn Recipe.cost(self, machine: Machine) -> Int {
+  shifts = Int(@left > 0) + Int(@right > 0) + Int(@last_left > 0)
+  shifts * machine.shift + Int(@mask is not none) * machine.mask
+}
+
+pub fn Recipe.emit(self, edit sequence: Sequence, source: Register) -> Register {
+  var value = source
+  if @left > 0 { value = sequence.emit(:apply(:shift_left(@left), value)) }
+  if @right > 0 and @is_right_signed {
+    value = sequence.emit(:apply(:shift_right_signed(@right), value))
+  } else if @right > 0 {
+    value = sequence.emit(:apply(:shift_right(@right), value))
+  }
+
+  if @last_left > 0 {
+    value = sequence.emit(:apply(:shift_left(@last_left), value))
+  }
+
+  if @mask is some(kept) { value = sequence.emit(:apply(:mask(kept), value)) }
+  value
+}
