@@ -11,6 +11,10 @@ pub const widths: [Width; 4] = [1, 2, 4, 8]
 // The addresses that leave `remainder` when they're divided by `modulus`.
 pub data Alignment { modulus: Width, remainder: Remainder } where remainder < modulus
 
+pub const any_address = Alignment { modulus: 1, remainder: 0 }
+
+pub fn Alignment.has(self, remainder: Remainder) -> Bool { remainder % @modulus == @remainder }
+
 pub type Remainders { possible: [Bool; 8] }
 
 pub fn Remainders.matching(accepts: fn(Remainder) -> Bool) -> Remainders {

@@ -1,0 +1,40 @@
+import ./machine { Sequence }
+import ./pointer { Index }
+import ./remainders { Width, any_address }
+
+// The pointer is at 0, 6 or 12 in a record of 20 bytes, which starts at a multiple of 8.
+fn allows(instruction: Instruction, when: Alignment = any_address) -> Bool {
+  pointer = Pointer {
+    start: Remainders.modulo(8, [0]),
+    record_size: 20,
+    indexes: [Index { name: "i", stride: 6, count: 3 }],
+  }
+
+  is_safe(Request { direction: :store, pointer, fields: [], foreign: Set.of([3]) }, when, [
+    instruction,
+  ])
+}
+
+fn load(offset: Int, width: Width) -> Instruction { :load(Access { offset, width }) }
+
+fn store(offset: Int, width: Width) -> Instruction {
+  var sequence = Sequence()
+  :store(Access { offset, width }, sequence.emit(:input(0)))
+}
+
+test "an access has to be aligned at every index at which it runs" {
+  expect allows(load(0, 2)) and allows(store(0, 2))
+  expect not allows(load(1, 2))
+  expect not allows(load(4, 4)) and not allows(store(4, 4))
+  expect allows(load(4, 4), when: Alignment { modulus: 4, remainder: 0 })
+}
+
+test "an access has to be inside the record at every index" {
+  expect allows(load(6, 2))
+  expect not allows(load(8, 1)) and not allows(load(-1, 1))
+}
+
+test "only a load may touch a foreign byte" {
+  expect allows(load(2, 2)) and allows(store(2, 1))
+  expect not allows(store(2, 2))
+}
