@@ -1,0 +1,55 @@
+import ./machine { Lanes, Sequence }
+import ./samples { field_at, request_for, typical_machine }
+
+// Whether a load of the first four bytes, and then these operations, give the field.
+fn extracts(field: Field, operations: [Operation], machine: Machine = typical_machine) -> Bool {
+  var sequence = Sequence()
+  var value = sequence.emit(:load(Access { offset: 0, width: 4 }))
+  for operation in operations { value = sequence.emit(:apply(operation, value)) }
+  _ = sequence.emit(:output(0, value))
+  fulfills(machine, request_for(:load, [field]), sequence.instructions)
+}
+
+test "a load has to give the right bytes, and nothing else" {
+  expect extracts(field_at(1, 2), [:shift_right(1), :mask(0b11)])
+  expect not extracts(field_at(1, 2), [:shift_right(1)])
+  expect not extracts(field_at(1, 2), [:shift_right(2)])
+}
+
+test "byte order matters" {
+  big_endian = Machine { ..typical_machine, byte_order: :big }
+  expect extracts(field_at(0, 3), [:shift_right(1)], big_endian)
+  expect not extracts(field_at(0, 3), [:shift_right(1)])
+}
+
+test "a signed field has to be extended, and an unsigned one mustn't be" {
+  extending: [Operation; 2] = [:shift_left(4), :shift_right_signed(4)]
+  expect extracts(field_at(0, 4, is_signed: true), extending)
+  expect not extracts(field_at(0, 4, is_signed: true), [])
+  expect not extracts(field_at(0, 4), extending)
+}
+
+// Whether masking the input and the old word like this stores a field of three bytes.
+fn inserts(of_input: Lanes, of_memory: Lanes) -> Bool {
+  word = Access { offset: 0, width: 4 }
+  var sequence = Sequence()
+  input = sequence.emit(:input(0))
+  fresh = sequence.emit(:apply(:mask(of_input), input))
+  loaded = sequence.emit(:load(word))
+  kept = sequence.emit(:apply(:mask(of_memory), loaded))
+  both = sequence.combine(fresh, kept)
+  _ = sequence.emit(:store(word, both))
+  fulfills(typical_machine, request_for(:store, [field_at(0, 3)]), sequence.instructions)
+}
+
+test "a store has to replace its field, and keep its neighbor" {
+  expect inserts(0b0111, 0b1000)
+  expect not inserts(0b0111, 0b0000)
+  expect not inserts(0b1111, 0b1000)
+  expect not inserts(0b0111, 0b1100)
+  expect not inserts(0b0011, 0b1100)
+}
+
+test "doing nothing fulfills nothing" {
+  expect not fulfills(typical_machine, request_for(each(:load, :store), [field_at(0, 1)]), [])
+}
