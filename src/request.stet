@@ -1,6 +1,7 @@
 // A group of fields to load or store together, with all that the planner has to know of the record.
 import ./access_path { AccessPath, max_reach }
 import ./layout { Layouts, NumberSize }
+import ./machine { Access }
 import ./pointer { Index, Pointer }
 import ./remainders { Remainders }
 
@@ -19,6 +20,16 @@ pub data Request {
   // The offsets near a store's fields that are another thread's at some index.
   foreign: Set<Int> = Set(),
 } where every at in 1..fields.size { fields[at - 1].end() <= fields[at].offset }
+
+pub fn Request.has_foreign_byte_in(self, access: Access) -> Bool {
+  claim result == any offset in @foreign { access.offset <= offset < access.offset + access.width }
+
+  for offset in access.offset..access.end() {
+    if @foreign.has(offset) { return true }
+  }
+
+  false
+}
 
 // Each case holds the paths that it's about.
 pub type RequestError =

@@ -51,7 +51,8 @@ pub fn is_safe(request: Request, when: Alignment, instructions: [Instruction]) -
   room = request.pointer.room()
   instructions.all(instruction => match instruction {
     :load(access) => fits(access, remainders, when, room)
-    :store(access, _) => fits(access, remainders, when, room) and avoids(access, request.foreign)
+    :store(access, _) =>
+      fits(access, remainders, when, room) and not request.has_foreign_byte_in(access)
     :input(_) | :apply(_, _) | :merge(_, _) | :output(_, _) => true
   })
 }
@@ -68,20 +69,6 @@ fn fits(access: Access, remainders: Remainders, when: Alignment, room: Int) -> B
   for remainder in 0..8 {
     is_possible = remainders.has(remainder) and when.has(remainder)
     if is_possible and (remainder + access.offset) % access.width != 0 { return false }
-  }
-
-  true
-}
-
-fn avoids(access: Access, offsets: Set<Int>) -> Bool {
-  claim if result {
-    every offset in offsets {
-      offset < access.offset or offset >= access.offset + access.width
-    }
-  }
-
-  for offset in access.offset..access.end() {
-    if offsets.has(offset) { return false }
   }
 
   true
