@@ -1,0 +1,33 @@
+import ./request { Direction }
+import ./samples { AnyMachine, AnyRequest, field_at, request_for, typical_machine }
+
+test "the cost of a word, at once and a byte at a time" {
+  load = request_for(:load, [field_at(0, 4, is_signed: true)])
+  expect plan(typical_machine, load).cost(typical_machine) == 3 + 2
+  expect bytewise_cost(typical_machine, load) == 4 * 3 + 4 + 3
+
+  store = request_for(:store, [field_at(0, 4)])
+  expect plan(typical_machine, store).cost(typical_machine) == 3
+  expect bytewise_cost(typical_machine, store) == 4 * 3 + 3
+}
+
+test "every request has a plan that passes the checks" (
+  any_machine: AnyMachine,
+  any_request: AnyRequest,
+  direction: Direction,
+) {
+  machine = any_machine.machine()
+  request = any_request.request(direction)
+  expect plan(machine, request).cost(machine) <= bytewise_cost(machine, request)
+}
+
+test "the bytewise cost is that of a real sequence of byte accesses" (
+  any_machine: AnyMachine,
+  any_request: AnyRequest,
+  direction: Direction,
+) {
+  machine = any_machine.machine()
+  request = any_request.request(direction)
+  expect straight_line(machine, request, any_address).cost(machine)
+    == bytewise_cost(machine, request)
+}
