@@ -30,6 +30,7 @@ pub data Machine {
   shift: Cost,
   mask: Cost,
   merge: Cost,
+  branch: Cost? = none,  // Testing one bit of a pointer. Without it, plans don't branch.
 }
 
 pub fn Machine.widest_access(self) -> Width {

@@ -31,3 +31,15 @@ test "the bytewise cost is that of a real sequence of byte accesses" (
   expect straight_line(machine, request, any_address).cost(machine)
     == bytewise_cost(machine, request)
 }
+
+test "a plan branches only if that lowers its worst cost" {
+  request = request_for(:load, [field_at(0, 8)], start: Alignment { modulus: 2, remainder: 0 })
+  cheap = Machine { ..typical_machine, branch: 4 }
+  expect plan(cheap, request).cases.map(case => (case.when, case.cost(cheap))) == [
+    (Alignment { modulus: 4, remainder: 0 }, 4 + 8),
+    (Alignment { modulus: 4, remainder: 2 }, 4 + 13),
+  ]
+
+  dear = Machine { ..typical_machine, branch: 5 }
+  expect plan(dear, request).cases.map(case => (case.when, case.cost(dear))) == [(any_address, 18)]
+}

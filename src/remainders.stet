@@ -15,6 +15,15 @@ pub const any_address = Alignment { modulus: 1, remainder: 0 }
 
 pub fn Alignment.has(self, remainder: Remainder) -> Bool { remainder % @modulus == @remainder }
 
+// These addresses, divided into those whose next bit is clear and those in which it's set.
+pub fn Alignment.halves(self) -> (Alignment, Alignment)? {
+  modulus = try Width.of(2 * @modulus)
+  (
+    Alignment { modulus, remainder: @remainder },
+    Alignment { modulus, remainder: @remainder + @modulus },
+  )
+}
+
 pub type Remainders { possible: [Bool; 8] }
 
 pub fn Remainders.matching(accepts: fn(Remainder) -> Bool) -> Remainders {

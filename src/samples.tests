@@ -62,6 +62,7 @@ pub data AnyMachine {
   shift: Price,
   mask: Price,
   merge: Price,
+  branch: Price?,
 }
 
 pub fn AnyMachine.machine(self) -> Machine {
@@ -73,6 +74,7 @@ pub fn AnyMachine.machine(self) -> Machine {
     shift: @shift,
     mask: @mask,
     merge: @merge,
+    branch: @branch.map(price => u32(price)),
   }
 }
 
