@@ -29,7 +29,6 @@ pub type AccessPath {
 pub table PathError | message: Str {
   not_a_record      | "only a record has fields"
   not_an_array      | "only an array takes a subscript"
-  not_a_number      | "a path has to end at a number"
   no_such_field     | "the record has no field of this name"
   out_of_bounds     | "this subscript is past the end of the array"
   stride_too_large  | "this index's step is too large for any address space"
@@ -74,8 +73,8 @@ fn Subscript.text(self) -> Text {
   if @first == 0 { scaled } else { "{scaled}+{@first}" }
 }
 
-pub fn AccessPath.number(self, layouts: Layouts) -> Number {
-  :number(number) = layouts.types[@type_id].shape else fail PathError.not_a_number
+pub fn AccessPath.number(self, layouts: Layouts) -> Number? {
+  :number(number) = layouts.types[@type_id].shape else return none
   number
 }
 

@@ -56,5 +56,5 @@ test "a path that doesn't fit the layout is refused" {
   path.enter_member(layouts, "bytes")
   expect path.enter_member(layouts, "bytes") fails :not_a_record
   expect path.enter_element(layouts, Subscript { first: 10 }) fails :out_of_bounds
-  expect path.number(layouts) fails :not_a_number
+  expect path.number(layouts) is none
 }

@@ -1,6 +1,6 @@
 // A group of fields to load or store together, with all that the planner has to know of the record.
 import ./access_path { AccessPath, max_reach }
-import ./layout { Layouts, NumberSize }
+import ./layout { Layouts, Number, NumberSize }
 import ./machine { Access }
 import ./pointer { Index, Pointer }
 import ./remainders { Remainders }
@@ -56,7 +56,7 @@ pub fn Request.new(
   record_size: Size,
   take paths: List<AccessPath>,
 ) -> Request {
-  require paths.size >= 1
+  require paths.size >= 1, every path in paths { path.number(layouts) is not none }
 
   pointer = Pointer { start, record_size, indexes: shared_indexes(paths) }
   paths.sort_by_int(path => path.offset)
@@ -65,7 +65,7 @@ pub fn Request.new(
   for path in paths {
     if fields.last()?.offset == path.offset { fail RequestError.repeated(path.text) }
     if direction is :store and path.is_foreign { fail RequestError.foreign_store(path.text) }
-    number = path.number(layouts)
+    number = number_of(layouts, path)
     fields.push(Field {
       name: path.text,
       offset: path.offset,
@@ -76,6 +76,10 @@ pub fn Request.new(
 
   foreign = if direction is :store { foreign_offsets(layouts, paths) } else { Set<Int>() }
   Request { direction, pointer, fields, foreign }
+}
+
+fn number_of(layouts: Layouts, path: AccessPath) -> Number {
+  path.number(layouts) else panic("a request's paths end at numbers")
 }
 
 // Each index takes the values that keep all of its subscripts in bounds, in all of the paths.
@@ -111,7 +115,7 @@ fn strides_of(path: AccessPath) -> Map<Text, Size> {
 fn foreign_offsets(layouts: Layouts, paths: [AccessPath]) -> Set<Int> {
   var suspected = Set<Int>(), cleared = Set<Int>()
   for path in paths {
-    for distance in -max_reach..path.number(layouts).size + max_reach {
+    for distance in -max_reach..number_of(layouts, path).size + max_reach {
       offset = path.offset + distance
       if cleared.has(offset) { continue }
       if path.may_have_foreign_byte_at(layouts, distance) {

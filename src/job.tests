@@ -1,0 +1,69 @@
+const declarations = `
+  machine { registers: 32, endian: big, load8: 1, store8: 1, shift: 1, and: 1, or: 1 }
+  record Cell { tag: u8, level: i24, lock: foreign u8 }
+  record Sheet { stamp: u64, cells: Cell[3][5] }
+  start sheet: Sheet at 2, 6 mod 8
+  `
+
+fn with_line(line: Str) -> Job { parse("{declarations}\n{line}") }
+
+fn complaint(line: Str) -> Text {
+  _ = with_line(line) catch e { return "{e.column}: {e.message}" }
+  "none"
+}
+
+test "a request is read, with its paths in braces or written out" {
+  entry = with_line("store sheet.cells[i][2*j+1].\{level, tag} times 7").entries[0]
+  expect (entry.root, entry.times, entry.line) == ("sheet", 7, 5)
+  expect entry.request.fields.map(field => (field.offset, field.size, field.is_signed))
+    == [(13, 1, false), (14, 3, true)]
+  expect entry.request.pointer.indexes.map(index => (index.stride, index.count))
+    == [(25, 3), (10, 2)]
+  expect entry
+    == with_line(
+      "store sheet.cells[i][2*j+1].tag, sheet.cells[i][2 * j + 1].level times 7"
+    ).entries[0]
+}
+
+fn start_remainders(known: Str) -> List<Int> {
+  with_line("start x: u8 {known} load x").entries[0].request.pointer.start
+    .list(8)
+    .map(remainder => Int(remainder))
+}
+
+test "what's known of a start" {
+  expect start_remainders("") == [0, 1, 2, 3, 4, 5, 6, 7]
+  expect start_remainders("align 4") == [0, 4]
+  expect start_remainders("at 1, 14 mod 16") == [1, 6]
+}
+
+test "mistakes in declarations" {
+  expect complaint("fetch sheet") == "1: expected record, start, load or store"
+  expect complaint("record Cell \{ a: u8 }") == "8: the name Cell is taken"
+  expect complaint("record A \{}") == "8: a record or an array can't be empty"
+  expect complaint("record A \{ a: A }") == "15: no type named A has been declared"
+  expect complaint("record A \{ a: u8 a: u8 }") == "18: the record already has a field of this name"
+  expect complaint("record A \{ a: u8") == "17: expected a name"
+  expect complaint("start sheet: u8") == "7: the name sheet is taken"
+  expect complaint("start x: u8[4000000000][4000000000]")
+    == "10: this is too large for any address space"
+  expect complaint("start x: u8 align 0") == "19: expected a number from 1 to 72057594037927936"
+  expect complaint("start x: u8 at 4 mod 4") == "16: a remainder has to be less than its modulus"
+  expect complaint("start x: u8 at 4") == "17: expected mod"
+}
+
+test "mistakes in requests" {
+  expect complaint("load other") == "6: no start named other has been declared"
+  expect complaint("load sheet.cells") == "6: sheet.cells isn't a number"
+  expect complaint("load sheet.stamp") == "6: sheet.stamp is wider than the machine's registers"
+  expect complaint("load sheet.cells[3]") == "18: this subscript is past the end of the array"
+  expect complaint("load sheet.cells[0*i]") == "18: an index can't be multiplied by 0"
+  expect complaint("load sheet.cells[72057594037927936*i]")
+    == "18: this index's step is too large for any address space"
+  expect complaint("load sheet.\{}") == "6: these braces name no field"
+  expect complaint("load sheet.\{cells[0][0].\{tag}}") == "25: braces don't nest"
+  expect complaint("store sheet.cells[0][0].lock")
+    == "7: sheet.cells[0][0].lock is another thread's, so it can't be stored"
+  expect complaint("start a: u8 start b: u8 load a, b")
+    == "30: b isn't at a fixed distance from a, so it needs its own request"
+}
