@@ -1,0 +1,85 @@
+// Writes plans as text.
+import ./job { Entry }
+import ./machine { Instruction, Lanes, Machine, Operation, Sequence }
+import ./planner { Plan }
+import ./pointer { Pointer }
+import ./remainders { Remainders, Width }
+import ./request { Field }
+
+pub fn plan_text(machine: Machine, entry: Entry, plan: Plan) -> Text {
+  request = entry.request
+  var out =
+    "line {entry.line}: {request.direction.name} {request.fields.size.with_noun("field", "fields")}"
+  out.add(if entry.times == 1 { "\n" } else { ", {entry.times} times\n" })
+  add_pointer(edit out, entry.root, request.pointer, machine.widest_access())
+  out.add(
+    "  cost {plan.cost(machine)} (one byte at a time: {planner.bytewise_cost(machine, request)})\n"
+  )
+  for case in plan.cases {
+    if case.branches > 0 {
+      out.add("  when p is {case.when.remainder} mod {case.when.modulus}: ")
+      out.add("cost {case.cost(machine)}, with {case.branches.with_noun("branch", "branches")}\n")
+    }
+
+    add_sequence(edit out, request.fields, case.sequence)
+  }
+
+  out + "\n"
+}
+
+// Shows how the pointer is made, and the remainders that it may have after each index.
+fn add_pointer(edit out: Text, root: Str, pointer: Pointer, modulus: Width) {
+  var reached = pointer.start
+  var rows: List<(Text, Remainders)> = [("p = {root}", reached)]
+  for index in pointer.indexes {
+    reached = reached.stepped(index.stride, index.count)
+    rows.push(("  + {index.stride}*{index.name}, {index.name} < {index.count}", reached))
+  }
+
+  column = rows.map(((term, _)) => term.size).max() else panic("the start has a row")
+  for (term, remainders) in rows {
+    listed = remainders.list(modulus).map(remainder => "{remainder}").join(", ")
+    out.add("  {term.pad_end(column)}   at {listed} mod {modulus}\n")
+  }
+}
+
+fn add_sequence(edit out: Text, fields: [Field], sequence: Sequence) {
+  // Registers are numbered without the gaps that stores and outputs would leave.
+  var numbers = List<Int>(), latest = 0
+  for instruction in sequence.instructions {
+    if instruction is not (:store(_, _) | :output(_, _)) { latest += 1 }
+    numbers.push(latest)
+    match instruction {
+      :input(field) => out.add("    r{latest} = new {fields[field].name}\n")
+      :load(access) => out.add("    r{latest} = load{8 * access.width} [p+{access.offset}]\n")
+      :apply(operation, source) => {
+        (name, operand) = spelled(operation)
+        out.add("    r{latest} = {name} r{numbers[Int(source)]}, {operand}\n")
+      }
+      :merge(left, right) =>
+        out.add("    r{latest} = or r{numbers[Int(left)]}, r{numbers[Int(right)]}\n")
+      :store(access, source) =>
+        out.add("    store{8 * access.width} [p+{access.offset}], r{numbers[Int(source)]}\n")
+      :output(field, source) => out.add("    r{numbers[Int(source)]} is {fields[field].name}\n")
+    }
+  }
+}
+
+// An operation's name and its constant operand.
+fn spelled(operation: Operation) -> (Text, Text) {
+  match operation {
+    :shift_left(lanes) => ("shl", "{8 * lanes}")
+    :shift_right(lanes) => ("shr", "{8 * lanes}")
+    :shift_right_signed(lanes) => ("sar", "{8 * lanes}")
+    :mask(kept) => ("and", mask_text(kept))
+  }
+}
+
+fn mask_text(kept: Lanes) -> Text {
+  var text = "0x"
+  for lane in reverse 0..kept.bit_width() {
+    text.add(if (kept >> lane) & 1 == 1 { "ff" } else { "00" })
+  }
+
+  text
+}
