@@ -1,0 +1,171 @@
+// Random jobs, with a plain model of where their bytes are. It uses none of the planner's code.
+import random { Rng }
+
+// A record with an array of the next record in. The array begins at `offset`.
+data Nesting { offset: Int, element_size: Int, length: Int, index: Text?, scale: Int }
+
+// `firsts` has the constant part of the subscript for each nesting.
+pub data ModelField {
+  path: Text,
+  offset: Int,
+  size: Int,
+  is_signed: Bool,
+  is_foreign: Bool,
+  firsts: List<Int> = [],
+}
+
+pub data RandomJob {
+  bits: Int,
+  is_big_endian: Bool,
+  is_store: Bool,
+  prices: Map<Text, Int> = Map(),
+  records: List<Text> = [],  // The declarations, from the innermost record out.
+  nestings: List<Nesting> = [],
+  is_foreign: List<Bool> = [],  // For each byte of the outermost record.
+  fields: List<ModelField> = [],
+}
+
+pub fn RandomJob.new(edit rng: Rng) -> RandomJob {
+  var job = RandomJob {
+    bits: [8, 16, 32, 32, 64, 64, 64][rng.below(7)],
+    is_big_endian: rng.chance(0.5),
+    is_store: rng.chance(0.5),
+  }
+
+  job.choose_prices(edit rng)
+
+  var members = ""
+  for at in 0..1 + rng.below(5) {
+    field = job.add_member(edit rng, edit members, "f{at}", is_foreign: at > 0 and rng.chance(0.2))
+    is_wanted = at == 0 or rng.chance(0.6)
+    if is_wanted and not (job.is_store and field.is_foreign) { job.fields.push(field) }
+  }
+
+  if job.fields.size > 1 and rng.chance(0.5) { _ = job.fields.remove(0) }
+  job.records.push("record R0 \{ {members} }")
+  for _ in 0..rng.below(4) { job.nest(edit rng) }
+  job
+}
+
+fn RandomJob.choose_prices(edit self, edit rng: Rng) {
+  for verb in ["load", "store"] {
+    for bits in [8, 16, 32, 64] {
+      if bits == 8 or (bits <= @bits and rng.chance(0.8)) {
+        @prices["{verb}{bits}"] = rng.below(if verb == "load" { 8 } else { 20 })
+      }
+    }
+  }
+
+  for name in ["shift", "and", "or"] { @prices[name] = rng.below(4) }
+  if rng.chance(0.6) { @prices["branch"] = rng.below(3) }
+}
+
+fn RandomJob.add_member(
+  edit self,
+  edit rng: Rng,
+  edit members: Text,
+  name: Str,
+  is_foreign: Bool,
+) -> ModelField {
+  field = ModelField {
+    path: name,
+    offset: @is_foreign.size,
+    size: 1 + rng.below(@bits / 8),
+    is_signed: rng.chance(0.4),
+    is_foreign,
+  }
+
+  marker = if is_foreign { "foreign " } else { "" }
+  letter = if field.is_signed { "i" } else { "u" }
+  members.add("{name}: {marker}{letter}{8 * field.size}, ")
+  @is_foreign.grow_by(field.size, is_foreign)
+  field
+}
+
+// Puts an array of the outermost record in a new one, between other members.
+fn RandomJob.nest(edit self, edit rng: Rng) {
+  element = replace(edit @is_foreign, [])
+  length = 1 + rng.below(if @nestings.is_empty() { 20 } else { 4 })
+  var members = ""
+  for at in 0..rng.below(3) {
+    _ = @add_member(edit rng, edit members, "before{at}", is_foreign: rng.chance(0.4))
+  }
+
+  index: Text? = if rng.chance(0.2) { none } else { ["i", "j"][rng.below(2)] }
+  nesting = Nesting {
+    offset: @is_foreign.size,
+    element_size: element.size,
+    length,
+    index,
+    scale: 1 + rng.below(3),
+  }
+
+  members.add("items: R{@nestings.size}[{length}], ")
+  for _ in 0..length { @is_foreign.extend(element) }
+  for at in 0..rng.below(3) {
+    _ = @add_member(edit rng, edit members, "after{at}", is_foreign: rng.chance(0.4))
+  }
+
+  first = rng.below(min(length, 3))
+  @subscript_fields(nesting, first, last: min(first + rng.below(2), length - 1))
+  @nestings.push(nesting)
+  @records.push("record R{@nestings.size} \{ {members} }")
+}
+
+// Asks for each field in one element of the new array, or in two that are side by side.
+fn RandomJob.subscript_fields(edit self, nesting: Nesting, first: Int, last: Int) {
+  term = if nesting.index is some(name) { "{nesting.scale}*{name}+" } else { "" }
+  for field in replace(edit @fields, []) {
+    for constant in first..=last {
+      subscript = "{term}{constant}".replace("1*", "").replace("+0", "")
+      @fields.push(ModelField {
+        ..field,
+        path: "items[{subscript}].{field.path}",
+        firsts: field.firsts + [constant],
+      })
+    }
+  }
+}
+
+// `known` says where the record starts, as in "align 4".
+pub fn RandomJob.text(self, known: Str) -> Text {
+  endian = if @is_big_endian { "big" } else { "little" }
+  prices = @prices.map((name, price) => "{name}: {price}").join(", ")
+  verb = if @is_store { "store" } else { "load" }
+  """
+    machine \{ registers: {@bits}, endian: {endian}, {prices} }
+    {@records.join("\n")}
+    start root: R{@nestings.size} {known}
+    {verb} {@fields.map(field => "root.{field.path}").join(", ")}
+    """
+}
+
+// Where a field is in the outermost record, or none if a subscript is out of bounds.
+pub fn RandomJob.locate(self, field: ModelField, indexes: Map<Text, Int>) -> Int? {
+  var offset = field.offset
+  for at, nesting in @nestings {
+    var element = field.firsts[at]
+    if nesting.index is some(name) { element += nesting.scale * indexes[name] }
+    if element >= nesting.length { return none }
+    offset += nesting.offset + element * nesting.element_size
+  }
+
+  offset
+}
+
+// Every choice of the indexes that keeps all of the subscripts in bounds.
+pub fn RandomJob.index_choices(self) -> List<Map<Text, Int>> {
+  var choices = List<Map<Text, Int>>()
+  for i in 0..@values_to_try("i") {
+    for j in 0..@values_to_try("j") {
+      indexes: Map<Text, Int> = Map.of_pairs([("i", i), ("j", j)])
+      if @fields.all(field => @locate(field, indexes) is not none) { choices.push(indexes) }
+    }
+  }
+
+  choices
+}
+
+fn RandomJob.values_to_try(self, index: Str) -> Int {
+  @nestings.first_where(nesting => nesting.index == index)?.length else 1
+}

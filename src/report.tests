@@ -1,0 +1,69 @@
+import random { Rng }
+import ./emulator { Emulator }
+import ./random_jobs { ModelField, RandomJob }
+
+test "printed plans keep every rule, at every permitted start and every index" (seed: u64) {
+  set_time_limit(120s)
+  var rng = random.new(seed)
+  model = RandomJob(edit rng)
+  modulus = [1, 2, 4, 6, 8, 8, 12, 16][rng.below(8)]
+  one = rng.below(modulus)
+  other = if rng.chance(0.5) { one } else { rng.below(modulus) }
+
+  parsed = job.parse(model.text("at {one}, {other} mod {modulus}"))
+  entry = parsed.entries[0]
+  printed = plan_text(parsed.machine, entry, planner.plan(parsed.machine, entry.request))
+  contents = rng.bytes(model.is_foreign.size)
+  for start in 1000..1024 {
+    if start % modulus != one and start % modulus != other { continue }
+    for indexes in model.index_choices() {
+      check_run(edit rng, model, printed, contents, start, indexes)
+    }
+  }
+}
+
+fn check_run(
+  edit rng: Rng,
+  model: RandomJob,
+  printed: Str,
+  contents: [u8],
+  start: Int,
+  indexes: Map<Text, Int>,
+) {
+  var expected_record = copy contents, values = Map<Text, u64>()
+  for field in model.fields {
+    offset = model.locate(field, indexes) else panic("the indexes are in bounds")
+    edit bytes = expected_record[offset..offset + field.size]
+    value = if model.is_store { rng.next() } else { plain_load(model, field, bytes) }
+    if model.is_store { plain_store(model, edit bytes, value) }
+    values["root.{field.path}"] = value & (u64.max_value() >> (64 - model.bits))
+  }
+
+  var processor = Emulator {
+    bits: model.bits,
+    is_big_endian: model.is_big_endian,
+    prices: model.prices,
+    start,
+    record: contents,
+    is_forbidden: if model.is_store { model.is_foreign } else { List.filled(contents.size, false) },
+    indexes,
+    values: if model.is_store { values } else { Map() },
+  }
+
+  (cost, bytewise_cost) = processor.run(printed)
+  expect processor.record == expected_record
+  expect processor.values == values
+  expect processor.spent <= cost <= bytewise_cost
+}
+
+fn plain_load(model: RandomJob, field: ModelField, bytes: [u8]) -> u64 {
+  from_the_top = if model.is_big_endian { copy bytes } else { bytes.reversed() }
+  var value = if field.is_signed and from_the_top[0] >= 128 { u64.max_value() } else { u64(0) }
+  for byte in from_the_top { value = (value <<% 8) | byte }
+  value
+}
+
+fn plain_store(model: RandomJob, edit bytes: [u8], value: u64) {
+  bytes.copy_from(value.le_bytes()[..bytes.size])
+  if model.is_big_endian { bytes.reverse() }
+}
