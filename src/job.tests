@@ -1,3 +1,6 @@
+import random
+import ./random_jobs { RandomJob }
+
 const declarations = `
   machine { registers: 32, endian: big, load8: 1, store8: 1, shift: 1, and: 1, or: 1 }
   record Cell { tag: u8, level: i24, lock: foreign u8 }
@@ -66,4 +69,24 @@ test "mistakes in requests" {
     == "7: sheet.cells[0][0].lock is another thread's, so it can't be stored"
   expect complaint("start a: u8 start b: u8 load a, b")
     == "30: b isn't at a fixed distance from a, so it needs its own request"
+}
+
+// Few plans would want to touch any one of these bytes, so running plans seldom shows a missed one.
+test "a store knows of each foreign byte within seven of a field, at every index" {
+  var rng = random.new(1)
+  for _ in 0..3000 {
+    model = RandomJob(edit rng)
+    if not model.is_store { continue }
+
+    known = parse(model.text("")).entries[0].request.foreign
+    choices = model.index_choices()
+    for field in model.fields {
+      first = model.locate(field, choices[0]) else panic("the indexes are in bounds")
+      for offset in choices.filter_map(indexes => model.locate(field, indexes)) {
+        for distance in -7..field.size + 7 {
+          if model.is_foreign.get(offset + distance) == true { expect known.has(first + distance) }
+        }
+      }
+    }
+  }
 }

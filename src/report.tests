@@ -5,6 +5,10 @@ import ./random_jobs { ModelField, RandomJob }
 test "printed plans keep every rule, at every permitted start and every index" (seed: u64) {
   set_time_limit(120s)
   var rng = random.new(seed)
+  for _ in 0..10 { check_random_job(edit rng) }
+}
+
+fn check_random_job(edit rng: Rng) {
   model = RandomJob(edit rng)
   modulus = [1, 2, 4, 6, 8, 8, 12, 16][rng.below(8)]
   one = rng.below(modulus)
