@@ -34,3 +34,7 @@ line 19: store 1 field, 50 times
     store16 [p+1], r2
     store8 [p+3], r1
 
+total cost 4967 (one byte at a time: 8126)
+where starting alignment would help most:
+  packet align 4 saves 250 (250 on line 19)
+  packet align 2 saves 100 (100 on line 19)

@@ -2,6 +2,7 @@
 import cli
 import io
 import system
+import ./advice
 import ./job { Job }
 import ./planner
 import ./report
@@ -20,6 +21,8 @@ fn print_report(job: Job, print: fn([u8]) fails io.Error) {
   for entry in job.entries {
     print(report.plan_text(job.machine, entry, planner.plan(job.machine, entry.request)))
   }
+
+  print(report.advice_text(advice.advise(job)))
 }
 
 fn report_error(exit_code: u8, message: Str) -> u8 {

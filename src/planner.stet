@@ -1,6 +1,7 @@
 // Makes a request's plan. The searches only propose, and no plan leaves here without being checked.
 import ./loads
 import ./machine { Machine, Sequence }
+import ./pointer { Pointer }
 import ./remainders { Alignment, Remainders, any_address }
 import ./request { Field, Request }
 import ./safety { is_aligned_as, is_harmless, is_permitted }
@@ -106,6 +107,12 @@ data Tree { leaves: List<Leaf>, cost: Int }
 
 pub fn BranchSearch.new(machine: Machine, request: Request) -> BranchSearch {
   BranchSearch { machine, request, costs: Map() }
+}
+
+// What the request's plan would cost if its record started at these remainders.
+pub fn BranchSearch.cost_from(edit self, start: Remainders) -> Int {
+  moved = Pointer { ..@request.pointer, start }
+  @cheapest(moved.remainders(), any_address, branches: 0).cost
 }
 
 // The best tree for those of the remainders that are aligned as `when`. Only the lowest unknown

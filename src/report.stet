@@ -1,9 +1,10 @@
-// Writes plans as text.
+// Writes plans and advice as text.
+import ./advice { Advice }
 import ./job { Entry }
 import ./machine { Instruction, Lanes, Machine, Operation, Sequence }
 import ./planner { Plan }
 import ./pointer { Pointer }
-import ./remainders { Remainders, Width }
+import ./remainders { Alignment, Remainders, Width }
 import ./request { Field }
 
 pub fn plan_text(machine: Machine, entry: Entry, plan: Plan) -> Text {
@@ -82,4 +83,24 @@ fn mask_text(kept: Lanes) -> Text {
   }
 
   text
+}
+
+pub fn advice_text(advice: Advice) -> Text {
+  var out = "total cost {advice.total} (one byte at a time: {advice.bytewise_total})\n"
+  if advice.suggestions.is_empty() { return out + "no other starting alignment would cost less\n" }
+
+  out.add("where starting alignment would help most:\n")
+  for suggestion in advice.suggestions {
+    largest = suggestion.largest else panic("a saving comes from some request")
+    out.add("  {suggestion.root} {declaration(suggestion.alignment)} saves {suggestion.saving}")
+    out.add(" ({largest.saving} on line {largest.line})\n")
+  }
+
+  out
+}
+
+// An alignment as it's written in a job's `start`.
+fn declaration(alignment: Alignment) -> Text {
+  if alignment.remainder == 0 { return "align {alignment.modulus}" }
+  "at {alignment.remainder} mod {alignment.modulus}"
 }

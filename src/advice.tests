@@ -1,0 +1,51 @@
+import random
+import ./random_jobs { RandomJob }
+import ./report
+
+fn advice_for(rest: Str) -> List<Text> {
+  machine = "machine \{ registers: 32 endian: little load8: 3 load16: 3 load32: 3 store8: 3"
+  parsed = job.parse("{machine} shift: 1 and: 1 or: 1 }\n{rest}")
+  report.advice_text(advise(parsed)).lines().map(line => "{line.trim()}")
+}
+
+test "starts are ranked by what they'd save, counting how often each request runs" {
+  expect advice_for("start rare: u32\nstart busy: u32 align 2\nload rare\nload busy times 10") == [
+    "total cost 98 (one byte at a time: 198)",
+    "where starting alignment would help most:",
+    "busy align 4 saves 50 (50 on line 5)",
+    "rare align 4 saves 15 (15 on line 4)",
+    "rare align 2 saves 10 (10 on line 4)",
+  ]
+}
+
+test "a record may do best some way past a multiple" {
+  expect advice_for("record R \{ tag: u8, word: u32 }\nstart r: R align 4\nload r.word")[2..]
+    == ["r at 3 mod 4 saves 6 (6 on line 4)", "r at 1 mod 2 saves 1 (1 on line 4)"]
+}
+
+test "there may be nothing to gain" {
+  expect advice_for(each("", "start x: u32 align 4 load x"))[1..]
+    == ["no other starting alignment would cost less"]
+}
+
+fn planned_cost(model: RandomJob, known: Str) -> Int {
+  parsed = job.parse(model.text(known))
+  planner.plan(parsed.machine, parsed.entries[0].request).cost(parsed.machine)
+}
+
+test "following advice saves what it says, and no alignment saves more than the first" (seed: u64) {
+  var rng = random.new(seed)
+  model = RandomJob(edit rng)
+  known = ["", "align 2", "align 8", "at 1, 2 mod 4", "at 3 mod 4"][rng.below(5)]
+  advice = advise(job.parse(model.text(known)))
+  expect advice.total == planned_cost(model, known)
+  for suggestion in advice.suggestions {
+    Alignment { modulus, remainder } = suggestion.alignment
+    expect planned_cost(model, "at {remainder} mod {modulus}") == advice.total - suggestion.saving
+  }
+
+  best_saving = advice.suggestions.first()?.saving else 0
+  for remainder in 0..8 {
+    expect planned_cost(model, "at {remainder} mod 8") >= advice.total - best_saving
+  }
+}
