@@ -16,3 +16,19 @@
 5. A store never touches a byte that I marked as another thread's, even to write it back.
 6. A plan never costs more than working one byte at a time.
 7. If I align a record as advised, I save what the advice said.
+
+## Other rules
+- A field is a whole number of bytes, in the machine's byte order, and has to fit in a register to be
+  loaded or stored.
+- A loaded field fills its register, with zeros or its sign. A value to store may have anything above
+  its field's bytes.
+- Costs leave out working out `p`, and suppose that there are enough registers. Any constant shift or
+  mask is one instruction.
+- A plan costs as much as its worst case, and branches only where that lowers the worst cost.
+- A request to store another thread's field is refused, and so is one that lists a field twice.
+- If an index is in several subscripts, a store also avoids bytes that would be another thread's if
+  each subscript ranged over its whole array. That's safe, but may cost more than it has to.
+- Advice may move a record to a remainder that it doesn't have now. An alignment is listed only if it
+  saves more than every easier one, and a plain `align` counts as easier than an `at`.
+- A cost or a `times` is at most 2^32 - 1, and a record has from 1 to 2^56 bytes.
+- A job with a mistake prints no plans.
