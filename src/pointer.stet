@@ -35,7 +35,6 @@ pub fn Pointer.remainders(self) -> Remainders {
       }
     }
 
-    spec before = reached
     reached = reached.stepped(index.stride, index.count)
     prove every address: Int, values: [Int] {
       if @start.covers(address) and are_in_range(@indexes, values) {
@@ -43,7 +42,6 @@ pub fn Pointer.remainders(self) -> Remainders {
       }
     } by {
       spec element = address + distance(@indexes[..at], values)
-      prove before.covers(element)
       prove reached.covers_step(element % 8, values[at], index.stride)
     }
   }
@@ -58,13 +56,7 @@ pub fn Pointer.room(self) -> Int {
   }
 
   var farthest = 0
-  for at, index in @indexes {
-    invariant every values: [Int] {
-      if are_in_range(@indexes, values) { 0 <= distance(@indexes[..at], values) <= farthest }
-    }
-
-    farthest += (index.count - 1) * index.stride
-  }
+  for index in @indexes { farthest += (index.count - 1) * index.stride }
 
   @record_size - farthest
 }

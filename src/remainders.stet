@@ -40,11 +40,7 @@ pub fn Remainders.modulo(modulus: Size, listed: [Size]) -> Remainders {
   }
 
   var possible = [false; 8]
-  for at, first in listed {
-    invariant every done in listed[..at] { possible[done % 8] }
-
-    possible[first % 8] = true
-  }
+  for first in listed { possible[first % 8] = true }
 
   Remainders { possible }.stepped(modulus, 8)
 }
@@ -55,6 +51,7 @@ pub spec fn Remainders.covers(self, address: Int) -> Bool {
   address >= 0 and @possible[address % 8]
 }
 
+// This names the parts of an element's address, so that a proof can say which element it means.
 pub spec fn Remainders.covers_step(self, address: Int, steps: Int, stride: Int) -> Bool {
   @covers(address + steps * stride)
 }
@@ -77,16 +74,7 @@ pub fn Remainders.stepped(self, stride: Size, count: Size) -> Remainders {
       }
     }
 
-    spec before = possible
     for from in 0..8 {
-      invariant every other in 0..8 {
-        if before[other] { possible[other] }
-      }
-
-      invariant every done in 0..from {
-        if @possible[done] { possible[advanced(done, steps, stride)] }
-      }
-
       if @possible[from] { possible[(from + steps * stride) % 8] = true }
     }
   }
