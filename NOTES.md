@@ -24,7 +24,8 @@
   its field's bytes.
 - Costs leave out working out `p`, and suppose that there are enough registers. Any constant shift or
   mask is one instruction.
-- A plan costs as much as its worst case, and branches only where that lowers the worst cost.
+- A plan costs as much as its worst case, and each branch has to lower the worst cost of the cases
+  that it divides.
 - A request to store another thread's field is refused, and so is one that lists a field twice.
 - If an index is in several subscripts, a store also avoids bytes that would be another thread's if
   each subscript ranged over its whole array. That's safe, but may cost more than it has to.

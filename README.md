@@ -99,10 +99,10 @@ a field that has been loaded, and `r1 = new …` the value to store.
 Above, two fields share a load, and `log.count` takes two stores because its word holds another
 thread's lock. `packet.length` has a harmless neighbor, so with `align 4` it would take just one.
 
-The search is exact among plans in which each piece of a field is moved into place by its own shifts
-and masks. It doesn't try shifts by amounts found at run time, overlapping stores of unfinished values,
-or one shift for several fields. Time grows in step with the job: 100,000 requests of three fields, on
-a machine that branches, take about 20 seconds.
+Plans are cheap, but not always the cheapest possible. Each piece of a field is moved by its own shifts
+and masks, and each store writes one run of the wanted bytes. The search doesn't try shifts by amounts
+found at run time, or overlapping stores of unfinished values. Time grows in step with the job: 100,000
+requests of three fields, on a machine that branches, take about 20 seconds.
 
 ## How sure it is
 
