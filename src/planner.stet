@@ -37,7 +37,7 @@ pub fn plan(machine: Machine, request: Request) -> Plan {
     }
   }
 
-  // No case makes a misaligned access, leaves the record or stores to a foreign byte.
+  // No case makes a misaligned access, leaves the record or, in a store, touches a foreign byte.
   claim every start: Int, values: [Int] {
     every case in result.cases {
       if is_permitted(request.pointer, start, values)

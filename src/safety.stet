@@ -21,6 +21,13 @@ spec fn is_aligned_and_inside(pointer: Pointer, access: Access, start: Int, valu
     and address + access.width <= start + pointer.record_size
 }
 
+spec fn avoids_foreign_bytes(request: Request, access: Access) -> Bool {
+  every offset in request.foreign {
+    offset < access.offset or offset >= access.offset + access.width
+  }
+}
+
+// Only a plan that loads fields may read another thread's bytes.
 pub spec fn is_harmless(
   request: Request,
   instruction: Instruction,
@@ -29,10 +36,9 @@ pub spec fn is_harmless(
 ) -> Bool {
   match instruction {
     :load(access) => is_aligned_and_inside(request.pointer, access, start, values)
+      and (request.direction is :load or avoids_foreign_bytes(request, access))
     :store(access, _) => is_aligned_and_inside(request.pointer, access, start, values)
-      and every offset in request.foreign {
-        offset < access.offset or offset >= access.offset + access.width
-      }
+      and avoids_foreign_bytes(request, access)
     :input(_) | :apply(_, _) | :merge(_, _) | :output(_, _) => true
   }
 }
@@ -51,6 +57,7 @@ pub fn is_safe(request: Request, when: Alignment, instructions: [Instruction]) -
   room = request.pointer.room()
   instructions.all(instruction => match instruction {
     :load(access) => fits(access, remainders, when, room)
+      and (request.direction is :load or not request.has_foreign_byte_in(access))
     :store(access, _) =>
       fits(access, remainders, when, room) and not request.has_foreign_byte_in(access)
     :input(_) | :apply(_, _) | :merge(_, _) | :output(_, _) => true

@@ -1,18 +1,21 @@
 import ./machine { Sequence }
 import ./pointer { Index }
 import ./remainders { Width, any_address }
+import ./request { Direction }
 
 // The pointer is at 0, 6 or 12 in a record of 20 bytes, which starts at a multiple of 8.
-fn allows(instruction: Instruction, when: Alignment = any_address) -> Bool {
+fn allows(
+  instruction: Instruction,
+  when: Alignment = any_address,
+  direction: Direction = :store,
+) -> Bool {
   pointer = Pointer {
     start: Remainders.modulo(8, [0]),
     record_size: 20,
     indexes: [Index { name: "i", stride: 6, count: 3 }],
   }
 
-  is_safe(Request { direction: :store, pointer, fields: [], foreign: Set.of([3]) }, when, [
-    instruction,
-  ])
+  is_safe(Request { direction, pointer, fields: [], foreign: Set.of([3]) }, when, [instruction])
 }
 
 fn load(offset: Int, width: Width) -> Instruction { :load(Access { offset, width }) }
@@ -34,7 +37,9 @@ test "an access has to be inside the record at every index" {
   expect not allows(load(8, 1)) and not allows(load(-1, 1))
 }
 
-test "only a load may touch a foreign byte" {
-  expect allows(load(2, 2)) and allows(store(2, 1))
-  expect not allows(store(2, 2))
+test "only a plan that loads fields may read a foreign byte, and none may write one" {
+  expect allows(load(2, 2), direction: :load)
+  expect allows(load(2, 1)) and allows(store(2, 1))
+  expect not allows(load(2, 2))
+  expect not allows(store(2, 2), direction: each(:load, :store))
 }
