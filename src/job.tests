@@ -78,13 +78,15 @@ test "a store knows of each foreign byte within seven of a field, at every index
     model = RandomJob(edit rng)
     if not model.is_store { continue }
 
-    known = parse(model.text("")).entries[0].request.foreign
+    cleared = parse(model.text("")).entries[0].request.cleared
     choices = model.index_choices()
     for field in model.fields {
       first = model.locate(field, choices[0]) else panic("the indexes are in bounds")
       for offset in choices.filter_map(indexes => model.locate(field, indexes)) {
         for distance in -7..field.size + 7 {
-          if model.is_foreign.get(offset + distance) == true { expect known.has(first + distance) }
+          if model.is_foreign.get(offset + distance) == true {
+            expect not cleared.has(first + distance)
+          }
         }
       }
     }

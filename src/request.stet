@@ -17,18 +17,20 @@ pub data Request {
   pointer: Pointer,
   fields: List<Field>,
 
-  // The offsets near a store's fields that are another thread's at some index.
-  foreign: Set<Int> = Set(),
+  // The offsets near a store's fields that aren't another thread's at any index. A store touches no
+  // others, so a byte that was never looked at is safe from it.
+  cleared: Set<Int> = Set(),
 } where every at in 1..fields.size { fields[at - 1].end() <= fields[at].offset }
 
-pub fn Request.has_foreign_byte_in(self, access: Access) -> Bool {
-  claim result == any offset in @foreign { access.offset <= offset < access.offset + access.width }
+pub fn Request.has_cleared(self, access: Access) -> Bool {
+  claim result
+    == every offset in access.offset..access.offset + access.width { @cleared.has(offset) }
 
   for offset in access.offset..access.end() {
-    if @foreign.has(offset) { return true }
+    if not @cleared.has(offset) { return false }
   }
 
-  false
+  true
 }
 
 // Each case holds the paths that it's about.
@@ -74,8 +76,8 @@ pub fn Request.new(
     })
   }
 
-  foreign = if direction is :store { foreign_offsets(layouts, paths) } else { Set<Int>() }
-  Request { direction, pointer, fields, foreign }
+  cleared = if direction is :store { cleared_offsets(layouts, paths) } else { Set<Int>() }
+  Request { direction, pointer, fields, cleared }
 }
 
 fn number_of(layouts: Layouts, path: AccessPath) -> Number {
@@ -112,19 +114,15 @@ fn strides_of(path: AccessPath) -> Map<Text, Size> {
 }
 
 // A path can err only by suspecting too much, so a byte is safe once any path has cleared it.
-fn foreign_offsets(layouts: Layouts, paths: [AccessPath]) -> Set<Int> {
-  var suspected = Set<Int>(), cleared = Set<Int>()
+fn cleared_offsets(layouts: Layouts, paths: [AccessPath]) -> Set<Int> {
+  var cleared = Set<Int>()
   for path in paths {
     for distance in -max_reach..number_of(layouts, path).size + max_reach {
       offset = path.offset + distance
       if cleared.has(offset) { continue }
-      if path.may_have_foreign_byte_at(layouts, distance) {
-        suspected.add(offset)
-      } else {
-        cleared.add(offset)
-      }
+      if not path.may_have_foreign_byte_at(layouts, distance) { cleared.add(offset) }
     }
   }
 
-  suspected.difference(cleared)
+  cleared
 }

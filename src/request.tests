@@ -40,7 +40,8 @@ test "an index that's used twice moves by both strides" {
 }
 
 test "a store knows of a lock that only its last index comes near" {
-  expect for_cells(:store, [(varying("i"), Subscript { first: 0 })]).foreign == Set.of([5])
+  cleared = for_cells(:store, [(varying("i"), Subscript { first: 0 })]).cleared
+  expect cleared == Set.of([-7, -6, -5, -4, -3, -2, -1, 0, 1, 2, 3, 4, 6, 7])
 }
 
 test "paths have to be distinct, and move together" {

@@ -21,10 +21,8 @@ spec fn is_aligned_and_inside(pointer: Pointer, access: Access, start: Int, valu
     and address + access.width <= start + pointer.record_size
 }
 
-spec fn avoids_foreign_bytes(request: Request, access: Access) -> Bool {
-  every offset in request.foreign {
-    offset < access.offset or offset >= access.offset + access.width
-  }
+spec fn is_cleared(request: Request, access: Access) -> Bool {
+  every offset in access.offset..access.offset + access.width { request.cleared.has(offset) }
 }
 
 // Only a plan that loads fields may read another thread's bytes.
@@ -36,9 +34,9 @@ pub spec fn is_harmless(
 ) -> Bool {
   match instruction {
     :load(access) => is_aligned_and_inside(request.pointer, access, start, values)
-      and (request.direction is :load or avoids_foreign_bytes(request, access))
-    :store(access, _) => is_aligned_and_inside(request.pointer, access, start, values)
-      and avoids_foreign_bytes(request, access)
+      and (request.direction is :load or is_cleared(request, access))
+    :store(access, _) =>
+      is_aligned_and_inside(request.pointer, access, start, values) and is_cleared(request, access)
     :input(_) | :apply(_, _) | :merge(_, _) | :output(_, _) => true
   }
 }
@@ -57,9 +55,8 @@ pub fn is_safe(request: Request, when: Alignment, instructions: [Instruction]) -
   room = request.pointer.room()
   instructions.all(instruction => match instruction {
     :load(access) => fits(access, remainders, when, room)
-      and (request.direction is :load or not request.has_foreign_byte_in(access))
-    :store(access, _) =>
-      fits(access, remainders, when, room) and not request.has_foreign_byte_in(access)
+      and (request.direction is :load or request.has_cleared(access))
+    :store(access, _) => fits(access, remainders, when, room) and request.has_cleared(access)
     :input(_) | :apply(_, _) | :merge(_, _) | :output(_, _) => true
   })
 }

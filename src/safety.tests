@@ -15,7 +15,8 @@ fn allows(
     indexes: [Index { name: "i", stride: 6, count: 3 }],
   }
 
-  is_safe(Request { direction, pointer, fields: [], foreign: Set.of([3]) }, when, [instruction])
+  cleared = Set.of([-1, 0, 1, 2, 4, 5, 6, 7, 8])
+  is_safe(Request { direction, pointer, fields: [], cleared }, when, [instruction])
 }
 
 fn load(offset: Int, width: Width) -> Instruction { :load(Access { offset, width }) }

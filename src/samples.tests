@@ -35,7 +35,8 @@ pub fn request_for(
     indexes: [],
   }
 
-  Request { direction, pointer, fields, foreign: Set.of(foreign) }
+  cleared = Set.of(List.filled_by(record_size, offset => offset)).difference(Set.of(foreign))
+  Request { direction, pointer, fields, cleared }
 }
 
 type Price = u8 where it <= 9
