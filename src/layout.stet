@@ -7,9 +7,15 @@ pub data Number { size: NumberSize, is_signed: Bool }
 pub type TypeId = index of Layouts.types
 
 // A member is foreign if its bytes are another thread's.
-pub data Member { offset: Size, type_id: TypeId, is_foreign: Bool }
+pub data Member { offset: Size, size: Size, type_id: TypeId, is_foreign: Bool }
 
 pub type Record { members: List<Member>, positions: Map<Text, Size>, size: Size }
+  // The members lie end to end in the order that they were added, and fill the record.
+  claim every at, member in @members {
+    member.offset == if at == 0 { 0 } else { @members[at - 1].offset + @members[at - 1].size }
+  }
+  claim @size == if @members.last() is some(last) { last.offset + last.size } else { 0 }
+  claim every _, at in @positions { at < @members.size }
 
 pub type Shape = number(Number) | array(element: TypeId, length: Size) | record(Record)
 
@@ -17,6 +23,42 @@ pub type Shape = number(Number) | array(element: TypeId, length: Size) | record(
 pub data Type { shape: Shape, size: Size } where size >= 1
 
 pub type Layouts { pub readonly types: List<Type> }
+  // Every type is made of earlier ones, and is just as large as its parts.
+  claim every id in 0..@types.size { has_right_size(@types, id, @types[id]) }
+
+// Whether the type's parts are among the first `count` types, and add up to its size.
+spec fn has_right_size(types: [Type], count: Int, described: Type) -> Bool {
+  match described.shape {
+    :number(number) => described.size == number.size
+    :array(element, length) =>
+      Int(element) < count and described.size == length * size_in(types, element)
+    :record(record) => described.size == record.size and every member in record.members {
+      Int(member.type_id) < count and member.size == size_in(types, member.type_id)
+    }
+  }
+}
+
+spec fn size_in(types: [Type], id: TypeId) -> Int { types.get(Int(id))?.size else 0 }
+
+pub spec fn Layouts.size_of(self, id: TypeId) -> Int { size_in(@types, id) }
+
+pub spec fn Layouts.shape_of(self, id: TypeId) -> Shape? { @types.get(Int(id))?.shape }
+
+// Whether a value of this type has a byte at this offset, and the job marks it as another thread's.
+pub spec fn Layouts.marks_foreign(self, id: TypeId, offset: Int) -> Bool {
+  decreases Int(id)
+
+  shape = @shape_of(id) else return false
+  if offset < 0 or offset >= @size_of(id) { return false }
+  match shape {
+    :number(_) => false
+    :array(element, _) => @marks_foreign(element, offset % @size_of(element))
+    :record(record) => any member in record.members {
+      member.offset <= offset < member.offset + member.size
+        and (member.is_foreign or @marks_foreign(member.type_id, offset - member.offset))
+    }
+  }
+}
 
 pub table LayoutError | message: Str {
   empty               | "a record or an array can't be empty"
@@ -27,6 +69,9 @@ pub table LayoutError | message: Str {
 pub fn Layouts.new() -> Layouts { Layouts { types: [] } }
 
 fn Layouts.add(edit self, take shape: Shape, size: Size) -> TypeId {
+  proved require size >= 1 and has_right_size(@types, @types.size, Type { shape, size })
+  claim identical(@types, old @types + [Type { shape, size }]) and Int(result) == old @types.size
+
   @types.push(Type { shape, size })
   TypeId.at(@types, @types.size - 1)
 }
@@ -42,6 +87,8 @@ pub fn Layouts.add_array(edit self, element: TypeId, length: Size) -> TypeId {
 }
 
 pub fn Layouts.add_record(edit self, take record: Record) -> TypeId {
+  require every member in record.members { @types.get(Int(member.type_id))?.size == member.size }
+
   size = record.size
   if size == 0 { fail LayoutError.empty }
   @add(:record(record), size)
@@ -56,10 +103,21 @@ pub fn Record.add_member(
   type_id: TypeId,
   is_foreign: Bool,
 ) {
+  // The name finds the new member, which follows the others. Their names find what they did before.
+  claim if succeeds {
+    @member(name) is some(added)
+      and added.offset == old @size
+      and added.type_id == type_id
+      and added.is_foreign == is_foreign
+  }
+
+  claim every other: Text { other == name or @member(other) == (old self).member(other) }
+
   if @positions.has(name) { fail LayoutError.repeated_member }
-  end = Size.of(@size + layouts.types[type_id].size) else fail LayoutError.too_large
+  size = layouts.types[type_id].size
+  end = Size.of(@size + size) else fail LayoutError.too_large
   @positions[name] = @members.size
-  @members.push(Member { offset: @size, type_id, is_foreign })
+  @members.push(Member { offset: @size, size, type_id, is_foreign })
   @size = end
 }
 
@@ -68,9 +126,13 @@ pub fn Record.member(self, name: Str) -> Member? { @members[try @positions.get(n
 // Whether the byte at this offset in a value of this type is another thread's.
 pub fn Layouts.is_foreign(self, outermost: TypeId, offset: Size) -> Bool {
   require offset < @types[outermost].size
+  claim result == @marks_foreign(outermost, offset)
 
   var type_id = outermost, inner_offset = offset
   loop {
+    invariant 0 <= inner_offset < @size_of(type_id)
+    invariant @marks_foreign(type_id, inner_offset) == @marks_foreign(outermost, offset)
+
     match @types[type_id].shape {
       :number(_) => return false
       :array(element, _) => {
@@ -80,10 +142,19 @@ pub fn Layouts.is_foreign(self, outermost: TypeId, offset: Size) -> Bool {
       :record(record) => {
         member =
           record.members[record.members.partition_point(each => each.offset <= inner_offset) - 1]
+        proof members_are_in_order(record)
         if member.is_foreign { return true }
         inner_offset -= member.offset
         type_id = member.type_id
       }
+    }
+  }
+}
+
+proof fn members_are_in_order(record: Record) {
+  claim every later in 0..record.members.size {
+    every earlier in 0..later {
+      record.members[earlier].offset + record.members[earlier].size <= record.members[later].offset
     }
   }
 }
