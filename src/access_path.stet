@@ -1,14 +1,9 @@
 // An access path, such as log.frames[i].samples[2*j+1].level, followed through the layouts.
 import ./layout { Layouts, Number, TypeId }
+import ./places { IndexValues, Place, Step, Subscript, locate, value_of }
 
 // No access that includes a byte of a field reaches farther from it than this.
 pub const max_reach = 7
-
-// An index variable, and what it's multiplied by.
-pub data Term { index: Text, scale: Size } where scale >= 1
-
-// A subscript such as 3, i or 2*i+1. `first` is its constant part.
-pub data Subscript { term: Term? = none, first: Size = 0 }
 
 // One subscript's use of an index: the bytes that a step moves, and how many values stay in bounds.
 pub data IndexUse { index: Text, stride: Size, count: Size }
@@ -18,11 +13,13 @@ data Level { container: TypeId, first: Size, stride: Size = 0, count: Size = 1 }
 
 pub type AccessPath {
   pub readonly root: Text,
+  pub readonly root_type: TypeId,
+  pub readonly steps: ProofOnly<List<Step>> = proof_only([]),
   pub readonly text: Text,
   pub readonly offset: Size = 0,  // From the record's start, when every index is 0.
   pub readonly index_uses: List<IndexUse> = [],
   pub readonly is_foreign: Bool = false,
-  type_id: TypeId,
+  pub readonly type_id: TypeId,
   levels: List<Level> = [],
 }
 
@@ -34,18 +31,61 @@ pub table PathError | message: Str {
   stride_too_large  | "this index's step is too large for any address space"
 }
 
+pub spec fn are_in_bounds(uses: [IndexUse], values: IndexValues) -> Bool {
+  every used in uses { value_of(values, used.index) < used.count }
+}
+
+pub spec fn displacement(uses: [IndexUse], values: IndexValues) -> Int {
+  uses.sum(used => value_of(values, used.index) * used.stride)
+}
+
+pub spec fn AccessPath.place(self, layouts: Layouts, values: IndexValues) -> Place? {
+  locate(layouts, @root_type, @steps, values)
+}
+
+// Whether the path's offset, strides and counts say just where its steps lead in these layouts.
+pub spec fn AccessPath.follows(self, layouts: Layouts) -> Bool {
+  every values: IndexValues { @is_right_at(layouts, values) }
+}
+
+pub spec fn AccessPath.is_right_at(self, layouts: Layouts, values: IndexValues) -> Bool {
+  place = @place(layouts, values) else return not are_in_bounds(@index_uses, values)
+  are_in_bounds(@index_uses, values)
+    and place.type_id == @type_id
+    and place.offset == @offset + displacement(@index_uses, values)
+}
+
 pub fn AccessPath.new(root: Str, type_id: TypeId) -> AccessPath {
-  AccessPath { root, text: root, type_id }
+  claim result.root_type == type_id and result.steps.size == 0
+  claim every layouts: Layouts { result.follows(layouts) }
+
+  AccessPath { root, root_type: type_id, text: root, type_id }
 }
 
 pub fn AccessPath.enter_member(edit self, layouts: Layouts, name: Str) {
+  claim if succeeds {
+    @root_type == old @root_type and @steps == old @steps + [:member(name)]
+  }
+
+  claim if succeeds and (old self).follows(layouts) { @follows(layouts) }
+
   :record(record) = layouts.types[@type_id].shape else fail PathError.not_a_record
   member = record.member(name) else fail PathError.no_such_field
   @descend(Level { container: @type_id, first: member.offset }, member.type_id, ".{name}")
+  @steps = proof_only(@steps + [:member(name)])
   if member.is_foreign { @is_foreign = true }
+  prove every values: IndexValues {
+    if (old self).is_right_at(layouts, values) { @is_right_at(layouts, values) }
+  }
 }
 
 pub fn AccessPath.enter_element(edit self, layouts: Layouts, subscript: Subscript) {
+  claim if succeeds {
+    @root_type == old @root_type and @steps == old @steps + [:element(subscript)]
+  }
+
+  claim if succeeds and (old self).follows(layouts) { @follows(layouts) }
+
   :array(element, length) = layouts.types[@type_id].shape else fail PathError.not_an_array
   if subscript.first >= length { fail PathError.out_of_bounds }
 
@@ -58,6 +98,10 @@ pub fn AccessPath.enter_element(edit self, layouts: Layouts, subscript: Subscrip
   }
 
   @descend(level, element, "[{subscript.text()}]")
+  @steps = proof_only(@steps + [:element(subscript)])
+  prove every values: IndexValues {
+    if (old self).is_right_at(layouts, values) { @is_right_at(layouts, values) }
+  }
 }
 
 fn AccessPath.descend(edit self, level: Level, inner: TypeId, text: Str) {
@@ -65,12 +109,6 @@ fn AccessPath.descend(edit self, level: Level, inner: TypeId, text: Str) {
   @offset += level.first
   @type_id = inner
   @text.add(text)
-}
-
-fn Subscript.text(self) -> Text {
-  term = @term else return "{@first}"
-  scaled = if term.scale == 1 { term.index } else { "{term.scale}*{term.index}" }
-  if @first == 0 { scaled } else { "{scaled}+{@first}" }
 }
 
 pub fn AccessPath.number(self, layouts: Layouts) -> Number? {

@@ -1,4 +1,5 @@
 import ./layout { Record }
+import ./places { Term }
 
 // record { before: foreign u8, bytes: u8[length], gap: u16, after: foreign u8 }
 fn fenced_bytes(edit layouts: Layouts, length: Size) -> AccessPath {

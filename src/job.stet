@@ -1,10 +1,11 @@
 // Reads a job file: a machine, and then records, starting addresses and requests. README.md has the
 // syntax. A name has to be declared before it's used, so no record can contain itself.
 import scan { Scanner }
-import ./access_path { AccessPath, Subscript, Term }
+import ./access_path { AccessPath }
 import ./layout { Layouts, Number, Record, TypeId }
 import ./machine { Machine }
 import ./machine_syntax { parse_machine }
+import ./places { Subscript, Term }
 import ./remainders { Remainders }
 import ./request { Direction, Request }
 import ./tokens { eat_keyword, is_at_number, next_offset, parse_block, parse_name, parse_number }

@@ -1,4 +1,4 @@
-import ./access_path { Subscript, Term }
+import ./places { Subscript, Term }
 import ./layout { Number, Record }
 
 // A request for cells of: record { cells: u8[3][5], lock: foreign u8 }
