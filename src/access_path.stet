@@ -56,7 +56,7 @@ pub spec fn AccessPath.is_right_at(self, layouts: Layouts, values: IndexValues) 
 }
 
 pub fn AccessPath.new(root: Str, type_id: TypeId) -> AccessPath {
-  claim result.root_type == type_id and result.steps.size == 0
+  claim result.root == root and result.root_type == type_id and result.steps.size == 0
   claim every layouts: Layouts { result.follows(layouts) }
 
   AccessPath { root, root_type: type_id, text: root, type_id }

@@ -126,6 +126,11 @@ fn parse_remainders(edit input: Scanner) -> Remainders {
   Remainders.modulo(modulus, listed)
 }
 
+// Whether the path begins at the start that it names, and was followed through these layouts.
+spec fn Scope.has(self, path: AccessPath) -> Bool {
+  @starts.get(path.root)?.type_id == path.root_type and path.follows(@layouts)
+}
+
 // path, path.{rest, rest} times 100
 fn Scope.parse_entry(
   self,
@@ -136,7 +141,12 @@ fn Scope.parse_entry(
 ) -> Entry {
   at = next_offset(edit input)
   var paths = @parse_paths(edit input, machine)
-  while input.eat_token(",") { paths.append(@parse_paths(edit input, machine)) }
+  while input.eat_token(",") {
+    invariant every path in paths { @has(path) }
+
+    paths.append(@parse_paths(edit input, machine))
+  }
+
   times = if eat_keyword(edit input, "times") {
     parse_number(edit input, most: u32.max_value())
   } else {
@@ -144,9 +154,7 @@ fn Scope.parse_entry(
   }
 
   root = paths[0].root
-  start = @starts[root]
-  record_size = @layouts.types[start.type_id].size
-  request = Request(@layouts, direction, start.remainders, record_size, paths) catch e {
+  request = Request(@layouts, direction, @starts[root].remainders, paths) catch e {
     fail input.error_at(at, e.message())
   }
 
@@ -155,6 +163,10 @@ fn Scope.parse_entry(
 
 // One path, or several that share all but the ends that are listed in braces.
 fn Scope.parse_paths(self, edit input: Scanner, machine: Machine) -> List<AccessPath> {
+  claim if succeeds {
+    every path in result { @has(path) }
+  }
+
   at = next_offset(edit input)
   root = parse_name(edit input)
   start = @starts.get(root) else fail input.error_at(at, "no start named {root} has been declared")
@@ -167,6 +179,8 @@ fn Scope.parse_paths(self, edit input: Scanner, machine: Machine) -> List<Access
 
   var paths = List<AccessPath>()
   parse_block(edit input, (edit block) => {
+    invariant every path in paths { @has(path) }
+
     item_at = next_offset(edit block)
     var path = stem
     @parse_member_step(edit block, edit path)
@@ -182,7 +196,11 @@ fn Scope.parse_paths(self, edit input: Scanner, machine: Machine) -> List<Access
 type Stop = ended | at_braces
 
 fn Scope.parse_steps(self, edit input: Scanner, edit path: AccessPath) -> Stop {
+  claim if succeeds and @has(old path) { @has(path) }
+
   loop {
+    invariant if @has(old path) { @has(path) }
+
     if input.eat_token("[") {
       at = next_offset(edit input)
       subscript = parse_subscript(edit input)

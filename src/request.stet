@@ -1,8 +1,10 @@
 // A group of fields to load or store together, with all that the planner has to know of the record.
 import ./access_path { AccessPath, max_reach }
+import ./indexing { listed_values, shared_indexes }
 import ./layout { Layouts, Number, NumberSize }
 import ./machine { Access }
-import ./pointer { Index, Pointer }
+import ./places { IndexValues }
+import ./pointer { Index, Pointer, are_in_range, distance }
 import ./remainders { Remainders }
 
 pub type Direction = load | store
@@ -50,21 +52,85 @@ pub fn RequestError.message(self) -> Text {
   }
 }
 
-// `start` and `record_size` describe the record in which the first path begins.
+// Whether the pointer's indexes take just the values that keep all of the paths in bounds, and it's
+// then the same distance before each path's place as that path's constant offset.
+pub spec fn moves_with(
+  indexes: [Index],
+  layouts: Layouts,
+  paths: [AccessPath],
+  values: IndexValues,
+) -> Bool {
+  listed = listed_values(indexes, values)
+  are_in_range(indexes, listed) == (every path in paths { path.place(layouts, values) is not none })
+    and every path in paths {
+      if path.place(layouts, values) is some(place) {
+        place.type_id == path.type_id and place.offset == distance(indexes, listed) + path.offset
+      }
+    }
+}
+
+pub spec fn Field.is_for(self, layouts: Layouts, path: AccessPath) -> Bool {
+  layouts.shape_of(path.type_id) is some(:number(number))
+    and @name == path.text
+    and @offset == path.offset
+    and @size == number.size
+    and @is_signed == number.is_signed
+}
+
+// `start` is what's known of the address of the record in which the first path begins.
 pub fn Request.new(
   layouts: Layouts,
   direction: Direction,
   start: Remainders,
-  record_size: Size,
   take paths: List<AccessPath>,
 ) -> Request {
   require paths.size >= 1, every path in paths { path.number(layouts) is not none }
+  proved require every path in paths {
+    path.follows(layouts) and (path.root != paths[0].root or path.root_type == paths[0].root_type)
+  }
 
+  claim if succeeds {
+    result.direction == direction and result.pointer.start == start
+  }
+
+  claim if succeeds {
+    every path in old paths {
+      result.pointer.record_size == layouts.size_of(path.root_type)
+    }
+  }
+
+  claim if succeeds {
+    every values: IndexValues {
+      moves_with(result.pointer.indexes, layouts, old paths, values)
+    }
+  }
+
+  // There's a field for each path, and for nothing else.
+  claim if succeeds {
+    every path in old paths {
+      any field in result.fields { field.is_for(layouts, path) }
+    }
+  }
+
+  claim if succeeds {
+    every field in result.fields {
+      any path in old paths { field.is_for(layouts, path) }
+    }
+  }
+
+  record_size = layouts.types[paths[0].root_type].size
   pointer = Pointer { start, record_size, indexes: shared_indexes(paths) }
+  prove every values: IndexValues { moves_with(pointer.indexes, layouts, paths, values) } by {
+    prove every path in paths { path.is_right_at(layouts, values) }
+  }
+
   paths.sort_by_int(path => path.offset)
 
   var fields = List<Field>()
-  for path in paths {
+  for at, path in paths {
+    invariant fields.size == at
+      and every done in 0..at { fields[done].is_for(layouts, paths[done]) }
+
     if fields.last()?.offset == path.offset { fail RequestError.repeated(path.text) }
     if direction is :store and path.is_foreign { fail RequestError.foreign_store(path.text) }
     number = number_of(layouts, path)
@@ -84,43 +150,14 @@ fn number_of(layouts: Layouts, path: AccessPath) -> Number {
   path.number(layouts) else panic("a request's paths end at numbers")
 }
 
-// Each index takes the values that keep all of its subscripts in bounds, in all of the paths.
-fn shared_indexes(paths: [AccessPath]) -> List<Index> {
-  first = paths[0]
-  strides = strides_of(first)
-  var counts = Map<Text, Size>()
-  for path in paths {
-    if path.root != first.root or strides_of(path) != strides {
-      fail RequestError.different_pointers(first.text, path.text)
-    }
-
-    for used in path.index_uses {
-      edit count = counts.get_or_insert(used.index, used.count)
-      count = min(count, used.count)
-    }
-  }
-
-  strides.map((name, stride) => Index { name, stride, count: counts[name] })
-}
-
-fn strides_of(path: AccessPath) -> Map<Text, Size> {
-  var strides = Map<Text, Size>()
-  for used in path.index_uses {
-    edit stride = strides.get_or_insert(used.index, 0)
-    stride = Size.of(stride + used.stride) else fail RequestError.stride_too_large(path.text)
-  }
-
-  strides
-}
-
 // A path can err only by suspecting too much, so a byte is safe once any path has cleared it.
 fn cleared_offsets(layouts: Layouts, paths: [AccessPath]) -> Set<Int> {
   var cleared = Set<Int>()
   for path in paths {
-    for distance in -max_reach..number_of(layouts, path).size + max_reach {
-      offset = path.offset + distance
+    for from_field in -max_reach..number_of(layouts, path).size + max_reach {
+      offset = path.offset + from_field
       if cleared.has(offset) { continue }
-      if not path.may_have_foreign_byte_at(layouts, distance) { cleared.add(offset) }
+      if not path.may_have_foreign_byte_at(layouts, from_field) { cleared.add(offset) }
     }
   }
 

@@ -20,7 +20,7 @@ fn for_cells(direction: Direction, cells: [(Subscript, Subscript)]) -> Request {
     paths.push(path)
   }
 
-  Request(layouts, direction, Remainders.modulo(8, [0]), 16, paths)
+  Request(layouts, direction, Remainders.modulo(8, [0]), paths)
 }
 
 fn varying(index: Str, plus: Size = 0) -> Subscript {

@@ -1,0 +1,161 @@
+// Turns the subscripts of a request's paths into the indexes of the pointer that they share.
+import ./access_path { AccessPath, IndexUse, are_in_bounds, displacement }
+import ./places { IndexValues, value_of }
+import ./pointer { Index, are_in_range, distance }
+import ./request { RequestError }
+
+// The values of these indexes, in their order.
+pub spec fn listed_values(indexes: [Index], values: IndexValues) -> [Int] {
+  indexes.map(index => value_of(values, index.name))
+}
+
+// Each index takes the values that keep all of its subscripts in bounds, in all of the paths.
+pub fn shared_indexes(paths: [AccessPath]) -> List<Index> {
+  claim if succeeds {
+    every path in paths { path.root == paths[0].root }
+  }
+
+  claim every values: IndexValues {
+    if succeeds {
+      are_in_range(result, listed_values(result, values))
+        == every path in paths { are_in_bounds(path.index_uses, values) }
+    }
+  }
+
+  claim every values: IndexValues {
+    if succeeds {
+      every path in paths {
+        distance(result, listed_values(result, values)) == displacement(path.index_uses, values)
+      }
+    }
+  }
+
+  first = paths[0]
+  strides = strides_of(first)
+  var counts = Map<Text, Size>()
+  for at, path in paths {
+    invariant every done in paths[..at] {
+      done.root == first.root and has_strides(done.index_uses, strides)
+    }
+
+    invariant every values: IndexValues {
+      are_below(values, counts)
+        == every done in paths[..at] { are_in_bounds(done.index_uses, values) }
+    }
+
+    invariant every name, _ in counts { strides.has(name) }
+
+    own_strides = strides_of(path)
+    if path.root != first.root or own_strides != strides {
+      fail RequestError.different_pointers(first.text, path.text)
+    }
+
+    proof permutation_of_equal_maps(own_strides, strides)
+    limit_counts(edit counts, path.index_uses)
+  }
+
+  indexes_from(strides, counts)
+}
+
+fn indexes_from(strides: Map<Text, Size>, counts: Map<Text, Size>) -> List<Index> {
+  proved require every name, _ in counts { strides.has(name) }
+  claim every values: IndexValues {
+    are_in_range(result, listed_values(result, values)) == are_below(values, counts)
+  }
+
+  claim every values: IndexValues {
+    distance(result, listed_values(result, values)) == total_stride(strides, values)
+  }
+
+  var indexes = List<Index>()
+  for name, stride in strides {
+    invariant every at, index in indexes {
+      index.name == strides.entry_list()[at].key
+        and index.stride == strides.entry_list()[at].value
+        and counts.get(index.name) == index.count
+    }
+
+    indexes.push(Index { name, stride, count: counts[name] })
+  }
+
+  prove indexes.size == strides.size
+  prove every name, count in counts {
+    any index in indexes { index.name == name and index.count == count }
+  }
+
+  prove every values: IndexValues {
+    distance(indexes, listed_values(indexes, values)) == total_stride(strides, values)
+  } by {
+    distance_is_sum(indexes, values, indexes.size)
+  }
+
+  indexes
+}
+
+proof fn distance_is_sum(indexes: [Index], values: IndexValues, count: Int) {
+  require 0 <= count <= indexes.size
+  claim distance(indexes[..count], listed_values(indexes, values))
+    == indexes[..count].sum(index => value_of(values, index.name) * index.stride)
+
+  if count > 0 { distance_is_sum(indexes, values, count - 1) }
+}
+
+spec fn are_below(values: IndexValues, counts: Map<Text, Size>) -> Bool {
+  every name, count in counts { value_of(values, name) < count }
+}
+
+fn limit_counts(edit counts: Map<Text, Size>, uses: [IndexUse]) {
+  claim every values: IndexValues {
+    are_below(values, counts) == (are_below(values, old counts) and are_in_bounds(uses, values))
+  }
+
+  claim every name, _ in counts {
+    (old counts).has(name) or any used in uses { used.index == name }
+  }
+
+  for at, used in uses {
+    invariant every values: IndexValues {
+      are_below(values, counts)
+        == (are_below(values, old counts) and are_in_bounds(uses[..at], values))
+    }
+
+    edit count = counts.get_or_insert(used.index, used.count)
+    count = min(count, used.count)
+  }
+}
+
+spec fn total_stride(strides: Map<Text, Size>, values: IndexValues) -> Int {
+  strides.entry_list().sum(entry => value_of(values, entry.key) * entry.value)
+}
+
+spec fn has_strides(uses: [IndexUse], strides: Map<Text, Size>) -> Bool {
+  every values: IndexValues { total_stride(strides, values) == displacement(uses, values) }
+}
+
+fn strides_of(path: AccessPath) -> Map<Text, Size> {
+  claim if succeeds { has_strides(path.index_uses, result) }
+  claim if succeeds {
+    every used in path.index_uses { result.has(used.index) }
+  }
+
+  var strides = Map<Text, Size>()
+  for at, used in path.index_uses {
+    invariant has_strides(path.index_uses[..at], strides)
+
+    earlier = strides.get(used.index) else 0
+    stride = Size.of(earlier + used.stride) else fail RequestError.stride_too_large(path.text)
+    spec before = strides
+    strides[used.index] = stride
+    prove every values: IndexValues {
+      total_stride(strides, values)
+        == total_stride(before, values) + value_of(values, used.index) * used.stride
+    } by {
+      spec value = value_of(values, used.index)
+      prove total_stride(strides, values)
+        == total_stride(before, values) + value * stride - value * earlier
+      prove value * stride == value * earlier + value * used.stride
+    }
+  }
+
+  strides
+}
