@@ -1,15 +1,10 @@
 // An access path, such as log.frames[i].samples[2*j+1].level, followed through the layouts.
 import ./layout { Layouts, Number, TypeId }
 import ./places { IndexValues, Place, Step, Subscript, locate, value_of }
-
-// No access that includes a byte of a field reaches farther from it than this.
-pub const max_reach = 7
+import ./surroundings { Level, are_nested, max_reach, may_be_foreign }
 
 // One subscript's use of an index: the bytes that a step moves, and how many values stay in bounds.
 pub data IndexUse { index: Text, stride: Size, count: Size }
-
-// A record or an array on the path. The path goes on at one of `count` offsets in it.
-data Level { container: TypeId, first: Size, stride: Size = 0, count: Size = 1 }
 
 pub type AccessPath {
   pub readonly root: Text,
@@ -43,9 +38,22 @@ pub spec fn AccessPath.place(self, layouts: Layouts, values: IndexValues) -> Pla
   locate(layouts, @root_type, @steps, values)
 }
 
-// Whether the path's offset, strides and counts say just where its steps lead in these layouts.
+// Whether the path's offset, strides and counts say just where its steps lead in these layouts, and
+// its levels what's around that.
 pub spec fn AccessPath.follows(self, layouts: Layouts) -> Bool {
-  every values: IndexValues { @is_right_at(layouts, values) }
+  are_nested(layouts, @levels, @type_id)
+    and (every values: IndexValues { @is_right_at(layouts, values) })
+    and every values: IndexValues { @sees_surroundings_at(layouts, values) }
+}
+
+// Whether the levels show every foreign byte near the path's place, unless that's foreign itself.
+spec fn AccessPath.sees_surroundings_at(self, layouts: Layouts, values: IndexValues) -> Bool {
+  place = @place(layouts, values) else return true
+  @is_foreign or every distance in -max_reach..layouts.size_of(@type_id) + max_reach {
+    if layouts.marks_foreign(@root_type, place.offset + distance) {
+      may_be_foreign(layouts, @levels, @type_id, distance)
+    }
+  }
 }
 
 pub spec fn AccessPath.is_right_at(self, layouts: Layouts, values: IndexValues) -> Bool {
@@ -74,6 +82,13 @@ pub fn AccessPath.enter_member(edit self, layouts: Layouts, name: Str) {
   @descend(Level { container: @type_id, first: member.offset }, member.type_id, ".{name}")
   @steps = proof_only(@steps + [:member(name)])
   if member.is_foreign { @is_foreign = true }
+  proof layout.member_bytes(layouts, old @type_id, member)
+  prove every values: IndexValues {
+    if (old self).follows(layouts) { @sees_surroundings_at(layouts, values) }
+  } by {
+    still_sees_surroundings(layouts, old self, self, values, 0)
+  }
+
   prove every values: IndexValues {
     if (old self).is_right_at(layouts, values) { @is_right_at(layouts, values) }
   }
@@ -99,8 +114,75 @@ pub fn AccessPath.enter_element(edit self, layouts: Layouts, subscript: Subscrip
 
   @descend(level, element, "[{subscript.text()}]")
   @steps = proof_only(@steps + [:element(subscript)])
+  prove level.holds(layouts, element) by {
+    mul_monotonic(
+      subscript.first
+        + if subscript.term is some(term) { (level.count - 1) * term.scale } else { 0 },
+      length - 1,
+      element_size,
+    )
+  }
+
+  prove every values: IndexValues {
+    if (old self).follows(layouts) { @sees_surroundings_at(layouts, values) }
+  } by {
+    spec step = if subscript.term is some(term) { value_of(values, term.index) } else { 0 }
+    spec position = subscript.first + subscript.variable_part(values)
+    if @place(layouts, values) is not none {
+      prove step < level.count and level.offset_at(step, 0) == position * element_size
+      layout.element_bytes(layouts, old @type_id, position)
+      still_sees_surroundings(layouts, old self, self, values, step)
+    }
+  }
+
   prove every values: IndexValues {
     if (old self).is_right_at(layouts, values) { @is_right_at(layouts, values) }
+  }
+}
+
+// `after` is `before` with one more level, and at these values it goes on at that level's `step`.
+proof fn still_sees_surroundings(
+  layouts: Layouts,
+  before: AccessPath,
+  after: AccessPath,
+  values: IndexValues,
+  step: Int,
+) {
+  require after.levels.size >= 1
+
+  spec level = after.levels[after.levels.size - 1]
+  spec size = layouts.size_of(after.type_id)
+
+  require after.levels == before.levels + [level],
+    level.container == before.type_id,
+    after.root_type == before.root_type
+  require after.is_foreign or not before.is_foreign
+  require before.sees_surroundings_at(layouts, values)
+  require 0 <= step < level.count, level.offset_at(step, size) <= layouts.size_of(before.type_id)
+  require if after.place(layouts, values) is some(inner) {
+    before.place(layouts, values) is some(outer)
+      and inner.offset == level.offset_at(step, outer.offset)
+  }
+
+  require after.is_foreign or every offset in 0..size {
+    layouts.marks_foreign(before.type_id, level.offset_at(step, 0) + offset)
+      == layouts.marks_foreign(after.type_id, offset)
+  }
+
+  claim after.sees_surroundings_at(layouts, values)
+
+  prove after.levels[..after.levels.size - 1] == before.levels
+  if not after.is_foreign
+      and after.place(layouts, values) is some(inner)
+      and before.place(layouts, values) is some(outer) {
+    prove every distance in -max_reach..size + max_reach {
+      if layouts.marks_foreign(after.root_type, inner.offset + distance) {
+        may_be_foreign(layouts, after.levels, after.type_id, distance)
+      }
+    } by {
+      prove layouts.marks_foreign(before.root_type, outer.offset + level.offset_at(step, distance))
+      prove may_be_foreign(layouts, before.levels, before.type_id, level.offset_at(step, distance))
+    }
   }
 }
 
@@ -116,38 +198,25 @@ pub fn AccessPath.number(self, layouts: Layouts) -> Number? {
   number
 }
 
+pub spec fn AccessPath.has_no_foreign_byte_at(self, layouts: Layouts, distance: Int) -> Bool {
+  every values: IndexValues {
+    if @place(layouts, values) is some(place) {
+      not layouts.marks_foreign(@root_type, place.offset + distance)
+    }
+  }
+}
+
 // Whether the byte at this distance from the start of the field is another thread's, at any index.
 // Each subscript is taken to range over its whole array, which errs on the safe side when another
 // use of the same index ties it down.
 pub fn AccessPath.may_have_foreign_byte_at(self, layouts: Layouts, distance: Int) -> Bool {
+  proved require @follows(layouts)
+    and not @is_foreign
+    and layouts.shape_of(@type_id) is some(:number(_))
   require -max_reach <= distance < layouts.types[@type_id].size + max_reach
 
-  // Work outward. Wherever the byte falls outside a container, the next one decides.
-  var undecided: List<Int> = [distance]
-  for level in reverse @levels {
-    size = layouts.types[level.container].size
-    var outside = List<Int>()
-    for inner_offset in undecided {
-      for step in telling_steps(level.count) {
-        offset = level.first + step * level.stride + inner_offset
-        if offset < 0 or offset >= size {
-          outside.push_unique(offset)
-        } else if layouts.is_foreign(level.container, offset) {
-          return true
-        }
-      }
-    }
+  claim result or @has_no_foreign_byte_at(layouts, distance)
 
-    undecided = outside
-  }
-
-  false
-}
-
-// The steps that stand for all of an array's. Every element has at least one byte, so those that
-// are `max_reach` or more elements from both ends all have the same surroundings.
-fn telling_steps(count: Size) -> List<Int> {
-  at_each_end = max_reach + 1
-  kept = min(count, 2 * at_each_end)
-  List.filled_by(kept, at => if at < at_each_end { at } else { count - kept + at })
+  prove every values: IndexValues { @sees_surroundings_at(layouts, values) }
+  surroundings.has_foreign_byte_at(layouts, @levels, @type_id, distance)
 }

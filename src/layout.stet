@@ -158,3 +158,40 @@ proof fn members_are_in_order(record: Record) {
     }
   }
 }
+
+// A member lies inside its record, which has no other member's bytes there.
+pub proof fn member_bytes(layouts: Layouts, container: TypeId, member: Member) {
+  require layouts.shape_of(container) is some(:record(record)) and record.members.has(member)
+  claim member.offset + layouts.size_of(member.type_id) <= layouts.size_of(container)
+  claim every offset in 0..layouts.size_of(member.type_id) {
+    layouts.marks_foreign(container, member.offset + offset)
+      == (member.is_foreign or layouts.marks_foreign(member.type_id, offset))
+  }
+
+  if layouts.shape_of(container) is some(:record(record)) { members_are_in_order(record) }
+}
+
+// An element lies inside its array, which has the element's foreign bytes there.
+pub proof fn element_bytes(layouts: Layouts, container: TypeId, position: Int) {
+  require layouts.shape_of(container) is some(:array(_, length)) and 0 <= position < length
+  claim if layouts.shape_of(container) is some(:array(element, _)) {
+    position * layouts.size_of(element) + layouts.size_of(element) <= layouts.size_of(container)
+      and every offset in 0..layouts.size_of(element) {
+        layouts.marks_foreign(container, position * layouts.size_of(element) + offset)
+          == layouts.marks_foreign(element, offset)
+      }
+  }
+
+  if layouts.shape_of(container) is some(:array(element, length)) {
+    spec size = layouts.size_of(element)
+    mul_monotonic(position, length - 1, size)
+    prove every offset in 0..size { (position * size + offset) % size == offset } by {
+      same_remainder(offset, position, size)
+    }
+  }
+}
+
+pub proof fn same_remainder(offset: Int, elements: Int, size: Int) {
+  require offset >= 0, elements >= 0, size >= 1
+  claim (offset + elements * size) % size == offset % size
+}

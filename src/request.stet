@@ -1,11 +1,12 @@
 // A group of fields to load or store together, with all that the planner has to know of the record.
-import ./access_path { AccessPath, max_reach }
+import ./access_path { AccessPath }
 import ./indexing { listed_values, shared_indexes }
 import ./layout { Layouts, Number, NumberSize }
 import ./machine { Access }
 import ./places { IndexValues }
 import ./pointer { Index, Pointer, are_in_range, distance }
 import ./remainders { Remainders }
+import ./surroundings { max_reach }
 
 pub type Direction = load | store
 
@@ -77,6 +78,12 @@ pub spec fn Field.is_for(self, layouts: Layouts, path: AccessPath) -> Bool {
     and @is_signed == number.is_signed
 }
 
+// Whether the byte at this offset from the pointer is nobody else's, wherever all paths are in
+// bounds.
+pub spec fn is_never_foreign(layouts: Layouts, paths: [AccessPath], offset: Int) -> Bool {
+  any path in paths { path.has_no_foreign_byte_at(layouts, offset - path.offset) }
+}
+
 // `start` is what's known of the address of the record in which the first path begins.
 pub fn Request.new(
   layouts: Layouts,
@@ -118,6 +125,11 @@ pub fn Request.new(
     }
   }
 
+  // A byte that's cleared for a store isn't another thread's at any index.
+  claim if succeeds {
+    every offset in result.cleared { is_never_foreign(layouts, old paths, offset) }
+  }
+
   record_size = layouts.types[paths[0].root_type].size
   pointer = Pointer { start, record_size, indexes: shared_indexes(paths) }
   prove every values: IndexValues { moves_with(pointer.indexes, layouts, paths, values) } by {
@@ -130,6 +142,8 @@ pub fn Request.new(
   for at, path in paths {
     invariant fields.size == at
       and every done in 0..at { fields[done].is_for(layouts, paths[done]) }
+
+    invariant direction is :load or every done in 0..at { not paths[done].is_foreign }
 
     if fields.last()?.offset == path.offset { fail RequestError.repeated(path.text) }
     if direction is :store and path.is_foreign { fail RequestError.foreign_store(path.text) }
@@ -152,9 +166,21 @@ fn number_of(layouts: Layouts, path: AccessPath) -> Number {
 
 // A path can err only by suspecting too much, so a byte is safe once any path has cleared it.
 fn cleared_offsets(layouts: Layouts, paths: [AccessPath]) -> Set<Int> {
+  proved require every path in paths {
+    path.follows(layouts)
+      and not path.is_foreign
+      and layouts.shape_of(path.type_id) is some(:number(_))
+  }
+
+  claim every offset in result { is_never_foreign(layouts, paths, offset) }
+
   var cleared = Set<Int>()
   for path in paths {
+    invariant every offset in cleared { is_never_foreign(layouts, paths, offset) }
+
     for from_field in -max_reach..number_of(layouts, path).size + max_reach {
+      invariant every offset in cleared { is_never_foreign(layouts, paths, offset) }
+
       offset = path.offset + from_field
       if cleared.has(offset) { continue }
       if not path.may_have_foreign_byte_at(layouts, from_field) { cleared.add(offset) }
