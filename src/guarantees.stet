@@ -1,0 +1,135 @@
+// The rules that a user relies on, in terms of the job's own layouts and paths. They join the
+// claims on `Request.new` to those on `planner.plan`, so a gap between the two would show here.
+import ./access_path { AccessPath }
+import ./indexing { listed_values }
+import ./layout { Layouts, TypeId }
+import ./machine { Machine }
+import ./places { IndexValues }
+import ./planner { Plan }
+import ./pointer { distance }
+import ./remainders { Remainders }
+import ./request { Direction, Request, moves_with }
+import ./safety
+
+// A value of type `root` at some address, and values for the indexes of some paths into it.
+spec data Situation { layouts: Layouts, root: TypeId, address: Int, values: IndexValues }
+
+// Whether the job allows this address, and all of the paths are in bounds.
+spec fn Situation.suits(self, start: Remainders, paths: [AccessPath]) -> Bool {
+  start.covers(@address) and every path in paths {
+    path.root_type == @root and path.follows(@layouts) and path.place(@layouts, @values) is not none
+  }
+}
+
+// The address that a plan calls `p`.
+spec fn Situation.pointer(self, request: Request) -> Int {
+  @address + distance(request.pointer.indexes, listed_values(request.pointer.indexes, @values))
+}
+
+spec fn Situation.is_aligned_and_inside(self, at: Int, width: Int) -> Bool {
+  width >= 1
+    and at % width == 0
+    and @address <= at
+    and at + width <= @address + @layouts.size_of(@root)
+}
+
+spec fn Situation.has_foreign_byte_in(self, at: Int, width: Int) -> Bool {
+  any byte in at..at + width { @is_foreign(byte) }
+}
+
+spec fn Situation.is_foreign(self, at: Int) -> Bool { @layouts.marks_foreign(@root, at - @address) }
+
+spec fn Situation.is_safe(
+  self,
+  direction: Direction,
+  p: Int,
+  instruction: machine.Instruction,
+) -> Bool {
+  match instruction {
+    :load(access) => @is_aligned_and_inside(p + access.offset, access.width)
+      and (direction is :load or not @has_foreign_byte_in(p + access.offset, access.width))
+    :store(access, _) => @is_aligned_and_inside(p + access.offset, access.width)
+      and not @has_foreign_byte_in(p + access.offset, access.width)
+    :input(_) | :apply(_, _) | :merge(_, _) | :output(_, _) => true
+  }
+}
+
+// Wherever the record may start, and whatever indexes keep the paths in bounds, the plan's fields
+// are where the paths lead, and it has a case to run. Each access of that case is aligned and
+// inside the record, and a store's are on no byte that the layouts mark as foreign.
+pub proof fn plans_are_safe(
+  machine: Machine,
+  direction: Direction,
+  start: Remainders,
+  paths: List<AccessPath>,
+  at: Situation,
+) {
+  require paths.size >= 1, at.suits(start, paths)
+  require every path in paths { path.number(at.layouts) is not none }
+  claim if Request(at.layouts, direction, start, paths) returns request
+      and planner.plan(machine, request) returns plan {
+    p = at.pointer(request)
+    (every path in paths {
+      any field in request.fields {
+        field.is_for(at.layouts, path)
+          and path.place(at.layouts, at.values) is some(place)
+          and place.type_id == path.type_id
+          and p + field.offset == at.address + place.offset
+      }
+    })
+      and (any case in plan.cases { p % case.when.modulus == case.when.remainder })
+      and every case in plan.cases {
+        if p % case.when.modulus == case.when.remainder {
+          every instruction in case.sequence.instructions { at.is_safe(direction, p, instruction) }
+        }
+      }
+  }
+
+  if Request(at.layouts, direction, start, paths) returns request
+      and planner.plan(machine, request) returns plan {
+    spec listed = listed_values(request.pointer.indexes, at.values)
+    spec p = at.pointer(request)
+    prove moves_with(request.pointer.indexes, at.layouts, paths, at.values)
+    prove every value in listed { 0 <= value <= 1 << 56 }
+
+    // Only an address's remainder matters, so this covers addresses that are too large for an Int.
+    spec low = at.address % 8
+    prove safety.is_permitted(request.pointer, low, listed)
+    prove every case in plan.cases {
+      safety.is_aligned_as(case.when, request.pointer, low, listed)
+        == (p % case.when.modulus == case.when.remainder)
+    }
+
+    prove request.pointer.record_size == at.layouts.size_of(at.root)
+    prove every offset in request.cleared { not at.is_foreign(p + offset) }
+    prove every case in plan.cases {
+      every instruction in case.sequence.instructions {
+        if p % case.when.modulus == case.when.remainder { at.is_safe(direction, p, instruction) }
+      }
+    } by {
+      harmless_is_safe(at, request, instruction)
+    }
+  }
+}
+
+proof fn harmless_is_safe(at: Situation, request: Request, instruction: machine.Instruction) {
+  spec p = at.pointer(request)
+  spec listed = listed_values(request.pointer.indexes, at.values)
+
+  require at.address >= 0, request.pointer.record_size == at.layouts.size_of(at.root)
+  require every offset in request.cleared { not at.is_foreign(p + offset) }
+  require safety.is_harmless(request, instruction, at.address % 8, listed)
+
+  claim at.is_safe(request.direction, p, instruction)
+
+  if instruction is :load(access) | :store(access, _) {
+    prove at.is_aligned_and_inside(p + access.offset, access.width) by { cases access.width }
+    if request.direction is :store or instruction is :store(_, _) {
+      prove every byte in p + access.offset..p + access.offset + access.width {
+        not at.is_foreign(byte)
+      } by {
+        prove request.cleared.has(byte - p)
+      }
+    }
+  }
+}
