@@ -1,0 +1,93 @@
+// What each byte of a number is, for the numbers that execution.stet defines.
+import ./execution { byte_of, computed, low_bytes, mask_of, number_at, signed }
+import ./machine { ByteOrder, Lanes, Operation }
+
+// Eight copies of a byte's top bit.
+pub spec fn sign_byte(byte: u8) -> u8 {
+  if byte >= 128 { 255 } else { 0 }
+}
+
+pub proof fn same_bytes(one: u64, other: u64) {
+  require every lane in 0..8 { byte_of(one, lane) == byte_of(other, lane) }
+  claim one == other by bits
+}
+
+pub proof fn bytes_of_or(left: u64, right: u64) {
+  claim every lane in 0..8 {
+    byte_of(left | right, lane) == byte_of(left, lane) | byte_of(right, lane)
+  } by bits
+}
+
+pub proof fn bytes_of_low(number: u64, size: Int) {
+  require 1 <= size <= 8
+  claim every lane in 0..8 {
+    byte_of(low_bytes(number, size), lane) == if lane < size { byte_of(number, lane) } else { 0 }
+  } by bits
+}
+
+pub proof fn bytes_of_signed(number: u64, size: Int, count: Int) {
+  require 1 <= size <= 8, 0 <= count < 8
+  claim every lane in 0..8 {
+    byte_of(u64.wrap(signed(number, size) >> (8 * count)), lane)
+      == if lane + count < size {
+        byte_of(number, lane + count)
+      } else {
+        sign_byte(byte_of(number, size - 1))
+      }
+  } by bits
+}
+
+pub proof fn bytes_of_shifts(number: u64, count: Int) {
+  require 0 <= count < 8
+  claim every lane in 0..8 {
+    byte_of(number <<% (8 * count), lane) == byte_of(number, lane - count)
+  } by bits
+
+  claim every lane in 0..8 {
+    byte_of(number >> (8 * count), lane) == byte_of(number, lane + count)
+  } by bits
+}
+
+pub proof fn bytes_of_masked(number: u64, kept: Lanes) {
+  claim every lane in 0..8 {
+    byte_of(number & mask_of(kept), lane)
+      == if (kept >> lane) & 1 == 1 { byte_of(number, lane) } else { 0 }
+  } by bits
+}
+
+proof fn bytes_of_appended(higher: u64, lowest: u8) {
+  require higher < 1 << 56
+  claim every lane in 0..8 {
+    byte_of(u64.wrap(higher * 256 + lowest), lane)
+      == if lane == 0 { lowest } else { byte_of(higher, lane - 1) }
+  } by bits
+}
+
+pub proof fn bytes_of_number(record: [u8], at: Int, size: Int, order: ByteOrder) {
+  require 0 <= at, 0 <= size <= 8, at + size <= record.size
+  decreases size
+  claim every lane in 0..8 {
+    byte_of(number_at(record, at, size, order), lane)
+      == if lane >= size {
+        0
+      } else if order is :big {
+        record[at + size - 1 - lane]
+      } else {
+        record[at + lane]
+      }
+  }
+
+  if size > 0 {
+    spec bytes = record[at..at + size]
+    prove pow256(size - 1) <= 1 << 56 by { cases size }
+    if order is :big {
+      bytes_of_number(record, at, size - 1, order)
+      prove bytes[..size - 1] == record[at..at + size - 1]
+      bytes_of_appended(number_at(record, at, size - 1, order), record[at + size - 1])
+    } else {
+      bytes_of_number(record, at + 1, size - 1, order)
+      prove bytes[1..] == record[at + 1..at + size]
+      bytes_of_appended(number_at(record, at + 1, size - 1, order), record[at])
+    }
+  }
+}

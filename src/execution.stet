@@ -1,0 +1,178 @@
+// What instructions do to real bytes. Registers hold numbers here, and the byte orders are std's,
+// so this shares nothing with the searches or with the symbolic check. Only claims use it.
+import ./machine { ByteOrder, Instruction, Lanes, Machine, Operation, Register }
+import ./request { Field }
+
+// What a sequence starts with: the record's bytes, the pointer's offset in them, and a value to
+// store in each field.
+pub spec data Scene { record: List<u8>, pointer: Int, inputs: List<u64> }
+
+// There's a register for each instruction that has run.
+pub spec data State { record: List<u8>, registers: List<u64> }
+
+pub spec fn State.register(self, register: Register) -> u64 { @registers.get(Int(register)) else 0 }
+
+pub spec fn Scene.input(self, field: Int) -> u64 { @inputs.get(field) else 0 }
+
+// The number that `size` bytes of the record make.
+pub spec fn number_at(record: [u8], at: Int, size: Int, order: ByteOrder) -> u64 {
+  if at < 0 or size < 0 or size > 8 or at + size > record.size { return 0 }
+
+  bytes = record[at..at + size]
+  u64.wrap(if order is :big { big_endian(bytes) } else { little_endian(bytes) })
+}
+
+// Byte 0 is the least significant.
+pub spec fn byte_of(number: u64, byte: Int) -> u8 {
+  if 0 <= byte < 8 { u8.wrap(number >> (8 * byte)) } else { 0 }
+}
+
+pub spec fn low_bytes(number: u64, size: Int) -> u64 {
+  if 0 <= size < 8 { number & ~(u64.max_value() <<% (8 * size)) } else { number }
+}
+
+// The low `size` bytes, as a number in two's complement.
+pub spec fn signed(number: u64, size: Int) -> Int {
+  if 0 < size < 8 {
+    Int.wrap(number <<% (64 - 8 * size)) >> (64 - 8 * size)
+  } else {
+    Int.wrap(number)
+  }
+}
+
+pub spec fn mask_of(kept: Lanes) -> u64 {
+  lane_mask(kept, 0)
+    | lane_mask(kept, 1)
+    | lane_mask(kept, 2)
+    | lane_mask(kept, 3)
+    | lane_mask(kept, 4)
+    | lane_mask(kept, 5)
+    | lane_mask(kept, 6)
+    | lane_mask(kept, 7)
+}
+
+spec fn lane_mask(kept: Lanes, lane: Int) -> u64 {
+  require 0 <= lane < 8
+
+  if (kept >> lane) & 1 == 1 { u64(0xff) <<% (8 * lane) } else { 0 }
+}
+
+// What an operation gives in a register of `size` bytes.
+pub spec fn computed(operation: Operation, number: u64, size: Int) -> u64 {
+  value = match operation {
+    :shift_left(count) if 0 <= count < 8 => number <<% (8 * count)
+    :shift_right(count) if 0 <= count < 8 => low_bytes(number, size) >> (8 * count)
+    :shift_right_signed(count) if 0 <= count < 8 => u64.wrap(signed(number, size) >> (8 * count))
+    :mask(kept) => number & mask_of(kept)
+    else => u64(0)
+  }
+
+  low_bytes(value, size)
+}
+
+pub spec fn stored(record: [u8], at: Int, size: Int, order: ByteOrder, number: u64) -> [u8] {
+  claim result.size == record.size
+
+  range_list(0, record.size).map(offset => if offset < at or offset >= at + size {
+    record.get(offset) else 0
+  } else if order is :big {
+    byte_of(number, at + size - 1 - offset)
+  } else {
+    byte_of(number, offset - at)
+  })
+}
+
+pub spec fn State.after(self, machine: Machine, scene: Scene, instruction: Instruction) -> State {
+  order = machine.byte_order
+  value = match instruction {
+    :input(field) => low_bytes(scene.input(field), machine.register_size)
+    :load(access) => number_at(@record, scene.pointer + access.offset, access.width, order)
+    :apply(operation, source) => computed(operation, @register(source), machine.register_size)
+    :merge(left, right) => @register(left) | @register(right)
+    :store(_, _) | :output(_, _) => u64(0)
+  }
+
+  record = if instruction is :store(access, source) {
+    stored(@record, scene.pointer + access.offset, access.width, order, @register(source))
+  } else {
+    @record
+  }
+
+  State { record, registers: @registers + [value] }
+}
+
+pub spec fn run(machine: Machine, scene: Scene, instructions: [Instruction]) -> State {
+  last = instructions.last() else return State { record: scene.record, registers: [] }
+  run(machine, scene, instructions[..instructions.size - 1]).after(machine, scene, last)
+}
+
+pub spec fn Scene.has_bytes(self, offset: Int, size: Int) -> Bool {
+  0 <= @pointer + offset and @pointer + offset + size <= @record.size
+}
+
+pub spec fn Scene.has_room_for(self, instruction: Instruction) -> Bool {
+  if instruction is :load(access) | :store(access, _) { @has_bytes(access.offset, access.width) }
+}
+
+// A field's value, extended with zeros or its sign to fill a register.
+pub spec fn Scene.value_of(self, machine: Machine, field: Field) -> u64 {
+  number = number_at(@record, @pointer + field.offset, field.size, machine.byte_order)
+  if field.is_signed {
+    low_bytes(u64.wrap(signed(number, field.size)), machine.register_size)
+  } else {
+    number
+  }
+}
+
+// Whether each field is named as an output, each output has its field's value, and memory is as it
+// was.
+pub spec fn loads_exactly(
+  machine: Machine,
+  scene: Scene,
+  fields: [Field],
+  instructions: [Instruction],
+) -> Bool {
+  end = run(machine, scene, instructions)
+  end.record == scene.record
+    and (every position in 0..fields.size {
+      any instruction in instructions { instruction is :output(field, _) and field == position }
+    })
+    and every instruction in instructions {
+      if instruction is :output(field, source) {
+        field < fields.size and end.register(source) == scene.value_of(machine, fields[field])
+      }
+    }
+}
+
+// Whether each field ends up with the low bytes of its input, and every other byte is as it was.
+pub spec fn stores_exactly(
+  machine: Machine,
+  scene: Scene,
+  fields: [Field],
+  instructions: [Instruction],
+) -> Bool {
+  end = run(machine, scene, instructions)
+  end.record.size == scene.record.size
+    and (every position, field in fields {
+      number_at(end.record, scene.pointer + field.offset, field.size, machine.byte_order)
+        == low_bytes(scene.input(position), field.size)
+    })
+    and every at in 0..scene.record.size {
+      end.record[at] == scene.record[at] or is_in_a_field(fields, at - scene.pointer)
+    }
+}
+
+pub spec fn is_in_a_field(fields: [Field], offset: Int) -> Bool {
+  any field in fields { field.offset <= offset < field.offset + field.size }
+}
+
+// Known answers, since no test can run these definitions.
+pub proof fn examples() {
+  claim number_at([9, 0x12, 0x34], 1, 2, :big) == 0x1234
+  claim number_at([9, 0x12, 0x34], 1, 2, :little) == 0x3412
+  claim computed(:shift_left(1), 0x8122_3344, 4) == 0x2233_4400
+  claim computed(:shift_right(1), 0x8122_3344, 4) == 0x0081_2233
+  claim computed(:shift_right_signed(1), 0x8122_3344, 4) == 0xff81_2233
+  claim computed(:mask(0b0101), 0x8122_3344, 4) == 0x0022_0044
+  claim signed(0x12_fffe, 2) == -2
+}
