@@ -100,3 +100,30 @@ pub fn Machine.cost_of(self, instruction: Instruction) -> Cost? {
     :merge(_, _) => @merge
   }
 }
+
+// Whether each instruction is one that the machine has, and reads only registers that were written.
+pub fn Machine.can_run(self, instructions: [Instruction]) -> Bool {
+  every at, instruction in instructions {
+    @cost_of(instruction) is not none and match instruction {
+      :input(_) => true
+      :load(access) => access.width <= @register_size
+      :apply(operation, source) => @can_apply(operation) and writes(instructions[..at], source)
+      :merge(left, right) => writes(instructions[..at], left) and writes(instructions[..at], right)
+      :store(access, source) =>
+        access.width <= @register_size and writes(instructions[..at], source)
+      :output(_, source) => writes(instructions[..at], source)
+    }
+  }
+}
+
+pub fn Machine.can_apply(self, operation: Operation) -> Bool {
+  match operation {
+    :shift_left(lanes) | :shift_right(lanes) | :shift_right_signed(lanes) =>
+      0 <= lanes < @register_size
+    :mask(kept) => Int(kept) >> @register_size == 0
+  }
+}
+
+fn writes(instructions: [Instruction], register: Register) -> Bool {
+  instructions.get(Int(register)) is some(:input(_) | :load(_) | :apply(_, _) | :merge(_, _))
+}

@@ -17,6 +17,9 @@ const zeros: Value = [:zero; 8]
 
 // Whether the instructions load or store each of the request's fields, and change nothing else.
 pub fn fulfills(machine: Machine, request: Request, instructions: [Instruction]) -> Bool {
+  if not machine.can_run(instructions) { return false }
+  if request.fields.any(field => field.size > machine.register_size) { return false }
+
   var registers = List<Value>(), written = Map<Int, Byte>()
   var is_loaded = List.filled(request.fields.size, false)
   for instruction in instructions {
@@ -31,8 +34,10 @@ pub fn fulfills(machine: Machine, request: Request, instructions: [Instruction])
       :store(access, source) => for offset in access.offset..access.end() {
         written[offset] = registers[Int(source)][lane_of(machine, access, offset)]
       }
-      :output(field, source) =>
-        is_loaded[field] = registers[Int(source)] == value_of(machine, request.fields[field])
+      :output(field, source) => {
+        if registers[Int(source)] != value_of(machine, request.fields[field]) { return false }
+        is_loaded[field] = true
+      }
     }
 
     registers.push(value)

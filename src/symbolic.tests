@@ -53,3 +53,33 @@ test "a store has to replace its field, and keep its neighbor" {
 test "doing nothing fulfills nothing" {
   expect not fulfills(typical_machine, request_for(each(:load, :store), [field_at(0, 1)]), [])
 }
+
+test "a wrong output isn't excused by a right one after it" {
+  var sequence = Sequence()
+  word = sequence.emit(:load(Access { offset: 0, width: 4 }))
+  _ = sequence.emit(:output(0, word))
+  byte = sequence.emit(:apply(:mask(1), word))
+  _ = sequence.emit(:output(0, byte))
+  expect not fulfills(typical_machine, request_for(:load, [field_at(0, 1)]), sequence.instructions)
+}
+
+test "a load, a shift and a mask have to fit the registers" {
+  narrow = Machine { ..typical_machine, register_size: 2 }
+  expect not extracts(field_at(0, 1), [:mask(1)], narrow)
+
+  word = Machine { ..typical_machine, register_size: 4 }
+  expect extracts(field_at(0, 1), [:mask(1)], word)
+  expect not extracts(field_at(0, 1), [:mask(0b1_0001)], word)
+  expect not extracts(field_at(1, 3), [:shift_left(-1)], word)
+}
+
+test "a store or an output leaves no register to read" {
+  var sequence = Sequence()
+  byte = sequence.emit(:load(Access { offset: 0, width: 1 }))
+  nothing = sequence.emit(:output(0, byte))
+  request = request_for(:load, [field_at(0, 1)])
+  expect fulfills(typical_machine, request, sequence.instructions)
+
+  _ = sequence.combine(byte, nothing)
+  expect not fulfills(typical_machine, request, sequence.instructions)
+}
