@@ -14,6 +14,8 @@ pub spec fn State.register(self, register: Register) -> u64 { @registers.get(Int
 
 pub spec fn Scene.input(self, field: Int) -> u64 { @inputs.get(field) else 0 }
 
+pub spec fn Scene.byte_at(self, offset: Int) -> u8 { @record.get(@pointer + offset) else 0 }
+
 // The number that `size` bytes of the record make.
 pub spec fn number_at(record: [u8], at: Int, size: Int, order: ByteOrder) -> u64 {
   if at < 0 or size < 0 or size > 8 or at + size > record.size { return 0 }
@@ -114,6 +116,11 @@ pub spec fn Scene.has_room_for(self, instruction: Instruction) -> Bool {
   if instruction is :load(access) | :store(access, _) { @has_bytes(access.offset, access.width) }
 }
 
+pub spec fn Scene.has_room_for_all(self, fields: [Field], instructions: [Instruction]) -> Bool {
+  (every field in fields { @has_bytes(field.offset, field.size) })
+    and every instruction in instructions { @has_room_for(instruction) }
+}
+
 // A field's value, extended with zeros or its sign to fill a register.
 pub spec fn Scene.value_of(self, machine: Machine, field: Field) -> u64 {
   number = number_at(@record, @pointer + field.offset, field.size, machine.byte_order)
@@ -134,9 +141,7 @@ pub spec fn loads_exactly(
 ) -> Bool {
   end = run(machine, scene, instructions)
   end.record == scene.record
-    and (every position in 0..fields.size {
-      any instruction in instructions { instruction is :output(field, _) and field == position }
-    })
+    and (every position in 0..fields.size { has_output(instructions, position) })
     and every instruction in instructions {
       if instruction is :output(field, source) {
         field < fields.size and end.register(source) == scene.value_of(machine, fields[field])
@@ -160,6 +165,10 @@ pub spec fn stores_exactly(
     and every at in 0..scene.record.size {
       end.record[at] == scene.record[at] or is_in_a_field(fields, at - scene.pointer)
     }
+}
+
+pub spec fn has_output(instructions: [Instruction], position: Int) -> Bool {
+  any instruction in instructions { instruction is :output(field, _) and field == position }
 }
 
 pub spec fn is_in_a_field(fields: [Field], offset: Int) -> Bool {
