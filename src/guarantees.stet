@@ -1,6 +1,7 @@
 // The rules that a user relies on, in terms of the job's own layouts and paths. They join the
 // claims on `Request.new` to those on `planner.plan`, so a gap between the two would show here.
 import ./access_path { AccessPath }
+import ./execution { Scene, loads_exactly, stores_exactly }
 import ./indexing { listed_values }
 import ./layout { Layouts, TypeId }
 import ./machine { Machine }
@@ -8,7 +9,7 @@ import ./places { IndexValues }
 import ./planner { Plan }
 import ./pointer { distance }
 import ./remainders { Remainders }
-import ./request { Direction, Request, moves_with }
+import ./request { Direction, Field, Request, moves_with }
 import ./safety
 
 // A value of type `root` at some address, and values for the indexes of some paths into it.
@@ -24,6 +25,15 @@ spec fn Situation.suits(self, start: Remainders, paths: [AccessPath]) -> Bool {
 // The address that a plan calls `p`.
 spec fn Situation.pointer(self, request: Request) -> Int {
   @address + distance(request.pointer.indexes, listed_values(request.pointer.indexes, @values))
+}
+
+// Whether the path leads to a number of the field's size and sign, at the field's offset from `p`.
+spec fn Situation.leads_to(self, path: AccessPath, p: Int, field: Field) -> Bool {
+  path.place(@layouts, @values) is some(place)
+    and @layouts.shape_of(place.type_id) is some(:number(number))
+    and field.name == path.text
+    and (field.size, field.is_signed) == (number.size, number.is_signed)
+    and p + field.offset == @address + place.offset
 }
 
 spec fn Situation.is_aligned_and_inside(self, at: Int, width: Int) -> Bool {
@@ -70,13 +80,11 @@ pub proof fn plans_are_safe(
       and planner.plan(machine, request) returns plan {
     p = at.pointer(request)
     (every path in paths {
-      any field in request.fields {
-        field.is_for(at.layouts, path)
-          and path.place(at.layouts, at.values) is some(place)
-          and place.type_id == path.type_id
-          and p + field.offset == at.address + place.offset
-      }
+      any field in request.fields { at.leads_to(path, p, field) }
     })
+      and (every field in request.fields {
+        any path in paths { at.leads_to(path, p, field) }
+      })
       and (any case in plan.cases { p % case.when.modulus == case.when.remainder })
       and every case in plan.cases {
         if p % case.when.modulus == case.when.remainder {
@@ -108,6 +116,53 @@ pub proof fn plans_are_safe(
       }
     } by {
       harmless_is_safe(at, request, instruction)
+    }
+  }
+}
+
+// Whatever the record holds, the case that runs is made of the machine's instructions. It loads
+// exactly the fields' values, or stores exactly the inputs in them, and changes no other byte.
+pub proof fn plans_are_right(
+  machine: Machine,
+  direction: Direction,
+  start: Remainders,
+  paths: List<AccessPath>,
+  at: Situation,
+  scene: Scene,
+) {
+  require paths.size >= 1, at.suits(start, paths)
+  require every path in paths { path.number(at.layouts) is not none }
+  require scene.record.size == at.layouts.size_of(at.root)
+  claim if Request(at.layouts, direction, start, paths) returns request
+      and planner.plan(machine, request) returns plan {
+    p = at.pointer(request)
+    every case in plan.cases {
+      if p % case.when.modulus == case.when.remainder and scene.pointer == p - at.address {
+        machine.can_run(case.sequence.instructions) and match direction {
+          :load => loads_exactly(machine, scene, request.fields, case.sequence.instructions)
+          :store => stores_exactly(machine, scene, request.fields, case.sequence.instructions)
+        }
+      }
+    }
+  }
+
+  plans_are_safe(machine, direction, start, paths, at)
+  prove every path in paths {
+    if path.place(at.layouts, at.values) is some(place) {
+      0 <= place.offset and place.offset + at.layouts.size_of(place.type_id) <= scene.record.size
+    }
+  } by {
+    places.place_is_inside(at.layouts, at.root, path.steps, at.values)
+  }
+
+  if Request(at.layouts, direction, start, paths) returns request
+      and planner.plan(machine, request) returns plan
+      and scene.pointer == at.pointer(request) - at.address {
+    prove every field in request.fields { scene.has_bytes(field.offset, field.size) }
+    prove every case in plan.cases {
+      if at.pointer(request) % case.when.modulus == case.when.remainder {
+        scene.has_room_for_all(request.fields, case.sequence.instructions)
+      }
     }
   }
 }

@@ -51,3 +51,29 @@ pub spec fn locate(layouts: Layouts, root: TypeId, steps: [Step], values: IndexV
 pub spec fn Subscript.variable_part(self, values: IndexValues) -> Int {
   if @term is some(term) { term.scale * value_of(values, term.index) } else { 0 }
 }
+
+// A path that's in bounds stays inside the value that it begins at.
+pub proof fn place_is_inside(layouts: Layouts, root: TypeId, steps: [Step], values: IndexValues) {
+  claim if locate(layouts, root, steps, values) is some(place) {
+    0 <= place.offset and place.offset + layouts.size_of(place.type_id) <= layouts.size_of(root)
+  }
+
+  if steps.last() is some(last)
+      and locate(layouts, root, steps[..steps.size - 1], values) is some(outer) {
+    place_is_inside(layouts, root, steps[..steps.size - 1], values)
+    spec shape = layouts.shape_of(outer.type_id)
+    if last is :member(name)
+        and shape is some(:record(record))
+        and record.member(name) is some(member) {
+      layout.member_bytes(layouts, outer.type_id, member)
+    }
+
+    if last is :element(subscript) and locate(layouts, root, steps, values) is not none {
+      layout.element_bytes(
+        layouts,
+        outer.type_id,
+        subscript.first + subscript.variable_part(values),
+      )
+    }
+  }
+}
