@@ -1,4 +1,5 @@
 // Makes a request's plan. The searches only propose, and no plan leaves here without being checked.
+import ./branching { Tests }
 import ./loads
 import ./machine { Machine, Sequence }
 import ./pointer { Pointer }
@@ -15,13 +16,13 @@ pub data Case { when: Alignment, branches: Int, sequence: Sequence }
 pub data Plan { cases: List<Case> }
 
 pub fn Case.cost(self, machine: Machine) -> Int {
-  branching = if @branches == 0 {
+  choosing = if @branches == 0 {
     0
   } else {
     @branches * (machine.branch else panic("it can branch"))
   }
 
-  branching + @sequence.cost(machine)
+  choosing + @sequence.cost(machine)
 }
 
 // A plan costs as much as its worst case.
@@ -54,9 +55,13 @@ pub fn plan(machine: Machine, request: Request) -> Plan {
       and case.cost(machine) <= bytewise_cost(machine, request)
   }
 
+  // Tests of one bit at a time can tell the cases apart, in just the branches that they pay for.
+  claim any tests: Tests { tests.selects(result.cases) }
+
   remainders = request.pointer.remainders()
   cases = propose(machine, request, remainders)
   if not have_every_remainder(cases, remainders) { panic("a plan lacks a case") }
+  if not branching.are_counted_right(cases) { panic("a plan miscounts its branches") }
   if not cases.all(case => safety.is_safe(request, case.when, case.sequence.instructions)) {
     panic("a plan is unsafe")
   }
