@@ -1,9 +1,10 @@
 // Finds where a stronger starting alignment would help most, by pricing every request again at each
 // alignment that its record could be given.
+import ./branch_search { BranchSearch, price }
 import ./job { Entry, Job }
 import ./machine { Machine }
-import ./planner { BranchSearch }
-import ./remainders { Alignment, Remainders, widths }
+import ./planner
+import ./remainders { Alignment, widths }
 
 // What would be saved if the record named `root` started with this alignment. Costs count each
 // request as many times as it runs, and the saving is net of any request that would cost more.
@@ -15,35 +16,101 @@ pub data Gain { line: Int, saving: i128 }
 // `suggestions` has the largest saving first.
 pub data Advice { total: i128, bytewise_total: i128, suggestions: List<Suggestion> }
 
-pub fn advise(job: Job) -> Advice {
-  var advice = Advice { total: 0, bytewise_total: 0, suggestions: [] }
-  var by_root = Map<Text, List<Suggestion>>()
-  for entry in job.entries {
-    var search = BranchSearch(job.machine, entry.request)
-    cost = search.cost_from(entry.request.pointer.start)
-    advice.total += i128(cost) * entry.times
-    advice.bytewise_total += i128(planner.bytewise_cost(job.machine, entry.request)) * entry.times
+// What these requests' plans cost in all.
+pub spec fn total_price(machine: Machine, entries: [Entry]) -> Int {
+  entries.sum(entry => price(machine, entry.request) * entry.times)
+}
 
-    for edit candidate in by_root.get_or_insert_by(
-      entry.root,
-      () => candidates(job.machine, entry.root),
-    ) {
-      start = Remainders.matching(remainder => candidate.alignment.has(remainder))
-      candidate.add_gain(Gain {
-        line: entry.line,
-        saving: i128(cost - search.cost_from(start)) * entry.times,
-      })
-    }
+// What a request's plans would save if its record were declared to start with this alignment.
+pub spec fn saving_for(machine: Machine, entry: Entry, alignment: Alignment) -> Int {
+  moved = entry.request.starting_at(alignment.remainders())
+  (price(machine, entry.request) - price(machine, moved)) * entry.times
+}
+
+pub spec fn Suggestion.is_true_of(self, machine: Machine, entries: [Entry]) -> Bool {
+  @saving == entries.sum(entry => if entry.root == @root {
+    saving_for(machine, entry, @alignment)
+  } else {
+    0
+  })
+}
+
+pub fn advise(job: Job) -> Advice {
+  // `planner.plan` claims that each plan costs its request's price.
+  claim result.total == total_price(job.machine, job.entries)
+  claim every suggestion in result.suggestions {
+    suggestion.saving > 0 and suggestion.is_true_of(job.machine, job.entries)
   }
 
-  for _, priced in by_root { advice.suggestions.append(worth_suggesting(priced)) }
+  var advice = Advice { total: 0, bytewise_total: 0, suggestions: [] }
+  var by_root = Map<Text, List<Suggestion>>()
+  for at, entry in job.entries {
+    invariant advice.total == total_price(job.machine, job.entries[..at])
+      and advice.suggestions.is_empty()
+    invariant every done in job.entries[..at] { by_root.has(done.root) }
+    invariant every root, priced in by_root {
+      are_true_of(priced, root, job.machine, job.entries[..at])
+    }
+
+    edit priced = by_root.get_or_insert_by(entry.root, () => candidates(job.machine, entry.root))
+    cost = add_gains(edit priced, job.machine, entry, proof_only(job.entries[..at]))
+    advice.total += i128(cost) * entry.times
+    advice.bytewise_total += i128(planner.bytewise_cost(job.machine, entry.request)) * entry.times
+    prove job.entries[..at + 1] == job.entries[..at] + [entry]
+  }
+
+  prove job.entries[..job.entries.size] == job.entries
+  for _, priced in by_root {
+    invariant every suggestion in advice.suggestions {
+      suggestion.saving > 0 and suggestion.is_true_of(job.machine, job.entries)
+    }
+
+    advice.suggestions.append(worth_suggesting(priced))
+  }
+
   advice.suggestions.sort_with((one, other) => one.saving > other.saving)
   advice
+}
+
+spec fn are_true_of(priced: [Suggestion], root: Text, machine: Machine, entries: [Entry]) -> Bool {
+  every candidate in priced {
+    candidate.root == root and candidate.is_true_of(machine, entries)
+  }
+}
+
+// Adds what each candidate would save on one more request, and returns what that costs now.
+fn add_gains(
+  edit priced: List<Suggestion>,
+  machine: Machine,
+  entry: Entry,
+  earlier: ProofOnly<List<Entry>>,
+) -> Int {
+  proved require are_true_of(priced, entry.root, machine, earlier)
+  claim are_true_of(priced, entry.root, machine, earlier + [entry])
+  claim result == price(machine, entry.request)
+
+  var search = BranchSearch(machine, entry.request)
+  cost = search.tree_from(entry.request.pointer.start).cost
+  for at, edit candidate in priced {
+    invariant search.machine == machine
+      and identical(search.request, entry.request.starting_at(remainders.anywhere))
+    invariant are_true_of(priced[..at], entry.root, machine, earlier + [entry])
+    invariant are_true_of(priced[at..], entry.root, machine, earlier)
+
+    moved_cost = search.tree_from(candidate.alignment.remainders()).cost
+    saving = i128(cost - moved_cost) * entry.times
+    prove saving == saving_for(machine, entry, candidate.alignment)
+    candidate.add_gain(Gain { line: entry.line, saving })
+  }
+
+  cost
 }
 
 // Every alignment that the machine can tell apart, from the easiest to provide to the hardest:
 // plain multiples first, and then addresses that are some way past a multiple.
 fn candidates(machine: Machine, root: Str) -> List<Suggestion> {
+  claim every candidate in result { candidate.root == root and candidate.saving == 0 }
+
   var all = List<Suggestion>()
   for modulus in widths.filter(width => 1 < width <= machine.widest_access()) {
     for remainder in 0..modulus {
@@ -63,6 +130,8 @@ fn Suggestion.add_gain(edit self, gain: Gain) {
 
 // Keeps the candidates that save more than every easier one.
 fn worth_suggesting(priced: [Suggestion]) -> List<Suggestion> {
+  claim every each in result { each.saving > 0 and priced.has(each) }
+
   var kept = List<Suggestion>(), to_beat = i128(0)
   for candidate in priced {
     if candidate.saving <= to_beat { continue }

@@ -80,7 +80,13 @@ pub fn Sequence.combine(edit self, so_far: Register?, part: Register) -> Registe
   if so_far is some(others) { @emit(:merge(others, part)) } else { part }
 }
 
+pub spec fn Sequence.price(self, machine: Machine) -> Int {
+  @instructions.sum(instruction => machine.cost_of(instruction) else 0)
+}
+
 pub fn Sequence.cost(self, machine: Machine) -> Int {
+  claim result == @price(machine)
+
   var total = 0
   for instruction in @instructions {
     total += machine.cost_of(instruction) else panic("only the machine's instructions are planned")

@@ -1,12 +1,10 @@
 // Makes a request's plan. The searches only propose, and no plan leaves here without being checked.
+import ./branch_search { BranchSearch, price, sequence_for }
 import ./branching { Tests }
-import ./loads
 import ./machine { Machine, Sequence }
-import ./pointer { Pointer }
-import ./remainders { Alignment, Remainders, any_address }
+import ./remainders { Alignment, Remainders }
 import ./request { Field, Request }
 import ./safety { is_aligned_as, is_harmless, is_permitted }
-import ./stores
 import ./symbolic
 
 // A sequence that runs when the pointer is aligned as `when`. `branches` is how many tests of the
@@ -15,7 +13,13 @@ pub data Case { when: Alignment, branches: Int, sequence: Sequence }
 
 pub data Plan { cases: List<Case> }
 
+pub spec fn Case.price(self, machine: Machine) -> Int {
+  @branches * (machine.branch else 0) + @sequence.price(machine)
+}
+
 pub fn Case.cost(self, machine: Machine) -> Int {
+  claim result == @price(machine)
+
   choosing = if @branches == 0 {
     0
   } else {
@@ -25,8 +29,15 @@ pub fn Case.cost(self, machine: Machine) -> Int {
   choosing + @sequence.cost(machine)
 }
 
+pub spec fn Plan.has_worst_case(self, machine: Machine, cost: Int) -> Bool {
+  (every case in @cases { case.price(machine) <= cost })
+    and any case in @cases { case.price(machine) == cost }
+}
+
 // A plan costs as much as its worst case.
 pub fn Plan.cost(self, machine: Machine) -> Int {
+  claim @has_worst_case(machine, result)
+
   @cases.map(case => case.cost(machine)).max() else panic("a plan has a case")
 }
 
@@ -55,11 +66,14 @@ pub fn plan(machine: Machine, request: Request) -> Plan {
       and case.cost(machine) <= bytewise_cost(machine, request)
   }
 
+  // The advice is worked out from prices.
+  claim if result.cost(machine) returns cost { cost == price(machine, request) }
+
   // Tests of one bit at a time can tell the cases apart, in just the branches that they pay for.
   claim any tests: Tests { tests.selects(result.cases) }
 
   remainders = request.pointer.remainders()
-  cases = propose(machine, request, remainders)
+  Plan { cases } = propose(machine, request)
   if not have_every_remainder(cases, remainders) { panic("a plan lacks a case") }
   if not branching.are_counted_right(cases) { panic("a plan miscounts its branches") }
   if not cases.all(case => safety.is_safe(request, case.when, case.sequence.instructions)) {
@@ -93,63 +107,22 @@ fn have_every_remainder(cases: [Case], remainders: Remainders) -> Bool {
   true
 }
 
-fn propose(machine: Machine, request: Request, remainders: Remainders) -> List<Case> {
+fn propose(machine: Machine, request: Request) -> Plan {
+  claim result.has_worst_case(machine, price(machine, request))
+
   var search = BranchSearch(machine, request)
-  search.cheapest(remainders, any_address, branches: 0).leaves.map(leaf => {
-    sequence = straight_line(machine, request, leaf.known)
-    Case { when: leaf.when, branches: leaf.branches, sequence }
-  })
-}
+  tree = search.tree_from(request.pointer.start)
+  var cases = List<Case>()
+  for at, leaf in tree.leaves {
+    invariant cases.size == at and every done in 0..at {
+      cases[done].price(machine) == tree.leaves[done].price(machine, search.request)
+    }
 
-// Decides which bits of the pointer are worth testing. It keeps the cost of the straight-line
-// sequence for each alignment, since there are only 15 of those.
-pub type BranchSearch { machine: Machine, request: read Request, costs: Map<Alignment, Int> }
-
-// `known` may be stronger than `when`, since some remainders may be impossible.
-data Leaf { when: Alignment, known: Alignment, branches: Int }
-
-data Tree { leaves: List<Leaf>, cost: Int }
-
-pub fn BranchSearch.new(machine: Machine, request: Request) -> BranchSearch {
-  BranchSearch { machine, request, costs: Map() }
-}
-
-// What the request's plan would cost if its record started at these remainders.
-pub fn BranchSearch.cost_from(edit self, start: Remainders) -> Int {
-  moved = Pointer { ..@request.pointer, start }
-  @cheapest(moved.remainders(), any_address, branches: 0).cost
-}
-
-// The best tree for those of the remainders that are aligned as `when`. Only the lowest unknown
-// bit is worth a test, as higher ones don't help to align anything until it's known.
-fn BranchSearch.cheapest(
-  edit self,
-  remainders: Remainders,
-  when: Alignment,
-  branches: Int,
-) -> Tree {
-  known = Remainders.matching(each => remainders.has(each) and when.has(each)).alignment()
-  cost =
-    @costs.get_or_insert_by(known, () => straight_line(@machine, @request, known).cost(@machine))
-  unbranched = Tree { leaves: [Leaf { when, known, branches }], cost }
-  branch_cost = @machine.branch else return unbranched
-  (clear, set) = known.halves() else return unbranched
-
-  if_clear = @cheapest(remainders, clear, branches + 1)
-  if_set = @cheapest(remainders, set, branches + 1)
-  branched = Tree {
-    leaves: if_clear.leaves + if_set.leaves,
-    cost: branch_cost + max(if_clear.cost, if_set.cost),
+    sequence = sequence_for(machine, search.request, leaf.known)
+    cases.push(Case { when: leaf.when, branches: leaf.branches, sequence })
   }
 
-  if branched.cost < unbranched.cost { branched } else { unbranched }
-}
-
-fn straight_line(machine: Machine, request: Request, alignment: Alignment) -> Sequence {
-  match request.direction {
-    :load => loads.cheapest(machine, request, alignment)
-    :store => stores.cheapest(machine, request, alignment)
-  }
+  Plan { cases }
 }
 
 // The cost of working one byte at a time.

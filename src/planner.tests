@@ -1,3 +1,4 @@
+import ./remainders { any_address }
 import ./request { Direction }
 import ./samples { AnyMachine, AnyRequest, field_at, request_for, typical_machine }
 
@@ -28,7 +29,7 @@ test "the bytewise cost is that of a real sequence of byte accesses" (
 ) {
   machine = any_machine.machine()
   request = any_request.request(direction)
-  expect straight_line(machine, request, any_address).cost(machine)
+  expect sequence_for(machine, request, any_address).cost(machine)
     == bytewise_cost(machine, request)
 }
 

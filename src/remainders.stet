@@ -26,6 +26,8 @@ pub fn Alignment.halves(self) -> (Alignment, Alignment)? {
 
 pub type Remainders { possible: [Bool; 8] }
 
+pub const anywhere = Remainders { possible: [true; 8] }
+
 pub fn Remainders.matching(accepts: fn(Remainder) -> Bool) -> Remainders {
   var possible = [false; 8]
   for remainder in 0..8 { possible[remainder] = accepts(remainder) }
@@ -44,6 +46,9 @@ pub fn Remainders.modulo(modulus: Size, listed: [Size]) -> Remainders {
 
   Remainders { possible }.stepped(modulus, 8)
 }
+
+// What a job's `start` gives for this alignment.
+pub fn Alignment.remainders(self) -> Remainders { Remainders.modulo(@modulus, [@remainder]) }
 
 pub fn Remainders.has(self, remainder: Remainder) -> Bool { @possible[remainder] }
 

@@ -25,6 +25,11 @@ pub data Request {
   cleared: Set<Int> = Set(),
 } where every at in 1..fields.size { fields[at - 1].end() <= fields[at].offset }
 
+// The same request, of a record that starts at other remainders.
+pub fn Request.starting_at(self, start: Remainders) -> Request {
+  Request { ..self, pointer: Pointer { ..@pointer, start } }
+}
+
 pub fn Request.has_cleared(self, access: Access) -> Bool {
   claim result
     == every offset in access.offset..access.offset + access.width { @cleared.has(offset) }
