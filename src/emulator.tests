@@ -17,7 +17,7 @@ pub data Emulator {
 }
 
 // The number in a word such as "12," or "[p+4]".
-fn number_in(word: Str) -> Int {
+pub fn number_in(word: Str) -> Int {
   word.bytes.filter(byte => byte.is_digit()).to_int() else panic("there's no number")
 }
 

@@ -127,17 +127,24 @@ fn RandomJob.subscript_fields(edit self, nesting: Nesting, first: Int, last: Int
   }
 }
 
-// `known` says where the record starts, as in "align 4".
+// A job with one request. `known` says where the record starts, as in "align 4".
 pub fn RandomJob.text(self, known: Str) -> Text {
+  [@declarations(), @start("root", known), @request("root", @is_store, @fields)].join("\n")
+}
+
+pub fn RandomJob.declarations(self) -> Text {
   endian = if @is_big_endian { "big" } else { "little" }
   prices = @prices.map((name, price) => "{name}: {price}").join(", ")
-  verb = if @is_store { "store" } else { "load" }
-  """
-    machine \{ registers: {@bits}, endian: {endian}, {prices} }
-    {@records.join("\n")}
-    start root: R{@nestings.size} {known}
-    {verb} {@fields.map(field => "root.{field.path}").join(", ")}
-    """
+  "machine \{ registers: {@bits}, endian: {endian}, {prices} }\n{@records.join("\n")}"
+}
+
+pub fn RandomJob.start(self, root: Str, known: Str) -> Text {
+  "start {root}: R{@nestings.size} {known}"
+}
+
+pub fn RandomJob.request(self, root: Str, is_store: Bool, fields: [ModelField]) -> Text {
+  verb = if is_store { "store" } else { "load" }
+  "{verb} {fields.map(field => "{root}.{field.path}").join(", ")}"
 }
 
 // Where a field is in the outermost record, or none if a subscript is out of bounds.
