@@ -16,6 +16,8 @@ pub data Emulator {
   spent: Int = 0,
 }
 
+data PrintedCase { cost: Int, branches: Int, is_running: Bool }
+
 // The number in a word such as "12," or "[p+4]".
 pub fn number_in(word: Str) -> Int {
   word.bytes.filter(byte => byte.is_digit()).to_int() else panic("there's no number")
@@ -23,7 +25,7 @@ pub fn number_in(word: Str) -> Int {
 
 // Returns the cost that the plan states, and the one that it states for a byte at a time.
 pub fn Emulator.run(edit self, plan: Str) -> (Int, Int) {
-  var stated = (0, 0), is_running = true
+  var stated = (0, 0), is_running = true, cases = List<PrintedCase>()
   for line in plan.lines() {
     words = line.words().list()
     match words[..] {
@@ -34,14 +36,24 @@ pub fn Emulator.run(edit self, plan: Str) -> (Int, Int) {
         @move_pointer(@pointer + number_in(term) * @indexes[index], words)
       }
       ["cost", cost, ..] => stated = (number_in(cost), number_in(words[words.size - 1]))
-      ["when", "p", "is", remainder, "mod", modulus, "cost", _, "with", branches, _] => {
+      ["when", "p", "is", remainder, "mod", modulus, "cost", cost, "with", branches, _] => {
         is_running = @pointer % number_in(modulus) == number_in(remainder)
         if is_running { @spent += number_in(branches) * @prices["branch"] }
+        cases.push(PrintedCase { cost: number_in(cost), branches: number_in(branches), is_running })
       }
       else => if is_running { @execute(words) }
     }
   }
 
+  if cases.is_empty() {
+    cases.push(PrintedCase { cost: stated.0, branches: 0, is_running: true })
+  }
+
+  expect cases.filter(case => case.is_running).map(case => case.cost) == [@spent]
+  expect cases.map(case => case.cost).max() == stated.0
+
+  // Each branch halves a case's share of the ways through three branches, and none is left over.
+  expect cases.sum(case => 8 >> case.branches) == 8
   stated
 }
 

@@ -60,6 +60,8 @@ fn Scope.parse_record(edit self, edit input: Scanner) {
 
   var record = Record()
   parse_block(edit input, (edit block) => @parse_member(edit block, edit record))
+
+  // allow(slow-guard): it looks at each member once.
   @types[name] = @layouts.add_record(record) catch e { fail input.error_at(at, e.message) }
 }
 

@@ -63,12 +63,23 @@ test "mistakes in requests" {
   expect complaint("load sheet.cells[0*i]") == "18: an index can't be multiplied by 0"
   expect complaint("load sheet.cells[72057594037927936*i]")
     == "18: this index's step is too large for any address space"
+  expect complaint("start g: u8[1][1] load g[72057594037927936*i][i]")
+    == "24: an index's step in g[72057594037927936*i][i] is too large for any address space"
+  expect complaint("start a: u8 load a, a") == "18: a is listed twice"
   expect complaint("load sheet.\{}") == "6: these braces name no field"
   expect complaint("load sheet.\{cells[0][0].\{tag}}") == "25: braces don't nest"
   expect complaint("store sheet.cells[0][0].lock")
     == "7: sheet.cells[0][0].lock is another thread's, so it can't be stored"
   expect complaint("start a: u8 start b: u8 load a, b")
     == "30: b isn't at a fixed distance from a, so it needs its own request"
+}
+
+test "all of a foreign record or array is foreign" {
+  nested = "record Pair \{ own: u8, theirs: foreign Cell[2][2], last: u8 } start pair: Pair"
+  expect complaint("{nested} store pair.theirs[1][i].tag").ends_with("so it can't be stored")
+
+  cleared = with_line("{nested} store pair.\{own, last}").entries[0].request.cleared
+  expect cleared.keys().filter(offset => 0 <= offset < 22).sorted() == [0, 21]
 }
 
 // Few plans would want to touch any one of these bytes, so running plans seldom shows a missed one.

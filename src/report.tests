@@ -8,24 +8,42 @@ test "printed plans keep every rule, at every permitted start and every index" (
   for _ in 0..10 { check_random_job(edit rng) }
 }
 
+test "the cost of one byte at a time is what a machine with only bytes spends" (seed: u64) {
+  var rng = random.new(seed)
+  var model = RandomJob(edit rng)
+  stated = first_run(edit rng, model).1
+  model.prices.retain((name, _) => name is "load8" | "store8" | "shift" | "and" | "or")
+  expect first_run(edit rng, model) == (stated, stated)
+}
+
+fn printed_plan(model: RandomJob, known: Str) -> Text {
+  parsed = job.parse(model.text(known))
+  entry = parsed.entries[0]
+  plan_text(parsed.machine, entry, planner.plan(parsed.machine, entry.request))
+}
+
+fn first_run(edit rng: Rng, model: RandomJob) -> (Int, Int) {
+  contents = rng.bytes(model.is_foreign.size)
+  check_run(edit rng, model, printed_plan(model, ""), contents, 1000, model.index_choices()[0])
+}
+
 fn check_random_job(edit rng: Rng) {
   model = RandomJob(edit rng)
   modulus = [1, 2, 4, 6, 8, 8, 12, 16][rng.below(8)]
   one = rng.below(modulus)
   other = if rng.chance(0.5) { one } else { rng.below(modulus) }
 
-  parsed = job.parse(model.text("at {one}, {other} mod {modulus}"))
-  entry = parsed.entries[0]
-  printed = plan_text(parsed.machine, entry, planner.plan(parsed.machine, entry.request))
+  printed = printed_plan(model, "at {one}, {other} mod {modulus}")
   contents = rng.bytes(model.is_foreign.size)
   for start in 1000..1024 {
     if start % modulus != one and start % modulus != other { continue }
     for indexes in model.index_choices() {
-      check_run(edit rng, model, printed, contents, start, indexes)
+      _ = check_run(edit rng, model, printed, contents, start, indexes)
     }
   }
 }
 
+// Returns the cost that the plan states, and the one that it states for a byte at a time.
 fn check_run(
   edit rng: Rng,
   model: RandomJob,
@@ -33,7 +51,7 @@ fn check_run(
   contents: [u8],
   start: Int,
   indexes: Map<Text, Int>,
-) {
+) -> (Int, Int) {
   var expected_record = copy contents, values = Map<Text, u64>()
   for field in model.fields {
     offset = model.locate(field, indexes) else panic("the indexes are in bounds")
@@ -58,6 +76,7 @@ fn check_run(
   expect processor.record == expected_record
   expect processor.values == values
   expect processor.spent <= cost <= bytewise_cost
+  (cost, bytewise_cost)
 }
 
 fn plain_load(model: RandomJob, field: ModelField, bytes: [u8]) -> u64 {
