@@ -175,7 +175,7 @@ pub spec fn is_in_a_field(fields: [Field], offset: Int) -> Bool {
   any field in fields { field.offset <= offset < field.offset + field.size }
 }
 
-// Known answers, since no test can run these definitions.
+// Known answers, which a slip in the definitions above would change.
 pub proof fn examples() {
   claim number_at([9, 0x12, 0x34], 1, 2, :big) == 0x1234
   claim number_at([9, 0x12, 0x34], 1, 2, :little) == 0x3412

@@ -18,6 +18,14 @@ const unreadable_input: u8 = 2
 const lost_output: u8 = 3
 
 fn print_report(job: Job, print: fn([u8]) fails io.Error) {
+  // A plan is printed just as the planner returned it, beside the request that it's for.
+  claim before report.plan_text(_, shown, plan) {
+    last planner.plan(machine, request) returned made
+      and identical(made, plan)
+      and machine == job.machine
+      and identical(request, shown.request)
+  }
+
   for entry in job.entries {
     print(report.plan_text(job.machine, entry, planner.plan(job.machine, entry.request)))
   }
