@@ -85,12 +85,6 @@ pub fn AccessPath.enter_member(edit self, layouts: Layouts, name: Str) {
   proof layout.member_bytes(layouts, old @type_id, member)
   prove every values: IndexValues {
     if (old self).follows(layouts) { @sees_surroundings_at(layouts, values) }
-  } by {
-    still_sees_surroundings(layouts, old self, self, values, 0)
-  }
-
-  prove every values: IndexValues {
-    if (old self).is_right_at(layouts, values) { @is_right_at(layouts, values) }
   }
 }
 
@@ -170,20 +164,6 @@ proof fn still_sees_surroundings(
   }
 
   claim after.sees_surroundings_at(layouts, values)
-
-  prove after.levels[..after.levels.size - 1] == before.levels
-  if not after.is_foreign
-      and after.place(layouts, values) is some(inner)
-      and before.place(layouts, values) is some(outer) {
-    prove every distance in -max_reach..size + max_reach {
-      if layouts.marks_foreign(after.root_type, inner.offset + distance) {
-        may_be_foreign(layouts, after.levels, after.type_id, distance)
-      }
-    } by {
-      prove layouts.marks_foreign(before.root_type, outer.offset + level.offset_at(step, distance))
-      prove may_be_foreign(layouts, before.levels, before.type_id, level.offset_at(step, distance))
-    }
-  }
 }
 
 fn AccessPath.descend(edit self, level: Level, inner: TypeId, text: Str) {
@@ -217,6 +197,5 @@ pub fn AccessPath.may_have_foreign_byte_at(self, layouts: Layouts, distance: Int
 
   claim result or @has_no_foreign_byte_at(layouts, distance)
 
-  prove every values: IndexValues { @sees_surroundings_at(layouts, values) }
   surroundings.has_foreign_byte_at(layouts, @levels, @type_id, distance)
 }

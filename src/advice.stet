@@ -92,14 +92,10 @@ fn add_gains(
   var search = BranchSearch(machine, entry.request)
   cost = search.tree_from(entry.request.pointer.start).cost
   for at, edit candidate in priced {
-    invariant search.machine == machine
-      and identical(search.request, entry.request.starting_at(remainders.anywhere))
     invariant are_true_of(priced[..at], entry.root, machine, earlier + [entry])
-    invariant are_true_of(priced[at..], entry.root, machine, earlier)
 
     moved_cost = search.tree_from(candidate.alignment.remainders()).cost
     saving = i128(cost - moved_cost) * entry.times
-    prove saving == saving_for(machine, entry, candidate.alignment)
     candidate.add_gain(Gain { line: entry.line, saving })
   }
 

@@ -100,10 +100,6 @@ fn BranchSearch.cheapest(
     cost: branches * (@machine.branch else 0) + cost,
   }
 
-  proof {
-    unfold price_when(@machine, @request, remainders, when, branches)
-  }
-
   if @machine.branch is none or branches >= 3 { return unbranched }
   (clear, set) = known.halves() else return unbranched
 

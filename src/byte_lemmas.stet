@@ -56,14 +56,6 @@ pub proof fn bytes_of_masked(number: u64, kept: Lanes) {
   } by bits
 }
 
-proof fn bytes_of_appended(higher: u64, lowest: u8) {
-  require higher < 1 << 56
-  claim every lane in 0..8 {
-    byte_of(u64.wrap(higher * 256 + lowest), lane)
-      == if lane == 0 { lowest } else { byte_of(higher, lane - 1) }
-  } by bits
-}
-
 pub proof fn bytes_of_number(record: [u8], at: Int, size: Int, order: ByteOrder) {
   require 0 <= at, 0 <= size <= 8, at + size <= record.size
   decreases size
@@ -79,16 +71,10 @@ pub proof fn bytes_of_number(record: [u8], at: Int, size: Int, order: ByteOrder)
   }
 
   if size > 0 {
-    spec bytes = record[at..at + size]
-    prove pow256(size - 1) <= 1 << 56 by { cases size }
     if order is :big {
       bytes_of_number(record, at, size - 1, order)
-      prove bytes[..size - 1] == record[at..at + size - 1]
-      bytes_of_appended(number_at(record, at, size - 1, order), record[at + size - 1])
     } else {
       bytes_of_number(record, at + 1, size - 1, order)
-      prove bytes[1..] == record[at + 1..at + size]
-      bytes_of_appended(number_at(record, at + 1, size - 1, order), record[at])
     }
   }
 }

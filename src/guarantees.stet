@@ -178,7 +178,6 @@ proof fn harmless_is_safe(at: Situation, request: Request, instruction: machine.
   claim at.is_safe(request.direction, p, instruction)
 
   if instruction is :load(access) | :store(access, _) {
-    prove at.is_aligned_and_inside(p + access.offset, access.width) by { cases access.width }
     if request.direction is :store or instruction is :store(_, _) {
       prove every byte in p + access.offset..p + access.offset + access.width {
         not at.is_foreign(byte)

@@ -78,7 +78,6 @@ fn indexes_from(strides: Map<Text, Size>, counts: Map<Text, Size>) -> List<Index
     indexes.push(Index { name, stride, count: counts[name] })
   }
 
-  prove indexes.size == strides.size
   prove every name, count in counts {
     any index in indexes { index.name == name and index.count == count }
   }
@@ -139,9 +138,7 @@ fn strides_of(path: AccessPath) -> Map<Text, Size> {
   }
 
   var strides = Map<Text, Size>()
-  for at, used in path.index_uses {
-    invariant has_strides(path.index_uses[..at], strides)
-
+  for used in path.index_uses {
     earlier = strides.get(used.index) else 0
     stride = Size.of(earlier + used.stride) else fail RequestError.stride_too_large(path.text)
     spec before = strides
@@ -153,7 +150,6 @@ fn strides_of(path: AccessPath) -> Map<Text, Size> {
       spec value = value_of(values, used.index)
       prove total_stride(strides, values)
         == total_stride(before, values) + value * stride - value * earlier
-      prove value * stride == value * earlier + value * used.stride
     }
   }
 

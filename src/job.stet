@@ -201,8 +201,6 @@ fn Scope.parse_steps(self, edit input: Scanner, edit path: AccessPath) -> Stop {
   claim if succeeds and @has(old path) { @has(path) }
 
   loop {
-    invariant if @has(old path) { @has(path) }
-
     if input.eat_token("[") {
       at = next_offset(edit input)
       subscript = parse_subscript(edit input)

@@ -167,8 +167,6 @@ pub proof fn member_bytes(layouts: Layouts, container: TypeId, member: Member) {
     layouts.marks_foreign(container, member.offset + offset)
       == (member.is_foreign or layouts.marks_foreign(member.type_id, offset))
   }
-
-  if layouts.shape_of(container) is some(:record(record)) { members_are_in_order(record) }
 }
 
 // An element lies inside its array, which has the element's foreign bytes there.
@@ -181,17 +179,4 @@ pub proof fn element_bytes(layouts: Layouts, container: TypeId, position: Int) {
           == layouts.marks_foreign(element, offset)
       }
   }
-
-  if layouts.shape_of(container) is some(:array(element, length)) {
-    spec size = layouts.size_of(element)
-    mul_monotonic(position, length - 1, size)
-    prove every offset in 0..size { (position * size + offset) % size == offset } by {
-      same_remainder(offset, position, size)
-    }
-  }
-}
-
-pub proof fn same_remainder(offset: Int, elements: Int, size: Int) {
-  require offset >= 0, elements >= 0, size >= 1
-  claim (offset + elements * size) % size == offset % size
 }

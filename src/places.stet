@@ -61,19 +61,5 @@ pub proof fn place_is_inside(layouts: Layouts, root: TypeId, steps: [Step], valu
   if steps.last() is some(last)
       and locate(layouts, root, steps[..steps.size - 1], values) is some(outer) {
     place_is_inside(layouts, root, steps[..steps.size - 1], values)
-    spec shape = layouts.shape_of(outer.type_id)
-    if last is :member(name)
-        and shape is some(:record(record))
-        and record.member(name) is some(member) {
-      layout.member_bytes(layouts, outer.type_id, member)
-    }
-
-    if last is :element(subscript) and locate(layouts, root, steps, values) is not none {
-      layout.element_bytes(
-        layouts,
-        outer.type_id,
-        subscript.first + subscript.variable_part(values),
-      )
-    }
   }
 }

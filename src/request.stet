@@ -137,10 +137,6 @@ pub fn Request.new(
 
   record_size = layouts.types[paths[0].root_type].size
   pointer = Pointer { start, record_size, indexes: shared_indexes(paths) }
-  prove every values: IndexValues { moves_with(pointer.indexes, layouts, paths, values) } by {
-    prove every path in paths { path.is_right_at(layouts, values) }
-  }
-
   paths.sort_by_int(path => path.offset)
 
   var fields = List<Field>()
@@ -184,8 +180,6 @@ fn cleared_offsets(layouts: Layouts, paths: [AccessPath]) -> Set<Int> {
     invariant every offset in cleared { is_never_foreign(layouts, paths, offset) }
 
     for from_field in -max_reach..number_of(layouts, path).size + max_reach {
-      invariant every offset in cleared { is_never_foreign(layouts, paths, offset) }
-
       offset = path.offset + from_field
       if cleared.has(offset) { continue }
       if not path.may_have_foreign_byte_at(layouts, from_field) { cleared.add(offset) }

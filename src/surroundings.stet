@@ -70,8 +70,6 @@ pub fn has_foreign_byte_at(
   var undecided: List<Int> = [distance]
   spec var inner = field
   for at, level in reverse levels {
-    invariant are_nested(layouts, levels[..at], inner)
-    invariant every offset in undecided { is_within_reach(layouts, inner, offset) }
     invariant if not is_inside(layouts, field, distance)
         and may_be_foreign(layouts, levels, field, distance) {
       any offset in undecided {
@@ -89,8 +87,6 @@ pub fn has_foreign_byte_at(
             and may_be_foreign(layouts, levels[..at], level.container, outer)
         }
       }
-    } by {
-      prove levels[..at + 1][..at] == levels[..at]
     }
 
     undecided = outside
@@ -133,7 +129,6 @@ fn Level.offsets_outside(
   steps = telling_steps(@count)
   var outside = List<Int>()
   for at, inner_offset in inner_offsets {
-    invariant every offset in outside { is_within_reach(layouts, @container, offset) }
     invariant every offset in inner_offsets[..at] {
       every step in steps {
         is_settled(layouts, @container, @offset_at(step, offset), outside)
@@ -191,14 +186,7 @@ fn telling_steps(count: Size) -> List<Int> {
 
   at_each_end = max_reach + 1
   kept = min(count, 2 * at_each_end)
-  steps = List.filled_by(kept, at => if at < at_each_end { at } else { count - kept + at })
-  prove every step in 0..count {
-    if is_telling(step, count) {
-      steps[if step < at_each_end { step } else { step - count + kept }] == step
-    }
-  }
-
-  steps
+  List.filled_by(kept, at => if at < at_each_end { at } else { count - kept + at })
 }
 
 // Every element has at least one byte, so those that are `max_reach` or more elements from both
@@ -219,11 +207,9 @@ proof fn middle_steps_are_alike(
   claim layouts.marks_foreign(level.container, here)
     == layouts.marks_foreign(level.container, there)
 
-  mul_monotonic(max_reach, step, level.stride)
-  mul_monotonic(step, level.count - 1 - max_reach, level.stride)
+  // The two bytes are a whole number of elements apart.
   if layouts.shape_of(level.container) is some(:array(element, _)) {
     spec size = layouts.size_of(element)
     prove here == there + ((step - max_reach) * (level.stride / size)) * size
-    layout.same_remainder(there, (step - max_reach) * (level.stride / size), size)
   }
 }

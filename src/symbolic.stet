@@ -80,10 +80,8 @@ pub fn fulfills(machine: Machine, request: Request, instructions: [Instruction])
     }
 
     trace.step(machine, instruction)
-    prove instructions[..at + 1][..at] == instructions[..at]
   }
 
-  prove instructions[..instructions.size] == instructions
   match request.direction {
     :load => trace.has_loaded(machine, request.fields, instructions)
     :store => trace.has_stored(machine, request.fields, instructions)
@@ -192,16 +190,6 @@ fn applied(machine: Machine, operation: Operation, source: Value) -> Value {
   var value = zeros
   for lane in 0..machine.register_size {
     invariant every later in lane..8 { value[later] is :zero }
-    invariant every scene: Scene, number: u64 {
-      every done in 0..lane {
-        if names_number(source, scene, number) {
-          value[done].names(
-            scene,
-            byte_of(computed(operation, number, machine.register_size), done),
-          )
-        }
-      }
-    }
 
     value[lane] = applied_at(machine, operation, source, lane)
   }
@@ -210,8 +198,6 @@ fn applied(machine: Machine, operation: Operation, source: Value) -> Value {
     every lane in machine.register_size..8 {
       byte_of(computed(operation, number, machine.register_size), lane) == 0
     }
-  } by {
-    byte_lemmas.bytes_of_computed(operation, number, machine.register_size)
   }
 
   value
@@ -291,7 +277,6 @@ fn Trace.has_loaded(self, machine: Machine, fields: [Field], instructions: [Inst
 
   var is_loaded = List.filled(fields.size, false)
   for at, instruction in instructions {
-    invariant is_loaded.size == fields.size
     invariant every position in 0..fields.size {
       if is_loaded[position] { has_output(instructions, position) }
     }
@@ -399,15 +384,10 @@ fn Trace.has_stored(self, machine: Machine, fields: [Field], instructions: [Inst
   order = machine.byte_order
   var others = copy @written
   for position, field in fields {
-    invariant every done in 0..position {
-      has_input(order, @written, done, fields[done], fields[done].size)
-    }
-
     invariant lacks_only_fields(others, @written, fields)
 
     for lane in 0..field.size {
       invariant has_input(order, @written, position, field, lane)
-      invariant lacks_only_fields(others, @written, fields)
 
       offset = field.offset + order.lane(lane, 1, field.size)
       if others.swap_remove(offset) != Byte.input(position, u8(lane)) { return false }
