@@ -13,9 +13,11 @@
 2. No access reaches outside my record.
 3. A load gives me exactly my field's value, and a store puts exactly my value in the field.
 4. A store leaves every other byte as it was.
-5. A store never touches a byte that I marked as another thread's, even to write it back.
+5. A store never touches a byte that I marked as another thread's, even to read it or write it back.
 6. A plan never costs more than working one byte at a time.
 7. If I align a record as advised, I save what the advice said.
+8. A case's cost counts every branch that it takes to get there, and the total is the sum of the plans
+   that I was shown.
 
 ## Other rules
 - A field is a whole number of bytes, in the machine's byte order, and has to fit in a register to be

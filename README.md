@@ -106,20 +106,39 @@ requests of three fields, on a machine that branches, take about 20 seconds.
 
 ## How sure it is
 
-**Proved**
-- Tracking remainders through indexes never misses one, at any permitted start and any indexes.
-- A plan that passes the safety check has a sequence for every permitted start and all indexes. There,
-  each access is aligned and inside the record, and no store covers a byte that was found to be another
-  thread's. Finding those bytes, and working out sizes, strides and offsets from a job, is only tested.
+The searches only propose plans. Each plan is checked before it's printed, and the program stops if a
+check fails. What's proved is that those checks are enough, and not that a search always passes them.
 
-**Checked on every plan,** before it's printed. If one of these failed, the program would stop.
-- It passes that safety check.
-- Run on symbolic bytes, it loads or stores exactly the fields, and leaves every other byte as it was.
-- It costs no more than working one byte at a time.
+**Checked on every plan, by checks that are proved.** These hold at every permitted start, for all
+indexes that keep the paths in bounds, and whatever memory and the values to store hold.
+src/guarantees.stet states the first three in terms of the job's layouts and paths.
+- There's a case to run, and each of its accesses is aligned and inside the record.
+- A plan that stores neither writes nor reads a byte that the layouts mark as `foreign`.
+- A load gives exactly each field's value, and a store puts exactly the value in each field. No other
+  byte ends up changed. src/execution.stet says what that takes the instructions to do.
+- No pointer has two cases, and tests of one bit at a time can reach each case in just the branches
+  that it pays for.
+
+**Proved**
+- Records and arrays are packed. A request's offsets and strides are where its paths lead in them, and
+  its indexes take just the values that keep every path in bounds.
+- Tracking remainders through indexes never misses one.
+- A plan's cost is that of its worst case, and the total is the sum of the plans' costs, each counted
+  as many times as it runs.
+- Each saving in the advice is what that total would fall by, if the same requests were planned with
+  the record at that alignment.
+
+**Checked on every plan**
+- It costs no more than the figure for one byte at a time. That figure's formula is only tested, against
+  what a machine with only byte accesses spends.
 
 **Only tested**
+- Reading a job's text into a machine, layouts, starts and paths, and refusing only jobs with mistakes.
+  The proofs begin with what was read.
+- Writing plans and advice as text, and looking up each instruction's cost. The printed plans for
+  random jobs are run on a separate emulator, at every permitted remainder and every index.
 - That the search always finds a plan that passes, and how cheap it is. Shifts, masks and loads are
   compared with exhaustive searches on small cases.
-- Reading jobs and printing plans. The printed plans for random jobs are run on a separate emulator,
-  at every permitted remainder and every index.
-- The advice, by following it and planning again.
+- Which alignments the advice lists, their order, the line that it names for each, and the total for
+  one byte at a time. Printed advice is pasted into random jobs of several requests, which are then
+  planned again.
