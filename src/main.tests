@@ -31,6 +31,15 @@ test "a mistake anywhere in a job is located, and no plan is printed" with scena
   })
 }
 
+test "a comment doesn't hide the lines that follow its carriage return" with scenarios {
+  with_tool(() => {
+    machine = "machine \{ registers: 8 endian: big load8: 1 store8: 5 shift: 1 and: 1 or: 1 }"
+    printed = run_command("", input: "{machine}\rstart x: u8\rload x # first\rstore x\r").stdout
+    expect printed.lines().filter(line => line.starts_with("line") or line.starts_with("total"))
+      == ["line 3: load 1 field", "line 4: store 1 field", "total cost 6 (one byte at a time: 6)"]
+  })
+}
+
 test "input that can't be read" with scenarios {
   with_tool(() => {
     write_file("binary", [0xff])
