@@ -103,3 +103,31 @@ test "a store knows of each foreign byte within seven of a field, at every index
     }
   }
 }
+
+// The requests that are read, or the mistake that's found and its place.
+type Reading = requests(List<Entry>) | mistake(line: Int, column: Int, message: Text)
+
+fn reading_of(text: Str) -> Reading {
+  parsed = parse(text) catch e { return :mistake(e.line, e.column, e.message) }
+  :requests(parsed.entries)
+}
+
+test "a job reads the same, however its lines end and whatever its comments say" (seed: u64) {
+  var rng = random.new(seed)
+  model = RandomJob(edit rng)
+  request = model.request("root", model.is_store, model.fields)
+  rest = ["", request, "load nothing"][rng.below(3)]
+
+  var plain = "", saved = ""
+  for word in "{model.text("align 4")} {rest}".words() {
+    plain.add("{word} ")
+    saved.add("{word} ")
+    while rng.chance(0.2) {
+      plain.add("\n")
+      saved.add([" ", "#", "# {request}", "# } é #"][rng.below(4)])
+      saved.add(["\n", "\r\n", "\r"][rng.below(3)])
+    }
+  }
+
+  expect reading_of(saved) == reading_of(plain)
+}
