@@ -20,7 +20,8 @@ data Start { type_id: TypeId, remainders: Remainders }
 // What has been declared so far.
 type Scope { layouts: Layouts, types: Map<Text, TypeId>, starts: Map<Text, Start> }
 
-pub fn parse(text: Str) -> Job fails scan.ParseError {
+pub fn parse(saved: Str) -> Job fails scan.ParseError {
+  text = tokens.plain_text(saved)
   var input = tokens.scanner(text), scope = Scope(), entries = List<Entry>()
   lines = scan.LineIndex(text)
   machine = parse_machine(edit input)

@@ -4,6 +4,9 @@ import scan { Scanner }
 const digits = ascii_set("0123456789")
 const word_characters = ascii_set_where(c => c is 'a'..='z' | 'A'..='Z' | '0'..='9' | '_')
 
+// A line may end with LF, CR LF or CR, but the scanner ends comments and counts lines only at LF.
+pub fn plain_text(saved: Str) -> Text { saved.replace("\r\n", "\n").replace("\r", "\n") }
+
 pub fn scanner(text: Str) -> Scanner { scan.new(text, scan.Comments { line: "#" }) }
 
 // Where the next token begins, for an error that's found once it has been read.
