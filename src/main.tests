@@ -40,6 +40,13 @@ test "a comment doesn't hide the lines that follow its carriage return" with sce
   })
 }
 
+test "a job may begin with a byte-order mark" with scenarios {
+  with_tool(() => {
+    write_file("log.job", concat(["\u{feff}", example]))
+    expect run_command("log.job") == CommandResult { stdout: example_report }
+  })
+}
+
 test "input that can't be read" with scenarios {
   with_tool(() => {
     write_file("binary", [0xff])
