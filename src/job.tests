@@ -112,13 +112,13 @@ fn reading_of(text: Str) -> Reading {
   :requests(parsed.entries)
 }
 
-test "a job reads the same, however its lines end and whatever its comments say" (seed: u64) {
+test "a job reads the same, however an editor saved it and whatever its comments say" (seed: u64) {
   var rng = random.new(seed)
   model = RandomJob(edit rng)
   request = model.request("root", model.is_store, model.fields)
   rest = ["", request, "load nothing"][rng.below(3)]
 
-  var plain = "", saved = ""
+  var plain = "", saved: Text = each("", "\u{feff}")
   for word in "{model.text("align 4")} {rest}".words() {
     plain.add("{word} ")
     saved.add("{word} ")
