@@ -34,5 +34,5 @@
 - Advice may move a record to a remainder that it doesn't have now. An alignment is listed only if it
   saves more than every easier one, and a plain `align` counts as easier than an `at`.
 - A cost or a `times` is at most 2^32 - 1, and a record has from 1 to 2^56 bytes.
-- A job is UTF-8, and its lines may end with LF, CR LF or CR.
+- A job is UTF-8, with or without a byte-order mark, and its lines may end with LF, CR LF or CR.
 - A job with a mistake prints no plans.

@@ -4,8 +4,11 @@ import scan { Scanner }
 const digits = ascii_set("0123456789")
 const word_characters = ascii_set_where(c => c is 'a'..='z' | 'A'..='Z' | '0'..='9' | '_')
 
-// A line may end with LF, CR LF or CR, but the scanner ends comments and counts lines only at LF.
-pub fn plain_text(saved: Str) -> Text { saved.replace("\r\n", "\n").replace("\r", "\n") }
+// The text without the byte-order mark or the CRs that an editor may have saved. The scanner ends
+// comments and counts lines only at LF.
+pub fn plain_text(saved: Str) -> Text {
+  saved.trim_prefix("\u{feff}").replace("\r\n", "\n").replace("\r", "\n")
+}
 
 pub fn scanner(text: Str) -> Scanner { scan.new(text, scan.Comments { line: "#" }) }
 
