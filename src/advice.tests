@@ -23,6 +23,11 @@ test "a record may do best some way past a multiple" {
     == ["r at 3 mod 4 saves 6 (6 on line 4)", "r at 1 mod 2 saves 1 (1 on line 4)"]
 }
 
+test "a line's saving counts all of the requests on it" {
+  expect advice_for("start a: u32 align 2\nload a times 2 load a times 2\nload a times 3")[2..]
+    == ["a align 4 saves 35 (20 on line 3)"]
+}
+
 test "there may be nothing to gain" {
   expect advice_for(each("", "start x: u32 align 4 load x"))[1..]
     == ["no other starting alignment would cost less"]
