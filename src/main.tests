@@ -57,7 +57,7 @@ test "input that can't be read" with scenarios {
   })
 }
 
-// A job with several requests, of records that start as `starts` says.
+// A job with several requests, of records that start as `starts` says. Some share a line.
 data MixedJob { model: RandomJob, starts: Map<Text, Text>, requests: List<Text> }
 
 fn MixedJob.new(edit rng: Rng) -> MixedJob {
@@ -70,13 +70,14 @@ fn MixedJob.new(edit rng: Rng) -> MixedJob {
     fields = mixed.model.fields[rng.below(mixed.model.fields.size)..].first_items(3)
     is_store = rng.chance(0.5) and not fields.any(field => field.is_foreign)
     request = mixed.model.request(["a", "b"][rng.below(2)], is_store, fields)
-    mixed.requests.push("{request} times {rng.below(5)}")
+    separator = if rng.chance(0.5) { "\n" } else { " " }
+    mixed.requests.push("{request} times {rng.below(5)}{separator}")
   }
 
   mixed
 }
 
-// What a report says. `costs` has each plan's cost for all of its runs, by its line in the job.
+// What a report says. `costs` has the cost of each job line's plans, for all of their runs.
 data Printed { costs: Map<Int, Int> = Map(), total: Int = 0, advice: List<PrintedAdvice> = [] }
 
 data PrintedAdvice { root: Text, known: Text, saving: Int, line: Int, line_saving: Int }
@@ -84,11 +85,11 @@ data PrintedAdvice { root: Text, known: Text, saving: Int, line: Int, line_savin
 // Reads the job's report, whose totals have to be the sums of the plans that it prints.
 fn MixedJob.printed(self) -> Printed {
   starts = @starts.map((root, known) => @model.start(root, known))
-  text = "{@model.declarations()}\n{starts.join("\n")}\n{@requests.join("\n")}"
+  text = "{@model.declarations()}\n{starts.join("\n")}\n{@requests.join("")}"
   var output = List<u8>()
   print_report(job.parse(text), bytes => output.extend(bytes))
 
-  var printed = Printed {}, line = 0, times = 1, bytewise_total = 0
+  var printed = Printed {}, line = 0, times = 1, plan_count = 0, bytewise_total = 0
   for row in output.utf8_lossy().lines() {
     words = row.words().list()
     match words[..] {
@@ -97,7 +98,8 @@ fn MixedJob.printed(self) -> Printed {
         times = if words.size > 5 { number_in(words[5]) } else { 1 }
       }
       ["cost", cost, ..] => {
-        printed.costs[line] = number_in(cost) * times
+        plan_count += 1
+        printed.costs.get_or_insert(line, 0) += number_in(cost) * times
         bytewise_total += number_in(words[words.size - 1]) * times
       }
       ["total", "cost", total, ..] => {
@@ -116,7 +118,7 @@ fn MixedJob.printed(self) -> Printed {
     }
   }
 
-  expect printed.costs.size == @requests.size
+  expect plan_count == @requests.size
   printed
 }
 
