@@ -33,6 +33,8 @@
   each subscript ranged over its whole array. That's safe, but may cost more than it has to.
 - Advice may move a record to a remainder that it doesn't have now. An alignment is listed only if it
   saves more than every easier one, and a plain `align` counts as easier than an `at`.
+- Advice names the line whose requests would save most in all. That may be more than the whole
+  saving, if other lines would cost more.
 - A cost or a `times` is at most 2^32 - 1, and a record has from 1 to 2^56 bytes.
 - A job is UTF-8, with or without a byte-order mark, and its lines may end with LF, CR LF or CR.
 - A job with a mistake prints no plans.

@@ -8,9 +8,15 @@ import ./remainders { Alignment, widths }
 
 // What would be saved if the record named `root` started with this alignment. Costs count each
 // request as many times as it runs, and the saving is net of any request that would cost more.
-pub data Suggestion { root: Text, alignment: Alignment, saving: i128 = 0, largest: Gain? = none }
+pub data Suggestion {
+  root: Text,
+  alignment: Alignment,
+  saving: i128 = 0,
+  latest: Gain? = none,  // A later request on the same line may still raise or lower this.
+  largest_earlier: Gain? = none,
+}
 
-// What the request on one line would save.
+// What the requests on one line would save.
 pub data Gain { line: Int, saving: i128 }
 
 // `suggestions` has the largest saving first.
@@ -118,10 +124,25 @@ fn candidates(machine: Machine, root: Str) -> List<Suggestion> {
   all
 }
 
+// Gains have to come in the order of their lines.
 fn Suggestion.add_gain(edit self, gain: Gain) {
   @saving += gain.saving
-  if @largest is some(other) and other.saving >= gain.saving { return }
-  @largest = gain
+  if edit @latest is some(latest) and latest.line == gain.line {
+    latest.saving += gain.saving
+  } else {
+    @largest_earlier = @largest()
+    @latest = gain
+  }
+}
+
+// The line that would save most, or the first of them.
+pub fn Suggestion.largest(self) -> Gain? {
+  latest = try @latest
+  if @largest_earlier is some(earlier) and earlier.saving >= latest.saving {
+    earlier
+  } else {
+    latest
+  }
 }
 
 // Keeps the candidates that save more than every easier one.

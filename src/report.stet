@@ -91,7 +91,7 @@ pub fn advice_text(advice: Advice) -> Text {
 
   out.add("where starting alignment would help most:\n")
   for suggestion in advice.suggestions {
-    largest = suggestion.largest else panic("a saving comes from some request")
+    largest = suggestion.largest() else panic("a saving comes from some request")
     out.add("  {suggestion.root} {declaration(suggestion.alignment)} saves {suggestion.saving}")
     out.add(" ({largest.saving} on line {largest.line})\n")
   }
