@@ -74,6 +74,12 @@ test "mistakes in requests" {
     == "30: b isn't at a fixed distance from a, so it needs its own request"
 }
 
+test "an index that can only be 0 doesn't move fields apart" {
+  tail = "record Tail \{ size: u8, items: u16[1] } start tail: Tail"
+  expect complaint("{tail} load tail.\{size, items[i]}") == "none"
+  expect complaint("load sheet.cells[i+2][0].tag, sheet.cells[0][i].tag") == "none"
+}
+
 test "all of a foreign record or array is foreign" {
   nested = "record Pair \{ own: u8, theirs: foreign Cell[2][2], last: u8 } start pair: Pair"
   expect complaint("{nested} store pair.theirs[1][i].tag").ends_with("so it can't be stored")
