@@ -1,4 +1,4 @@
-import random
+import random { Rng }
 import ./random_jobs { RandomJob }
 
 const declarations = `
@@ -136,4 +136,65 @@ test "a job reads the same, however an editor saved it and whatever its comments
   }
 
   expect reading_of(saved) == reading_of(plain)
+}
+
+// A subscript of `scale * index + first`, in an array whose elements are `stride` bytes apart.
+data DrawnSubscript { scale: Int, index: Text, first: Int, length: Int, stride: Int }
+
+data DrawnPath { text: Text, offset: Int, subscripts: List<DrawnSubscript> = [] }
+
+// A path into either array of: record { a: u8[rows][3], b: u16[rows][3] }
+fn DrawnPath.new(edit rng: Rng, rows: Int) -> DrawnPath {
+  size = 1 + rng.below(2)
+  var path = DrawnPath {
+    text: if size == 1 { "r.a" } else { "r.b" },
+    offset: (size - 1) * rows * 3,
+  }
+
+  for (length, stride) in [(rows, 3 * size), (3, size)] {
+    scale = rng.below(3)
+    index = ["i", "j"][rng.below(2)]
+    first = rng.below(length)
+    path.text.add(if scale == 0 { "[{first}]" } else { "[{scale}*{index}+{first}]" })
+    path.subscripts.push(DrawnSubscript { scale, index, first, length, stride })
+  }
+
+  path
+}
+
+fn DrawnPath.offset_at(self, i: Int, j: Int) -> Int? {
+  var offset = @offset
+  for subscript in @subscripts {
+    element = subscript.first + subscript.scale * if subscript.index == "i" { i } else { j }
+    if element >= subscript.length { return none }
+    offset += element * subscript.stride
+  }
+
+  offset
+}
+
+// Whether the two fields are distinct, and equally far apart wherever both are in bounds.
+fn are_at_fixed_distance(one: DrawnPath, other: DrawnPath) -> Bool {
+  var distances = Set<Int>()
+  for i in 0..3 {
+    for j in 0..3 {
+      if one.offset_at(i, j) is some(here) and other.offset_at(i, j) is some(there) {
+        distances.add(there - here)
+      }
+    }
+  }
+
+  distances.size == 1 and not distances.has(0)
+}
+
+test "two fields can share a request just when they lie at a fixed distance" (seed: u64) {
+  var rng = random.new(seed)
+  for _ in 0..10 {
+    rows = 1 + rng.below(3)
+    one = DrawnPath(edit rng, rows)
+    other = DrawnPath(edit rng, rows)
+    start = "record R \{ a: u8[{rows}][3], b: u16[{rows}][3] } start r: R"
+    refusal = complaint("{start} load {one.text}, {other.text}")
+    expect (refusal == "none") == are_at_fixed_distance(one, other)
+  }
 }
