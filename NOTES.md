@@ -29,6 +29,7 @@
 - A plan costs as much as its worst case, and each branch has to lower the worst cost of the cases
   that it divides.
 - A request to store another thread's field is refused, and so is one that lists a field twice.
+- An index that can only be 0 moves no field, so a request's paths needn't agree on it.
 - If an index is in several subscripts, a store also avoids bytes that would be another thread's if
   each subscript ranged over its whole array. That's safe, but may cost more than it has to.
 - Advice may move a record to a remainder that it doesn't have now. An alignment is listed only if it

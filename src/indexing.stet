@@ -23,7 +23,7 @@ pub fn shared_indexes(paths: [AccessPath]) -> List<Index> {
   }
 
   claim every values: IndexValues {
-    if succeeds {
+    if succeeds and are_in_range(result, listed_values(result, values)) {
       every path in paths {
         distance(result, listed_values(result, values)) == displacement(path.index_uses, values)
       }
@@ -31,30 +31,48 @@ pub fn shared_indexes(paths: [AccessPath]) -> List<Index> {
   }
 
   first = paths[0]
-  strides = strides_of(first)
-  var counts = Map<Text, Size>()
+  counts = shared_counts(paths)
+  moving = moving_strides(first, counts)
   for at, path in paths {
     invariant every done in paths[..at] {
-      done.root == first.root and has_strides(done.index_uses, strides)
+      done.root == first.root and has_strides_below(done.index_uses, moving, counts)
     }
 
+    own_moving = moving_strides(path, counts)
+    if path.root != first.root or own_moving != moving {
+      fail RequestError.different_pointers(first.text, path.text)
+    }
+
+    proof permutation_of_equal_maps(own_moving, moving)
+  }
+
+  // The first path needn't use an index that can only be 0.
+  var strides = strides_of(first.text, first.index_uses)
+  for name, _ in counts {
+    invariant has_strides(first.index_uses, strides)
+
+    if not strides.has(name) { strides[name] = 0 }
+  }
+
+  indexes_from(strides, counts)
+}
+
+fn shared_counts(paths: [AccessPath]) -> Map<Text, Size> {
+  claim every values: IndexValues {
+    are_below(values, result) == every path in paths { are_in_bounds(path.index_uses, values) }
+  }
+
+  var counts = Map<Text, Size>()
+  for at, path in paths {
     invariant every values: IndexValues {
       are_below(values, counts)
         == every done in paths[..at] { are_in_bounds(done.index_uses, values) }
     }
 
-    invariant every name, _ in counts { strides.has(name) }
-
-    own_strides = strides_of(path)
-    if path.root != first.root or own_strides != strides {
-      fail RequestError.different_pointers(first.text, path.text)
-    }
-
-    proof permutation_of_equal_maps(own_strides, strides)
     limit_counts(edit counts, path.index_uses)
   }
 
-  indexes_from(strides, counts)
+  counts
 }
 
 fn indexes_from(strides: Map<Text, Size>, counts: Map<Text, Size>) -> List<Index> {
@@ -108,10 +126,6 @@ fn limit_counts(edit counts: Map<Text, Size>, uses: [IndexUse]) {
     are_below(values, counts) == (are_below(values, old counts) and are_in_bounds(uses, values))
   }
 
-  claim every name, _ in counts {
-    (old counts).has(name) or any used in uses { used.index == name }
-  }
-
   for at, used in uses {
     invariant every values: IndexValues {
       are_below(values, counts)
@@ -131,16 +145,30 @@ spec fn has_strides(uses: [IndexUse], strides: Map<Text, Size>) -> Bool {
   every values: IndexValues { total_stride(strides, values) == displacement(uses, values) }
 }
 
-fn strides_of(path: AccessPath) -> Map<Text, Size> {
-  claim if succeeds { has_strides(path.index_uses, result) }
-  claim if succeeds {
-    every used in path.index_uses { result.has(used.index) }
+spec fn has_strides_below(
+  uses: [IndexUse],
+  strides: Map<Text, Size>,
+  counts: Map<Text, Size>,
+) -> Bool {
+  every values: IndexValues {
+    if are_below(values, counts) { total_stride(strides, values) == displacement(uses, values) }
   }
+}
+
+// Leaves out each index that can only be 0, since its stride moves nothing.
+fn moving_strides(path: AccessPath, counts: Map<Text, Size>) -> Map<Text, Size> {
+  claim if succeeds { has_strides_below(path.index_uses, result, counts) }
+
+  strides_of(path.text, path.index_uses.filter(used => counts[used.index] > 1))
+}
+
+fn strides_of(path_text: Str, uses: [IndexUse]) -> Map<Text, Size> {
+  claim if succeeds { has_strides(uses, result) }
 
   var strides = Map<Text, Size>()
-  for used in path.index_uses {
+  for used in uses {
     earlier = strides.get(used.index) else 0
-    stride = Size.of(earlier + used.stride) else fail RequestError.stride_too_large(path.text)
+    stride = Size.of(earlier + used.stride) else fail RequestError.stride_too_large(path_text)
     spec before = strides
     strides[used.index] = stride
     prove every values: IndexValues {

@@ -69,7 +69,7 @@ pub spec fn moves_with(
   listed = listed_values(indexes, values)
   are_in_range(indexes, listed) == (every path in paths { path.place(layouts, values) is not none })
     and every path in paths {
-      if path.place(layouts, values) is some(place) {
+      if are_in_range(indexes, listed) and path.place(layouts, values) is some(place) {
         place.type_id == path.type_id and place.offset == distance(indexes, listed) + path.offset
       }
     }
