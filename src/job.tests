@@ -110,6 +110,24 @@ test "a store knows of each foreign byte within seven of a field, at every index
   }
 }
 
+// The claims would let a store avoid every neighbor, which is safe but makes its plans dearer.
+test "a store avoids only foreign bytes, unless an index is in several subscripts" (seed: u64) {
+  var rng = random.new(seed)
+  var model = RandomJob(edit rng)
+  field = model.fields[rng.below(model.fields.size)]
+  model.fields = [field]
+  model.is_store = true
+  uses = ["i", "j"].map(index => field.path.count("[{index}") + field.path.count("*{index}"))
+  if field.is_foreign or uses.any(count => count > 1) { return }
+
+  cleared = parse(model.text("")).entries[0].request.cleared
+  offsets = model.index_choices().filter_map(indexes => model.locate(field, indexes))
+  for distance in -7..field.size + 7 {
+    is_ever_foreign = offsets.any(offset => model.is_foreign.get(offset + distance) == true)
+    expect cleared.has(offsets[0] + distance) == not is_ever_foreign
+  }
+}
+
 // The requests that are read, or the mistake that's found and its place.
 type Reading = requests(List<Entry>) | mistake(line: Int, column: Int, message: Text)
 
