@@ -7,6 +7,13 @@
   An access may reach into the next element of an array, if that's safe at every index.
 - **What if a machine has no byte loads or stores?** It's refused, since "one byte at a time" would
   have no cost to compare with, and a byte beside another thread's couldn't be stored at all.
+- **Should a field that's wider than a register be planned?** It's refused, so a 32-bit machine can't
+  load a `u64`, and the job has to declare two halves. A plan could instead fill several registers.
+- **Should advice only strengthen an alignment?** The spec says "stronger". Advice also moves a record,
+  as from `align 4` to `at 3 mod 4`, and leaves out a stronger alignment if an easier move saves as much.
+- **Should each branch of a plan reach as far as its own indexes allow?** Today it reaches only as far
+  as is safe at all of them. That's safe, but on a machine that has `load32` and no `load16`, a
+  `u16[100] align 4` is read a byte at a time, unless its record goes on at both ends.
 
 ## Rules that must always hold
 1. No access is misaligned, at any starting address that I permitted and any index.
@@ -36,6 +43,7 @@
   saves more than every easier one, and a plain `align` counts as easier than an `at`.
 - Advice names the line whose requests would save most in all. That may be more than the whole
   saving, if other lines would cost more.
-- A cost or a `times` is at most 2^32 - 1, and a record has from 1 to 2^56 bytes.
+- A cost or a `times` is at most 2^32 - 1, a record has from 1 to 2^56 bytes, and an index's step is at
+  most 2^56 bytes.
 - A job is UTF-8, with or without a byte-order mark, and its lines may end with LF, CR LF or CR.
 - A job with a mistake prints no plans.

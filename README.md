@@ -101,8 +101,12 @@ thread's lock. `packet.length` has a harmless neighbor, so with `align 4` it wou
 
 Plans are cheap, but not always the cheapest possible. Each piece of a field is moved by its own shifts
 and masks, and each store writes one run of the wanted bytes. The search doesn't try shifts by amounts
-found at run time, or overlapping stores of unfinished values. Time grows in step with the job: 100,000
-requests of three fields, on a machine that branches, take about 20 seconds.
+found at run time, or overlapping stores of unfinished values. An access has to fit in the record, and a
+store's has to miss `foreign` bytes, at every index, even one that would take another branch.
+
+Time grows in step with the job: 100,000 requests of three fields, on a machine that branches, take
+about 20 seconds. A store also takes longer the more deeply its neighbors are nested, which shows only
+at hundreds of levels.
 
 ## How sure it is
 
