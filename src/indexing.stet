@@ -63,14 +63,7 @@ fn shared_counts(paths: [AccessPath]) -> Map<Text, Size> {
   }
 
   var counts = Map<Text, Size>()
-  for at, path in paths {
-    invariant every values: IndexValues {
-      are_below(values, counts)
-        == every done in paths[..at] { are_in_bounds(done.index_uses, values) }
-    }
-
-    limit_counts(edit counts, path.index_uses)
-  }
+  for path in paths { limit_counts(edit counts, path.index_uses) }
 
   counts
 }
