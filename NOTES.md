@@ -1,19 +1,7 @@
 # Notes
 
 ## Open questions
-- **May a load read another thread's bytes?** The spec forbids only stores to touch them. So a plan
-  that loads fields may read such bytes and discard them. A plan that stores never even reads them.
-- **Which record must an access stay inside?** The outermost one, whose starting address was given.
-  An access may reach into the next element of an array, if that's safe at every index.
-- **What if a machine has no byte loads or stores?** It's refused, since "one byte at a time" would
-  have no cost to compare with, and a byte beside another thread's couldn't be stored at all.
-- **Should a field that's wider than a register be planned?** It's refused, so a 32-bit machine can't
-  load a `u64`, and the job has to declare two halves. A plan could instead fill several registers.
-- **Should advice only strengthen an alignment?** The spec says "stronger". Advice also moves a record,
-  as from `align 4` to `at 3 mod 4`, and leaves out a stronger alignment if an easier move saves as much.
-- **Should each branch of a plan reach as far as its own indexes allow?** Today it reaches only as far
-  as is safe at all of them. That's safe, but on a machine that has `load32` and no `load16`, a
-  `u16[100] align 4` is read a byte at a time, unless its record goes on at both ends.
+None.
 
 ## Rules that must always hold
 1. No access is misaligned, at any starting address that I permitted and any index.
@@ -25,10 +13,20 @@
 7. If I align a record as advised, I save what the advice said.
 8. A case's cost counts every branch that it takes to get there, and the total is the sum of the plans
    that I was shown.
+9. No plan costs more than it would if each case reached only as far as is safe at every index.
 
 ## Other rules
-- A field is a whole number of bytes, in the machine's byte order, and has to fit in a register to be
-  loaded or stored.
+- A permitted start, with indexes that keep the request's paths in bounds, takes a case when its `p`
+  meets the case's `when`. A case may use any access, even one that begins before `p`, that's aligned
+  and inside the record for all that take it. In a store, it also has to miss `foreign` bytes for all
+  of those. Advice prices each alignment by this rule.
+- Branches test no more of `p` than its remainder by the machine's widest access.
+- Planning time doesn't grow with an array's length.
+- A plan that loads may read and discard another thread's bytes. A plan that stores may not.
+- The record that an access has to stay inside is the outermost one.
+- A machine without byte loads or byte stores is refused.
+- A field is a whole number of bytes, in the machine's byte order. A request for one that's wider than
+  a register is refused.
 - A loaded field fills its register, with zeros or its sign. A value to store may have anything above
   its field's bytes.
 - Costs leave out working out `p`, and suppose that there are enough registers. Any constant shift or
@@ -37,7 +35,7 @@
   that it divides.
 - A request to store another thread's field is refused, and so is one that lists a field twice.
 - An index that can only be 0 moves no field, so a request's paths needn't agree on it.
-- If an index is in several subscripts, a store also avoids bytes that would be another thread's if
+- If an index is in several subscripts, a store may also avoid bytes that would be another thread's if
   each subscript ranged over its whole array. That's safe, but may cost more than it has to.
 - Advice may move a record to a remainder that it doesn't have now. An alignment is listed only if it
   saves more than every easier one, and a plain `align` counts as easier than an `at`.
