@@ -1,6 +1,10 @@
 // The pointer that a plan works from: a record's starting address, plus a stride for each step of
 // each index. The constant part of a path isn't in it, but in the offsets of the accesses.
-import ./remainders { Remainders }
+//
+// Its distance is how far it is from the record's start. A set of remainders that's called
+// `distances` stands for all values of the indexes at which the distance leaves one of them.
+import ./machine { Access }
+import ./remainders { Alignment, Remainders }
 
 // An index that takes each value from 0 up to, but not including, `count`.
 pub data Index { name: Text, stride: Size, count: Size } where count >= 1
@@ -49,14 +53,96 @@ pub fn Pointer.remainders(self) -> Remainders {
   reached
 }
 
-// How many bytes, from the pointer on, are inside the record at every index.
-pub fn Pointer.room(self) -> Int {
-  claim every values: [Int] {
-    if are_in_range(@indexes, values) { 0 <= distance(@indexes, values) <= @record_size - result }
+// The distances at which some one of these starts puts the pointer at an address aligned as `when`.
+pub fn distances_taking(when: Alignment, start: Remainders) -> Remainders {
+  claim every address: Int, moved: Int {
+    if start.covers(address) and moved >= 0 and (address + moved) % when.modulus == when.remainder {
+      result.covers(moved)
+    }
   }
 
-  var farthest = 0
-  for index in @indexes { farthest += (index.count - 1) * index.stride }
+  var is_needed = [false; 8]
+  for address in 0..8 {
+    if start.has(address) {
+      is_needed[(8 + when.remainder - address) % when.modulus] = true
+    }
+  }
 
-  @record_size - farthest
+  Remainders.matching(moved => is_needed[moved % when.modulus])
+}
+
+// How many of the record's bytes are sure to lie before the pointer, and how many from it on.
+pub data Room { before: Int, after: Int }
+
+pub fn Room.holds(self, access: Access) -> Bool {
+  -@before <= access.offset and access.end() <= @after
+}
+
+pub spec fn Pointer.has_room(self, room: Room, values: [Int]) -> Bool {
+  room.before <= distance(@indexes, values) <= @record_size - room.after
+}
+
+// The room that there is at all of these distances.
+pub fn Pointer.room(self, distances: Remainders) -> Room {
+  claim every values: [Int] {
+    if are_in_range(@indexes, values) {
+      moved = distance(@indexes, values)
+      moved >= 0 and if distances.covers(moved) { @has_room(result, values) }
+    }
+  }
+
+  var least = Room { before: @record_size, after: @record_size }
+  for remainder, room in @rooms() {
+    if distances.has(remainder) {
+      least = Room { before: min(least.before, room.before), after: min(least.after, room.after) }
+    }
+  }
+
+  least
+}
+
+// The room at each remainder of the distance. One that no indexes give forbids nothing.
+pub fn Pointer.rooms(self) -> [Room; 8] {
+  claim every values: [Int] {
+    if are_in_range(@indexes, values) {
+      moved = distance(@indexes, values)
+      moved >= 0 and @has_room(result[moved % 8], values)
+    }
+  }
+
+  var shortest = no_steps, farthest = 0
+  for index in @indexes {
+    shortest = shortest.stepped(index)
+    farthest += (index.count - 1) * index.stride
+  }
+
+  // Counting down from the last indexes gives the same distances as counting up from the first.
+  var rooms = [Room { before: @record_size, after: @record_size }; 8]
+  for remainder in 0..8 {
+    from_first = shortest.by_remainder[remainder] else continue
+    from_last = shortest.by_remainder[(farthest - remainder).floor_mod(8)] else continue
+    rooms[remainder] = Room { before: from_first, after: @record_size - farthest + from_last }
+  }
+
+  rooms
+}
+
+// The shortest distance with each remainder that some indexes can move the pointer.
+data Shortest { by_remainder: [Int?; 8] }
+
+const no_steps = Shortest { by_remainder: [0, none, none, none, none, none, none, none] }
+
+// Eight steps lead back to the same remainder, so more of them never give a shortest distance.
+fn Shortest.stepped(self, index: Index) -> Shortest {
+  var by_remainder: [Int?; 8] = [none; 8]
+  for from in 0..8 {
+    so_far = @by_remainder[from] else continue
+    for steps in 0..min(index.count, 8) {
+      moved = so_far + steps * index.stride
+      to = (from + steps * index.stride) % 8
+      by_remainder[to] = min(by_remainder[to] else moved, moved)
+    }
+  }
+
+  Shortest { by_remainder }
 }

@@ -1,7 +1,7 @@
 // Checks where a sequence's accesses fall. The check looks only at remainders, and is proved to
 // cover every real address.
 import ./machine { Access, Instruction }
-import ./pointer { Pointer, are_in_range, distance }
+import ./pointer { Pointer, Room, are_in_range, distance, distances_taking }
 import ./remainders { Alignment, Remainders }
 import ./request { Request }
 
@@ -52,7 +52,7 @@ pub fn is_safe(request: Request, when: Alignment, instructions: [Instruction]) -
   }
 
   remainders = request.pointer.remainders()
-  room = request.pointer.room()
+  room = request.pointer.room(distances_taking(when, request.pointer.start))
   instructions.all(instruction => match instruction {
     :load(access) => fits(access, remainders, when, room)
       and (request.direction is :load or request.has_cleared(access))
@@ -61,15 +61,18 @@ pub fn is_safe(request: Request, when: Alignment, instructions: [Instruction]) -
   })
 }
 
-fn fits(access: Access, remainders: Remainders, when: Alignment, room: Int) -> Bool {
-  claim if result { 0 <= access.offset and access.offset + access.width <= room }
+fn fits(access: Access, remainders: Remainders, when: Alignment, room: Room) -> Bool {
+  claim if result {
+    -room.before <= access.offset and access.offset + access.width <= room.after
+  }
+
   claim every remainder in 0..8 {
     if result and remainders.has(remainder) and when.has(remainder) {
       (remainder + access.offset) % access.width == 0
     }
   }
 
-  if access.offset < 0 or access.end() > room { return false }
+  if not room.holds(access) { return false }
   for remainder in 0..8 {
     is_possible = remainders.has(remainder) and when.has(remainder)
     if is_possible and (remainder + access.offset) % access.width != 0 { return false }

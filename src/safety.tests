@@ -38,6 +38,16 @@ test "an access has to be inside the record at every index" {
   expect not allows(load(8, 1)) and not allows(load(-1, 1))
 }
 
+test "an access has to be inside the record only at the indexes that take its case" {
+  first = Alignment { modulus: 8, remainder: 0 }
+  middle = Alignment { modulus: 4, remainder: 2 }
+  last = Alignment { modulus: 8, remainder: 4 }
+  expect allows(load(16, 4), first, :load) and not allows(load(-1, 1), first, :load)
+  expect allows(load(-6, 8), middle, :load) and not allows(load(-7, 1), middle, :load)
+  expect allows(load(10, 4), middle, :load) and not allows(load(14, 1), middle, :load)
+  expect allows(load(-12, 8), last, :load) and not allows(load(8, 1), last, :load)
+}
+
 test "only a plan that loads fields may read a foreign byte, and none may write one" {
   expect allows(load(2, 2), direction: :load)
   expect allows(load(2, 1)) and allows(store(2, 1))

@@ -1,12 +1,13 @@
 // A request as a search sees it: the bytes that are wanted, and the accesses that could cover them.
 import ./machine { Access }
-import ./remainders { Alignment, Width }
+import ./pointer { Room }
+import ./remainders { Alignment, Width, anywhere }
 import ./request { Request }
 
 // `field` is a position in the request's fields.
 pub data WantedByte { offset: Int, field: Size }
 
-pub type Site { pub readonly bytes: List<WantedByte>, alignment: Alignment, room: Int }
+pub type Site { pub readonly bytes: List<WantedByte>, alignment: Alignment, room: Room }
 
 // `alignment` is what's known of the request's pointer.
 pub fn Site.new(request: Request, alignment: Alignment) -> Site {
@@ -15,7 +16,7 @@ pub fn Site.new(request: Request, alignment: Alignment) -> Site {
     for offset in field.offset..field.end() { bytes.push(WantedByte { offset, field: position }) }
   }
 
-  Site { bytes, alignment, room: request.pointer.room() }
+  Site { bytes, alignment, room: request.pointer.room(anywhere) }
 }
 
 // The aligned access of this width that includes the byte. Returns none if too little is known of
@@ -23,5 +24,5 @@ pub fn Site.new(request: Request, alignment: Alignment) -> Site {
 pub fn Site.access_covering(self, offset: Int, width: Width) -> Access? {
   if width > @alignment.modulus { return none }
   access = Access { offset: offset - ((offset + @alignment.remainder) & (width - 1)), width }
-  if access.offset >= 0 and access.end() <= @room { access } else { none }
+  if @room.holds(access) { access } else { none }
 }
