@@ -103,7 +103,12 @@ fn Emulator.compute(self, name: Str, value: u64, operand: Str) -> u64 {
 fn Emulator.touch(edit self, instruction: Str, place: Str) -> List<Int> {
   @spent += @prices[instruction]
   size = number_in(instruction) / 8
-  address = @pointer + number_in(place)
+  address = match place[..3] {
+    "[p+" => @pointer + number_in(place)
+    "[p-" => @pointer - number_in(place)
+    else => panic("an address can't be read")
+  }
+
   expect address % size == 0
   expect @start <= address and address + size <= @start + @record.size
 

@@ -5,9 +5,9 @@
 // a byte, so all that matters of the earlier choices is which of those loads they've already made.
 import ./machine { Access, Machine, Register, Sequence }
 import ./moves { Move, Recipe }
-import ./remainders { Alignment, Width, widths }
+import ./remainders { Width, widths }
 import ./request { Field, Request }
-import ./site { Site }
+import ./site { Known, Site }
 
 // Which of the loads that cover a byte are in registers, with a bit each for 2, 4 and 8 bytes.
 type Held = Int where 0 <= it < 8
@@ -21,8 +21,8 @@ data Choice { load: Access, size: Int, cost: Int }
 // The best choice at one byte, for each set of held loads.
 type Choices = [Choice; 8]
 
-pub fn cheapest(machine: Machine, request: Request, alignment: Alignment) -> Sequence {
-  site = Site(request, alignment)
+pub fn cheapest(machine: Machine, request: Request, known: Known) -> Sequence {
+  site = Site(request, known)
   var best = List.filled(site.bytes.size + 1, no_piece(cost: 0))
   for at in reverse 0..site.bytes.size {
     best[at] = choose(machine, request.fields[site.bytes[at].field], site, at, best)

@@ -1,4 +1,5 @@
 import ./machine { AccessCosts }
+import ./remainders { Alignment }
 import ./safety
 import ./samples {
   AnyMachine, AnyRequest, accesses_in, aligned, field_at, request_for, typical_machine,
@@ -6,7 +7,8 @@ import ./samples {
 import ./symbolic
 
 fn loads_for(fields: [Field], record_size: Size = 8, start: Alignment = aligned) -> Text {
-  accesses_in(cheapest(typical_machine, request_for(:load, fields, record_size, start), start))
+  request = request_for(:load, fields, record_size, start)
+  accesses_in(cheapest(typical_machine, request, Known { alignment: start }))
 }
 
 test "adjacent fields share a load" {
@@ -23,13 +25,14 @@ test "a load reads past its field only where the record goes on" {
 test "a wide load is used again after a narrow one inside it" {
   machine = Machine { ..typical_machine, loads: AccessCosts { byte: 1, wider: [9, 9, 3] } }
   request = request_for(:load, [field_at(0, 3), field_at(3, 1), field_at(4, 4)])
-  expect accesses_in(cheapest(machine, request, aligned)) == "load 0..8, load 3..4"
+  expect accesses_in(cheapest(machine, request, Known { alignment: aligned }))
+    == "load 0..8, load 3..4"
 }
 
 test "loads are safe and right" (any_machine: AnyMachine, any_request: AnyRequest) {
   machine = any_machine.machine()
   request = any_request.request(:load)
-  sequence = cheapest(machine, request, any_request.alignment())
+  sequence = cheapest(machine, request, Known { alignment: any_request.alignment() })
   expect safety.is_safe(request, any_request.alignment(), sequence.instructions)
   expect symbolic.fulfills(machine, request, sequence.instructions)
 }
@@ -61,6 +64,7 @@ test "no other choice of pieces is cheaper" (any_machine: AnyMachine, shape: u8)
   machine = any_machine.machine()
   first = field_at(shape % 7, 1 + shape % 3, is_signed: shape >= 128)
   fields = [first, field_at(first.end(), 1), field_at(first.end() + 1 + shape % 2, 4 - first.size)]
-  sequence = cheapest(machine, request_for(:load, fields, record_size: 12), aligned)
+  request = request_for(:load, fields, record_size: 12)
+  sequence = cheapest(machine, request, Known { alignment: aligned })
   expect sequence.cost(machine) == plain_cost(machine, fields, 0, [])
 }

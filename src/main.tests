@@ -145,3 +145,202 @@ test "the total is that of the printed plans, and pasted advice saves what it sa
   expect before.total - mixed.with_start("a", "at {rng.below(8)} mod 8").printed().total
     <= best_saving
 }
+
+// Bytes are dear here, and there's no access of 16 bits.
+const word_machine = "machine \{ registers: 32, endian: little, load8: 10, load32: 3,"
+  + " store8: 10, store32: 3, shift: 1, and: 1, or: 1, branch: 1 }"
+
+// What's printed for a job, without its last line end.
+fn report_for(machine: Str, rest: Str) -> Text {
+  var output = List<u8>()
+  print_report(job.parse("{machine}\n{rest}"), bytes => output.extend(bytes))
+  expect output.pop() == '\n'
+  output.utf8_lossy()
+}
+
+test "an element is reached through the word that holds it, which may begin before p" {
+  rest = `
+    record Table { a: u16[100] }
+    start t: Table align 4
+    load t.a[i]
+    store t.a[i]
+    `
+
+  expect report_for(word_machine, rest) == `
+    line 4: load 1 field
+      p = t              at 0 mod 4
+        + 2*i, i < 100   at 0, 2 mod 4
+      cost 5 (one byte at a time: 22)
+      when p is 0 mod 4: cost 5, with 1 branch
+        r1 = load32 [p+0]
+        r2 = and r1, 0xffff
+        r2 is t.a[i]
+      when p is 2 mod 4: cost 5, with 1 branch
+        r1 = load32 [p-2]
+        r2 = shr r1, 16
+        r2 is t.a[i]
+
+    line 5: store 1 field
+      p = t              at 0 mod 4
+        + 2*i, i < 100   at 0, 2 mod 4
+      cost 10 (one byte at a time: 21)
+      when p is 0 mod 4: cost 10, with 1 branch
+        r1 = load32 [p+0]
+        r2 = and r1, 0xffff0000
+        r3 = new t.a[i]
+        r4 = and r3, 0xffff
+        r5 = or r2, r4
+        store32 [p+0], r5
+      when p is 2 mod 4: cost 10, with 1 branch
+        r1 = load32 [p-2]
+        r2 = and r1, 0xffff
+        r3 = new t.a[i]
+        r4 = shl r3, 16
+        r5 = or r2, r4
+        store32 [p-2], r5
+
+    total cost 15 (one byte at a time: 43)
+    no other starting alignment would cost less
+    `
+}
+
+test "the last index that takes a case can forbid its word" {
+  rest = `
+    record Table { a: u16[101] }
+    start t: Table align 4
+    load t.a[i]
+    store t.a[i]
+    `
+
+  expect report_for(word_machine, rest) == `
+    line 4: load 1 field
+      p = t              at 0 mod 4
+        + 2*i, i < 101   at 0, 2 mod 4
+      cost 22 (one byte at a time: 22)
+        r1 = load8 [p+0]
+        r2 = load8 [p+1]
+        r3 = shl r2, 8
+        r4 = or r1, r3
+        r4 is t.a[i]
+
+    line 5: store 1 field
+      p = t              at 0 mod 4
+        + 2*i, i < 101   at 0, 2 mod 4
+      cost 21 (one byte at a time: 21)
+        r1 = new t.a[i]
+        store8 [p+0], r1
+        r2 = shr r1, 8
+        store8 [p+1], r2
+
+    total cost 43 (one byte at a time: 43)
+    no other starting alignment would cost less
+    `
+}
+
+test "one permitted start can forbid a word, and advice prices the reach at another" {
+  rest = `
+    record Table { a: u16[100] }
+    start t: Table align 2
+    load t.a[i]
+    store t.a[i]
+    `
+
+  expect report_for(word_machine, rest) == `
+    line 4: load 1 field
+      p = t              at 0, 2 mod 4
+        + 2*i, i < 100   at 0, 2 mod 4
+      cost 22 (one byte at a time: 22)
+        r1 = load8 [p+0]
+        r2 = load8 [p+1]
+        r3 = shl r2, 8
+        r4 = or r1, r3
+        r4 is t.a[i]
+
+    line 5: store 1 field
+      p = t              at 0, 2 mod 4
+        + 2*i, i < 100   at 0, 2 mod 4
+      cost 21 (one byte at a time: 21)
+        r1 = new t.a[i]
+        store8 [p+0], r1
+        r2 = shr r1, 8
+        store8 [p+1], r2
+
+    total cost 43 (one byte at a time: 43)
+    where starting alignment would help most:
+      t align 4 saves 28 (17 on line 4)
+    `
+}
+
+test "fields that share loads reach as far as their case allows" {
+  machine = "machine \{ registers: 64, endian: little, load8: 6, load32: 6, load64: 6,"
+    + " store8: 6, store32: 6, store64: 6, shift: 1, and: 1, or: 1, branch: 1 }"
+  rest = `
+    record Frame { left: i24, right: i24 }
+    record Sound { frames: Frame[64] }
+    start sound: Sound align 8
+    load sound.frames[i].left, sound.frames[i].right
+    `
+
+  expect report_for(machine, rest) == `
+    line 5: load 2 fields
+      p = sound         at 0 mod 8
+        + 6*i, i < 64   at 0, 2, 4, 6 mod 8
+      cost 19 (one byte at a time: 46)
+      when p is 0 mod 4: cost 19, with 1 branch
+        r1 = load32 [p+0]
+        r2 = shl r1, 40
+        r3 = sar r2, 40
+        r3 is sound.frames[i].left
+        r4 = shr r1, 24
+        r5 = load32 [p+4]
+        r6 = shl r5, 48
+        r7 = sar r6, 40
+        r8 = or r4, r7
+        r8 is sound.frames[i].right
+      when p is 2 mod 4: cost 19, with 1 branch
+        r1 = load32 [p-2]
+        r2 = shr r1, 16
+        r3 = load32 [p+2]
+        r4 = shl r3, 56
+        r5 = sar r4, 40
+        r6 = or r2, r5
+        r6 is sound.frames[i].left
+        r7 = shl r3, 32
+        r8 = sar r7, 40
+        r8 is sound.frames[i].right
+
+    total cost 19 (one byte at a time: 46)
+    no other starting alignment would cost less
+    `
+}
+
+test "without a branch, an access has to fit at every index" {
+  rest = `
+    record Table { a: u16[100] }
+    start t: Table align 4
+    load t.a[i]
+    `
+
+  expect report_for(word_machine.replace(", branch: 1", ""), rest) == `
+    line 4: load 1 field
+      p = t              at 0 mod 4
+        + 2*i, i < 100   at 0, 2 mod 4
+      cost 22 (one byte at a time: 22)
+        r1 = load8 [p+0]
+        r2 = load8 [p+1]
+        r3 = shl r2, 8
+        r4 = or r1, r3
+        r4 is t.a[i]
+
+    total cost 22 (one byte at a time: 22)
+    no other starting alignment would cost less
+    `
+}
+
+// Testing p mod 8 would tell the first index from the last, and each could then use a word at its
+// inner end.
+test "branches test no more of p than the widest access needs" {
+  rest = "record R \{ a: u32[2] } start r: R at 2 mod 8 load r.a[i]"
+  expect report_for(word_machine, rest).lines()[3..5]
+    == ["  cost 46 (one byte at a time: 46)", "    r1 = load8 [p+0]"]
+}

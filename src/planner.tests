@@ -1,6 +1,7 @@
 import ./remainders { any_address }
 import ./request { Direction }
 import ./samples { AnyMachine, AnyRequest, field_at, request_for, typical_machine }
+import ./site { Known }
 
 test "the cost of a word, at once and a byte at a time" {
   load = request_for(:load, [field_at(0, 4, is_signed: true)])
@@ -29,7 +30,7 @@ test "the bytewise cost is that of a real sequence of byte accesses" (
 ) {
   machine = any_machine.machine()
   request = any_request.request(direction)
-  expect sequence_for(machine, request, any_address).cost(machine)
+  expect sequence_for(machine, request, Known { alignment: any_address }).cost(machine)
     == bytewise_cost(machine, request)
 }
 

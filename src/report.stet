@@ -1,7 +1,7 @@
 // Writes plans and advice as text.
 import ./advice { Advice }
 import ./job { Entry }
-import ./machine { Instruction, Lanes, Machine, Operation, Sequence }
+import ./machine { Access, Instruction, Lanes, Machine, Operation, Sequence }
 import ./planner { Plan }
 import ./pointer { Pointer }
 import ./remainders { Alignment, Remainders, Width }
@@ -52,7 +52,7 @@ fn add_sequence(edit out: Text, fields: [Field], sequence: Sequence) {
     numbers.push(latest)
     match instruction {
       :input(field) => out.add("    r{latest} = new {fields[field].name}\n")
-      :load(access) => out.add("    r{latest} = load{8 * access.width} [p+{access.offset}]\n")
+      :load(access) => out.add("    r{latest} = load{8 * access.width} {address(access)}\n")
       :apply(operation, source) => {
         (name, operand) = spelled(operation)
         out.add("    r{latest} = {name} r{numbers[Int(source)]}, {operand}\n")
@@ -60,10 +60,14 @@ fn add_sequence(edit out: Text, fields: [Field], sequence: Sequence) {
       :merge(left, right) =>
         out.add("    r{latest} = or r{numbers[Int(left)]}, r{numbers[Int(right)]}\n")
       :store(access, source) =>
-        out.add("    store{8 * access.width} [p+{access.offset}], r{numbers[Int(source)]}\n")
+        out.add("    store{8 * access.width} {address(access)}, r{numbers[Int(source)]}\n")
       :output(field, source) => out.add("    r{numbers[Int(source)]} is {fields[field].name}\n")
     }
   }
+}
+
+fn address(access: Access) -> Text {
+  if access.offset < 0 { "[p{access.offset}]" } else { "[p+{access.offset}]" }
 }
 
 // An operation's name and its constant operand.

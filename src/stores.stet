@@ -4,9 +4,9 @@
 // The search is a dynamic program over where the runs begin.
 import ./machine { Access, Lanes, Machine, Register, Sequence, lane_run }
 import ./moves { Move, Recipe }
-import ./remainders { Alignment, widths }
+import ./remainders { widths }
 import ./request { Field, Request }
-import ./site { Site, WantedByte }
+import ./site { Known, Site, WantedByte }
 
 // The next store, how many wanted bytes it writes, and the cost of it and of all that follow.
 data Choice { store: Access, count: Int, cost: Int }
@@ -14,8 +14,8 @@ data Choice { store: Access, count: Int, cost: Int }
 // How a store keeps its other bytes: load them, mask off the rest, and shift them into place.
 data Rescue { load: Access, mask: Lanes?, left: Int, cost: Int }
 
-pub fn cheapest(machine: Machine, request: Request, alignment: Alignment) -> Sequence {
-  site = Site(request, alignment)
+pub fn cheapest(machine: Machine, request: Request, known: Known) -> Sequence {
+  site = Site(request, known)
   emit(machine, request.fields, site, search(machine, request, site))
 }
 

@@ -12,7 +12,7 @@ const slow_stores = Machine {
 }
 
 fn accesses_for(request: Request, machine: Machine = slow_stores) -> Text {
-  accesses_in(cheapest(machine, request, aligned))
+  accesses_in(cheapest(machine, request, Known { alignment: aligned }))
 }
 
 test "adjacent fields share a store" {
@@ -38,7 +38,7 @@ test "a store spans a gap between fields, unless the gap is foreign" {
 test "stores are safe and right" (any_machine: AnyMachine, any_request: AnyRequest) {
   machine = any_machine.machine()
   request = any_request.request(:store)
-  sequence = cheapest(machine, request, any_request.alignment())
+  sequence = cheapest(machine, request, Known { alignment: any_request.alignment() })
   expect safety.is_safe(request, any_request.alignment(), sequence.instructions)
   expect symbolic.fulfills(machine, request, sequence.instructions)
 }
@@ -49,7 +49,7 @@ test "the search's costs are those of the instructions" (
 ) {
   machine = any_machine.machine()
   request = any_request.request(:store)
-  site = Site(request, any_request.alignment())
+  site = Site(request, Known { alignment: any_request.alignment() })
   best = search(machine, request, site)
   expect emit(machine, request.fields, site, best).cost(machine) == best[0].cost
 }
