@@ -1,7 +1,8 @@
 // An access path, such as log.frames[i].samples[2*j+1].level, followed through the layouts.
 import ./layout { Layouts, Number, TypeId }
 import ./places { IndexValues, Place, Step, Subscript, locate, value_of }
-import ./surroundings { Level, are_nested, max_reach, may_be_foreign }
+import ./remainders { Remainders }
+import ./surroundings { Level, are_nested, max_reach, may_be_foreign, may_lie_at }
 
 // One subscript's use of an index: the bytes that a step moves, and how many values stay in bounds.
 pub data IndexUse { index: Text, stride: Size, count: Size }
@@ -46,13 +47,15 @@ pub spec fn AccessPath.follows(self, layouts: Layouts) -> Bool {
     and every values: IndexValues { @sees_surroundings_at(layouts, values) }
 }
 
-// Whether the levels show every foreign byte near the path's place, unless that's foreign itself.
+// Whether the levels show where each byte near the path's place lies, and each foreign one among
+// them, unless that place is foreign itself.
 spec fn AccessPath.sees_surroundings_at(self, layouts: Layouts, values: IndexValues) -> Bool {
   place = @place(layouts, values) else return true
   @is_foreign or every distance in -max_reach..layouts.size_of(@type_id) + max_reach {
-    if layouts.marks_foreign(@root_type, place.offset + distance) {
-      may_be_foreign(layouts, @levels, @type_id, distance)
-    }
+    may_lie_at(@levels, distance, place.offset + distance)
+      and if layouts.marks_foreign(@root_type, place.offset + distance) {
+        may_be_foreign(layouts, @levels, @type_id, distance, place.offset + distance)
+      }
   }
 }
 
@@ -178,24 +181,32 @@ pub fn AccessPath.number(self, layouts: Layouts) -> Number? {
   number
 }
 
-pub spec fn AccessPath.has_no_foreign_byte_at(self, layouts: Layouts, distance: Int) -> Bool {
+// Whether the byte at this distance from the field is foreign only when the indexes have moved the
+// field by an amount that leaves one of these remainders.
+pub spec fn AccessPath.is_foreign_only_at(
+  self,
+  layouts: Layouts,
+  distance: Int,
+  remainders: Remainders,
+) -> Bool {
   every values: IndexValues {
-    if @place(layouts, values) is some(place) {
-      not layouts.marks_foreign(@root_type, place.offset + distance)
+    if @place(layouts, values) is some(place)
+        and layouts.marks_foreign(@root_type, place.offset + distance) {
+      remainders.covers(place.offset - @offset)
     }
   }
 }
 
-// Whether the byte at this distance from the start of the field is another thread's, at any index.
-// Each subscript is taken to range over its whole array, which errs on the safe side when another
-// use of the same index ties it down.
-pub fn AccessPath.may_have_foreign_byte_at(self, layouts: Layouts, distance: Int) -> Bool {
+// The pointer's distances at which the byte that's this far from the start of the field may be
+// another thread's. Each subscript is taken to range over its whole array, which errs on the safe
+// side when another use of the same index ties it down.
+pub fn AccessPath.foreign_distances(self, layouts: Layouts, distance: Int) -> Remainders {
   proved require @follows(layouts)
     and not @is_foreign
     and layouts.shape_of(@type_id) is some(:number(_))
   require -max_reach <= distance < layouts.types[@type_id].size + max_reach
 
-  claim result or @has_no_foreign_byte_at(layouts, distance)
+  claim @is_foreign_only_at(layouts, distance, result)
 
-  surroundings.has_foreign_byte_at(layouts, @levels, @type_id, distance)
+  surroundings.foreign_places(layouts, @levels, @type_id, distance).moved(-@offset - distance)
 }

@@ -36,13 +36,13 @@ test "a foreign byte is found if any one index comes near it" {
         path.enter_member(layouts, "bytes")
         path.enter_element(layouts, every_nth(scale, first))
         for distance in -7..=7 {
-          var expected = false
+          var expected = List<Size>()
           for element in first..length by scale {
             offset = 1 + element + distance
-            if offset == 0 or offset == length + 3 { expected = true }
+            if offset == 0 or offset == length + 3 { expected.push(element - first) }
           }
 
-          expect path.may_have_foreign_byte_at(layouts, distance) == expected
+          expect path.foreign_distances(layouts, distance) == Remainders.modulo(8, expected)
         }
       }
     }

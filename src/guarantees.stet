@@ -109,7 +109,10 @@ pub proof fn plans_are_safe(
     }
 
     prove request.pointer.record_size == at.layouts.size_of(at.root)
-    prove every offset in request.cleared { not at.is_foreign(p + offset) }
+    prove every offset, distances in request.suspected {
+      distances.covers(p - at.address) or not at.is_foreign(p + offset)
+    }
+
     prove every case in plan.cases {
       every instruction in case.sequence.instructions {
         if p % case.when.modulus == case.when.remainder { at.is_safe(direction, p, instruction) }
@@ -172,7 +175,10 @@ proof fn harmless_is_safe(at: Situation, request: Request, instruction: machine.
   spec listed = listed_values(request.pointer.indexes, at.values)
 
   require at.address >= 0, request.pointer.record_size == at.layouts.size_of(at.root)
-  require every offset in request.cleared { not at.is_foreign(p + offset) }
+  require every offset, distances in request.suspected {
+    distances.covers(p - at.address) or not at.is_foreign(p + offset)
+  }
+
   require safety.is_harmless(request, instruction, at.address % 8, listed)
 
   claim at.is_safe(request.direction, p, instruction)
@@ -182,7 +188,7 @@ proof fn harmless_is_safe(at: Situation, request: Request, instruction: machine.
       prove every byte in p + access.offset..p + access.offset + access.width {
         not at.is_foreign(byte)
       } by {
-        prove request.cleared.has(byte - p)
+        prove request.has_cleared(byte - p, p - at.address)
       }
     }
   }

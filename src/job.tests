@@ -1,5 +1,6 @@
 import random { Rng }
 import ./random_jobs { RandomJob }
+import ./samples { always_cleared }
 
 const declarations = `
   machine { registers: 32, endian: big, load8: 1, store8: 1, shift: 1, and: 1, or: 1 }
@@ -84,7 +85,7 @@ test "all of a foreign record or array is foreign" {
   nested = "record Pair \{ own: u8, theirs: foreign Cell[2][2], last: u8 } start pair: Pair"
   expect complaint("{nested} store pair.theirs[1][i].tag").ends_with("so it can't be stored")
 
-  cleared = with_line("{nested} store pair.\{own, last}").entries[0].request.cleared
+  cleared = always_cleared(with_line("{nested} store pair.\{own, last}").entries[0].request)
   expect cleared.keys().filter(offset => 0 <= offset < 22).sorted() == [0, 21]
 }
 
@@ -95,7 +96,7 @@ test "a store knows of each foreign byte within seven of a field, at every index
     model = RandomJob(edit rng)
     if not model.is_store { continue }
 
-    cleared = parse(model.text("")).entries[0].request.cleared
+    cleared = always_cleared(parse(model.text("")).entries[0].request)
     choices = model.index_choices()
     for field in model.fields {
       first = model.locate(field, choices[0]) else panic("the indexes are in bounds")
@@ -120,7 +121,7 @@ test "a store avoids only foreign bytes, unless an index is in several subscript
   uses = ["i", "j"].map(index => field.path.count("[{index}") + field.path.count("*{index}"))
   if field.is_foreign or uses.any(count => count > 1) { return }
 
-  cleared = parse(model.text("")).entries[0].request.cleared
+  cleared = always_cleared(parse(model.text("")).entries[0].request)
   offsets = model.index_choices().filter_map(indexes => model.locate(field, indexes))
   for distance in -7..field.size + 7 {
     is_ever_foreign = offsets.any(offset => model.is_foreign.get(offset + distance) == true)

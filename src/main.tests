@@ -344,3 +344,162 @@ test "branches test no more of p than the widest access needs" {
   expect report_for(word_machine, rest).lines()[3..5]
     == ["  cost 46 (one byte at a time: 46)", "    r1 = load8 [p+0]"]
 }
+
+test "a store uses whole words between foreign ones, however long the array is" {
+  rest = `
+    record Ring { head: foreign u32, a: u16[1000000000000], tail: foreign u32 }
+    start ring: Ring align 4
+    store ring.a[i]
+    `
+
+  expect report_for(word_machine, rest) == `
+    line 4: store 1 field
+      p = ring                     at 0 mod 4
+        + 2*i, i < 1000000000000   at 0, 2 mod 4
+      cost 10 (one byte at a time: 21)
+      when p is 0 mod 4: cost 10, with 1 branch
+        r1 = load32 [p+4]
+        r2 = and r1, 0xffff0000
+        r3 = new ring.a[i]
+        r4 = and r3, 0xffff
+        r5 = or r2, r4
+        store32 [p+4], r5
+      when p is 2 mod 4: cost 10, with 1 branch
+        r1 = load32 [p+2]
+        r2 = and r1, 0xffff
+        r3 = new ring.a[i]
+        r4 = shl r3, 16
+        r5 = or r2, r4
+        store32 [p+2], r5
+
+    total cost 10 (one byte at a time: 21)
+    no other starting alignment would cost less
+    `
+}
+
+test "a foreign byte beside the first index that takes a case forbids its store" {
+  rest = `
+    record Ring { kind: u8, lock: foreign u8, a: u16[99] }
+    start ring: Ring align 4
+    load ring.a[i]
+    store ring.a[i]
+    `
+
+  expect report_for(word_machine, rest) == `
+    line 4: load 1 field
+      p = ring          at 0 mod 4
+        + 2*i, i < 99   at 0, 2 mod 4
+      cost 5 (one byte at a time: 22)
+      when p is 0 mod 4: cost 5, with 1 branch
+        r1 = load32 [p+0]
+        r2 = shr r1, 16
+        r2 is ring.a[i]
+      when p is 2 mod 4: cost 5, with 1 branch
+        r1 = load32 [p+2]
+        r2 = and r1, 0xffff
+        r2 is ring.a[i]
+
+    line 5: store 1 field
+      p = ring          at 0 mod 4
+        + 2*i, i < 99   at 0, 2 mod 4
+      cost 21 (one byte at a time: 21)
+        r1 = new ring.a[i]
+        store8 [p+2], r1
+        r2 = shr r1, 8
+        store8 [p+3], r2
+
+    total cost 26 (one byte at a time: 43)
+    no other starting alignment would cost less
+    `
+}
+
+test "each case has its own reach in nested arrays" {
+  rest = `
+    record Row { busy: foreign u32, pixels: u24[40] }
+    record Image { rows: Row[30] }
+    start image: Image align 4
+    load image.rows[i].pixels[j]
+    store image.rows[i].pixels[j]
+    `
+
+  expect report_for(word_machine.replace("little", "big"), rest) == `
+    line 5: load 1 field
+      p = image           at 0 mod 4
+        + 124*i, i < 30   at 0 mod 4
+        + 3*j, j < 40     at 0, 1, 2, 3 mod 4
+      cost 12 (one byte at a time: 34)
+      when p is 0 mod 4: cost 6, with 2 branches
+        r1 = load32 [p+4]
+        r2 = shr r1, 8
+        r2 is image.rows[i].pixels[j]
+      when p is 2 mod 4: cost 12, with 2 branches
+        r1 = load32 [p+2]
+        r2 = shl r1, 8
+        r3 = and r2, 0xffff00
+        r4 = load32 [p+6]
+        r5 = shr r4, 24
+        r6 = or r3, r5
+        r6 is image.rows[i].pixels[j]
+      when p is 1 mod 4: cost 6, with 2 branches
+        r1 = load32 [p+3]
+        r2 = and r1, 0xffffff
+        r2 is image.rows[i].pixels[j]
+      when p is 3 mod 4: cost 12, with 2 branches
+        r1 = load32 [p+1]
+        r2 = shl r1, 16
+        r3 = and r2, 0xff0000
+        r4 = load32 [p+5]
+        r5 = shr r4, 16
+        r6 = or r3, r5
+        r6 is image.rows[i].pixels[j]
+
+    line 6: store 1 field
+      p = image           at 0 mod 4
+        + 124*i, i < 30   at 0 mod 4
+        + 3*j, j < 40     at 0, 1, 2, 3 mod 4
+      cost 21 (one byte at a time: 32)
+      when p is 0 mod 4: cost 11, with 2 branches
+        r1 = load32 [p+4]
+        r2 = and r1, 0xff
+        r3 = new image.rows[i].pixels[j]
+        r4 = shl r3, 8
+        r5 = or r2, r4
+        store32 [p+4], r5
+      when p is 2 mod 4: cost 21, with 2 branches
+        r1 = load32 [p+2]
+        r2 = and r1, 0xffff0000
+        r3 = new image.rows[i].pixels[j]
+        r4 = shr r3, 8
+        r5 = and r4, 0xffff
+        r6 = or r2, r5
+        store32 [p+2], r6
+        r7 = load32 [p+6]
+        r8 = and r7, 0xffffff
+        r9 = shl r3, 24
+        r10 = or r8, r9
+        store32 [p+6], r10
+      when p is 1 mod 4: cost 11, with 2 branches
+        r1 = load32 [p+3]
+        r2 = and r1, 0xff000000
+        r3 = new image.rows[i].pixels[j]
+        r4 = and r3, 0xffffff
+        r5 = or r2, r4
+        store32 [p+3], r5
+      when p is 3 mod 4: cost 21, with 2 branches
+        r1 = load32 [p+1]
+        r2 = and r1, 0xffffff00
+        r3 = new image.rows[i].pixels[j]
+        r4 = shr r3, 16
+        r5 = and r4, 0xff
+        r6 = or r2, r5
+        store32 [p+1], r6
+        r7 = load32 [p+5]
+        r8 = and r7, 0xffff
+        r9 = shl r3, 16
+        r10 = or r8, r9
+        store32 [p+5], r10
+
+    total cost 33 (one byte at a time: 66)
+    no other starting alignment would cost less
+    `
+}

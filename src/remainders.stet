@@ -28,6 +28,8 @@ pub type Remainders { possible: [Bool; 8] }
 
 pub const anywhere = Remainders { possible: [true; 8] }
 
+pub const nowhere = Remainders { possible: [false; 8] }
+
 pub fn Remainders.matching(accepts: fn(Remainder) -> Bool) -> Remainders {
   var possible = [false; 8]
   for remainder in 0..8 { possible[remainder] = accepts(remainder) }
@@ -54,6 +56,25 @@ pub fn Remainders.has(self, remainder: Remainder) -> Bool { @possible[remainder]
 
 pub spec fn Remainders.covers(self, address: Int) -> Bool {
   address >= 0 and @possible[address % 8]
+}
+
+pub fn Remainders.count(self) -> Int { @possible.count(is_possible => is_possible) }
+
+pub fn Remainders.overlaps(self, other: Remainders) -> Bool {
+  any remainder in 0..8 { @has(remainder) and other.has(remainder) }
+}
+
+pub fn Remainders.union(self, other: Remainders) -> Remainders {
+  Remainders.matching(remainder => @has(remainder) or other.has(remainder))
+}
+
+// The remainders of the addresses that are `offset` bytes past these.
+pub fn Remainders.moved(self, offset: Int) -> Remainders {
+  claim every address: Int {
+    if @covers(address) and address + offset >= 0 { result.covers(address + offset) }
+  }
+
+  Remainders.matching(remainder => @has((remainder - offset).floor_mod(8)))
 }
 
 // This names the parts of an element's address, so that a proof can say which element it means.

@@ -5,7 +5,7 @@ import ./layout { Layouts, Number, NumberSize }
 import ./machine { Access }
 import ./places { IndexValues }
 import ./pointer { Index, Pointer, are_in_range, distance }
-import ./remainders { Remainders }
+import ./remainders { Remainders, anywhere, nowhere }
 import ./surroundings { max_reach }
 
 pub type Direction = load | store
@@ -20,9 +20,10 @@ pub data Request {
   pointer: Pointer,
   fields: List<Field>,
 
-  // The offsets near a store's fields that aren't another thread's at any index. A store touches no
-  // others, so a byte that was never looked at is safe from it.
-  cleared: Set<Int> = Set(),
+  // For each offset near a store's fields, the pointer's distances at which that byte may be
+  // another thread's. A store touches no other offsets, so a byte that was never looked at is safe
+  // from it.
+  suspected: Map<Int, Remainders> = Map(),
 } where every at in 1..fields.size { fields[at - 1].end() <= fields[at].offset }
 
 // The same request, of a record that starts at other remainders.
@@ -30,15 +31,25 @@ pub fn Request.starting_at(self, start: Remainders) -> Request {
   Request { ..self, pointer: Pointer { ..@pointer, start } }
 }
 
-pub fn Request.has_cleared(self, access: Access) -> Bool {
-  claim result
-    == every offset in access.offset..access.offset + access.width { @cleared.has(offset) }
-
-  for offset in access.offset..access.end() {
-    if not @cleared.has(offset) { return false }
+// The pointer's distances at which this access may touch another thread's byte.
+pub fn Request.suspects(self, access: Access) -> Remainders {
+  claim every remainder in 0..8 {
+    result.has(remainder) == any offset in access.offset..access.offset + access.width {
+      not @has_cleared(offset, remainder)
+    }
   }
 
-  true
+  var distances = nowhere
+  for offset in access.offset..access.end() {
+    distances = distances.union(@suspected.get(offset) else anywhere)
+  }
+
+  distances
+}
+
+// Whether a store may touch the byte at this offset when the pointer has moved this distance.
+pub spec fn Request.has_cleared(self, offset: Int, moved: Int) -> Bool {
+  @suspected.get(offset) is some(distances) and not distances.covers(moved)
 }
 
 // Each case holds the paths that it's about.
@@ -84,9 +95,16 @@ pub spec fn Field.is_for(self, layouts: Layouts, path: AccessPath) -> Bool {
 }
 
 // Whether the byte at this offset from the pointer is nobody else's, wherever all paths are in
-// bounds.
-pub spec fn is_never_foreign(layouts: Layouts, paths: [AccessPath], offset: Int) -> Bool {
-  any path in paths { path.has_no_foreign_byte_at(layouts, offset - path.offset) }
+// bounds, except at these distances.
+pub spec fn is_foreign_only_at(
+  layouts: Layouts,
+  paths: [AccessPath],
+  offset: Int,
+  distances: Remainders,
+) -> Bool {
+  any path in paths {
+    path.is_foreign_only_at(layouts, offset - path.offset, distances)
+  }
 }
 
 // `start` is what's known of the address of the record in which the first path begins.
@@ -130,9 +148,11 @@ pub fn Request.new(
     }
   }
 
-  // A byte that's cleared for a store isn't another thread's at any index.
+  // A byte that's cleared for a store at some distance isn't another thread's there.
   claim if succeeds {
-    every offset in result.cleared { is_never_foreign(layouts, old paths, offset) }
+    every offset, distances in result.suspected {
+      is_foreign_only_at(layouts, old paths, offset, distances)
+    }
   }
 
   record_size = layouts.types[paths[0].root_type].size
@@ -157,34 +177,45 @@ pub fn Request.new(
     })
   }
 
-  cleared = if direction is :store { cleared_offsets(layouts, paths) } else { Set<Int>() }
-  Request { direction, pointer, fields, cleared }
+  suspected = if direction is :store {
+    suspected_near(layouts, paths)
+  } else {
+    Map<Int, Remainders>()
+  }
+
+  Request { direction, pointer, fields, suspected }
 }
 
 fn number_of(layouts: Layouts, path: AccessPath) -> Number {
   path.number(layouts) else panic("a request's paths end at numbers")
 }
 
-// A path can err only by suspecting too much, so a byte is safe once any path has cleared it.
-fn cleared_offsets(layouts: Layouts, paths: [AccessPath]) -> Set<Int> {
+// A path can err only by suspecting too much, so the one that suspects least decides for each byte.
+fn suspected_near(layouts: Layouts, paths: [AccessPath]) -> Map<Int, Remainders> {
   proved require every path in paths {
     path.follows(layouts)
       and not path.is_foreign
       and layouts.shape_of(path.type_id) is some(:number(_))
   }
 
-  claim every offset in result { is_never_foreign(layouts, paths, offset) }
+  claim every offset, distances in result { is_foreign_only_at(layouts, paths, offset, distances) }
 
-  var cleared = Set<Int>()
+  var suspected = Map<Int, Remainders>()
   for path in paths {
-    invariant every offset in cleared { is_never_foreign(layouts, paths, offset) }
+    invariant every offset, distances in suspected {
+      is_foreign_only_at(layouts, paths, offset, distances)
+    }
 
     for from_field in -max_reach..number_of(layouts, path).size + max_reach {
       offset = path.offset + from_field
-      if cleared.has(offset) { continue }
-      if not path.may_have_foreign_byte_at(layouts, from_field) { cleared.add(offset) }
+      earlier = suspected.get(offset)
+      if earlier == nowhere { continue }
+
+      distances = path.foreign_distances(layouts, from_field)
+      if earlier is some(others) and others.count() <= distances.count() { continue }
+      suspected[offset] = distances
     }
   }
 
-  cleared
+  suspected
 }

@@ -1,5 +1,6 @@
 import ./places { Subscript, Term }
 import ./layout { Number, Record }
+import ./samples { always_cleared }
 
 // A request for cells of: record { cells: u8[3][5], lock: foreign u8 }
 fn for_cells(direction: Direction, cells: [(Subscript, Subscript)]) -> Request {
@@ -40,7 +41,7 @@ test "an index that's used twice moves by both strides" {
 }
 
 test "a store knows of a lock that only its last index comes near" {
-  cleared = for_cells(:store, [(varying("i"), Subscript { first: 0 })]).cleared
+  cleared = always_cleared(for_cells(:store, [(varying("i"), Subscript { first: 0 })]))
   expect cleared == Set.of([-7, -6, -5, -4, -3, -2, -1, 0, 1, 2, 3, 4, 6, 7])
 }
 

@@ -21,8 +21,10 @@ spec fn is_aligned_and_inside(pointer: Pointer, access: Access, start: Int, valu
     and address + access.width <= start + pointer.record_size
 }
 
-spec fn is_cleared(request: Request, access: Access) -> Bool {
-  every offset in access.offset..access.offset + access.width { request.cleared.has(offset) }
+spec fn is_cleared(request: Request, access: Access, values: [Int]) -> Bool {
+  every offset in access.offset..access.offset + access.width {
+    request.has_cleared(offset, distance(request.pointer.indexes, values))
+  }
 }
 
 // Only a plan that loads fields may read another thread's bytes.
@@ -34,9 +36,9 @@ pub spec fn is_harmless(
 ) -> Bool {
   match instruction {
     :load(access) => is_aligned_and_inside(request.pointer, access, start, values)
-      and (request.direction is :load or is_cleared(request, access))
-    :store(access, _) =>
-      is_aligned_and_inside(request.pointer, access, start, values) and is_cleared(request, access)
+      and (request.direction is :load or is_cleared(request, access, values))
+    :store(access, _) => is_aligned_and_inside(request.pointer, access, start, values)
+      and is_cleared(request, access, values)
     :input(_) | :apply(_, _) | :merge(_, _) | :output(_, _) => true
   }
 }
@@ -52,11 +54,13 @@ pub fn is_safe(request: Request, when: Alignment, instructions: [Instruction]) -
   }
 
   remainders = request.pointer.remainders()
-  room = request.pointer.room(distances_taking(when, request.pointer.start))
+  distances = distances_taking(when, request.pointer.start)
+  room = request.pointer.room(distances)
   instructions.all(instruction => match instruction {
     :load(access) => fits(access, remainders, when, room)
-      and (request.direction is :load or request.has_cleared(access))
-    :store(access, _) => fits(access, remainders, when, room) and request.has_cleared(access)
+      and (request.direction is :load or not request.suspects(access).overlaps(distances))
+    :store(access, _) =>
+      fits(access, remainders, when, room) and not request.suspects(access).overlaps(distances)
     :input(_) | :apply(_, _) | :merge(_, _) | :output(_, _) => true
   })
 }

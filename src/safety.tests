@@ -1,6 +1,6 @@
 import ./machine { Sequence }
 import ./pointer { Index }
-import ./remainders { Width, any_address }
+import ./remainders { Width, any_address, nowhere }
 import ./request { Direction }
 
 // The pointer is at 0, 6 or 12 in a record of 20 bytes, which starts at a multiple of 8.
@@ -15,8 +15,9 @@ fn allows(
     indexes: [Index { name: "i", stride: 6, count: 3 }],
   }
 
-  cleared = Set.of([-1, 0, 1, 2, 4, 5, 6, 7, 8])
-  is_safe(Request { direction, pointer, fields: [], cleared }, when, [instruction])
+  var suspected = Map.of([-1, 0, 1, 2, 4, 5, 6, 7, 8], offset => (offset, nowhere))
+  suspected[-2] = Remainders.modulo(8, [6])
+  is_safe(Request { direction, pointer, fields: [], suspected }, when, [instruction])
 }
 
 fn load(offset: Int, width: Width) -> Instruction { :load(Access { offset, width }) }
@@ -53,4 +54,10 @@ test "only a plan that loads fields may read a foreign byte, and none may write 
   expect allows(load(2, 1)) and allows(store(2, 1))
   expect not allows(load(2, 2))
   expect not allows(store(2, 2), direction: each(:load, :store))
+}
+
+test "a store has to miss a foreign byte only at the indexes that take its case" {
+  expect allows(store(-2, 2), Alignment { modulus: 8, remainder: 4 })
+  expect not allows(store(-2, 2), Alignment { modulus: 8, remainder: 6 })
+  expect not allows(load(-2, 2), Alignment { modulus: 8, remainder: 6 })
 }

@@ -2,7 +2,7 @@
 import ./layout { NumberSize }
 import ./machine { AccessCosts, ByteOrder, Machine, Sequence }
 import ./pointer { Pointer }
-import ./remainders { Alignment, Remainders, Width }
+import ./remainders { Alignment, Remainders, Width, anywhere, nowhere }
 import ./request { Direction, Field, Request }
 
 // An access costs 3, and anything else costs 1.
@@ -35,8 +35,17 @@ pub fn request_for(
     indexes: [],
   }
 
-  cleared = Set.of(List.filled_by(record_size, offset => offset)).difference(Set.of(foreign))
-  Request { direction, pointer, fields, cleared }
+  var suspected = Map<Int, Remainders>()
+  for offset in 0..record_size {
+    suspected[offset] = if foreign.has(offset) { anywhere } else { nowhere }
+  }
+
+  Request { direction, pointer, fields, suspected }
+}
+
+// The offsets that a store may touch at every index.
+pub fn always_cleared(request: Request) -> Set<Int> {
+  Set.of(request.suspected.keys().filter(offset => request.suspected[offset] == nowhere))
 }
 
 type Price = u8 where it <= 9

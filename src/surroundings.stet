@@ -1,6 +1,7 @@
 // Looks for another thread's bytes near a field, through the records and arrays that it's nested
 // in.
 import ./layout { Layouts, TypeId }
+import ./remainders { Remainders, nowhere }
 
 // No access that includes a byte of a field reaches farther from it than this.
 pub const max_reach = 7
@@ -29,9 +30,27 @@ pub spec fn are_nested(layouts: Layouts, levels: [Level], inner: TypeId) -> Bool
   level.holds(layouts, inner) and are_nested(layouts, levels[..levels.size - 1], level.container)
 }
 
-// Whether the byte at this offset from an `inner` is foreign at some step of each level.
-pub spec fn may_be_foreign(layouts: Layouts, levels: [Level], inner: TypeId, offset: Int) -> Bool {
-  if 0 <= offset < layouts.size_of(inner) { return layouts.marks_foreign(inner, offset) }
+// Whether some step of each level puts the byte at `offset` from the innermost part at `place` in
+// the outermost record.
+pub spec fn may_lie_at(levels: [Level], offset: Int, place: Int) -> Bool {
+  level = levels.last() else return offset == place
+  any step in 0..level.count {
+    may_lie_at(levels[..levels.size - 1], level.offset_at(step, offset), place)
+  }
+}
+
+// Whether some step of each level puts the byte at `offset` from an `inner` on a foreign byte at
+// `place`.
+pub spec fn may_be_foreign(
+  layouts: Layouts,
+  levels: [Level],
+  inner: TypeId,
+  offset: Int,
+  place: Int,
+) -> Bool {
+  if is_inside(layouts, inner, offset) {
+    return layouts.marks_foreign(inner, offset) and may_lie_at(levels, offset, place)
+  }
 
   level = levels.last() else return false
   any step in 0..level.count {
@@ -40,176 +59,160 @@ pub spec fn may_be_foreign(layouts: Layouts, levels: [Level], inner: TypeId, off
       levels[..levels.size - 1],
       level.container,
       level.offset_at(step, offset),
+      place,
     )
   }
-}
-
-spec fn is_within_reach(layouts: Layouts, inner: TypeId, offset: Int) -> Bool {
-  -max_reach <= offset < layouts.size_of(inner) + max_reach
 }
 
 spec fn is_inside(layouts: Layouts, inner: TypeId, offset: Int) -> Bool {
   0 <= offset < layouts.size_of(inner)
 }
 
-// Whether the byte at this distance from the start of a `field` is another thread's, at any index.
-pub fn has_foreign_byte_at(
+// Where a byte may fall, from the start of some part on a path. `foreign` has the remainders of the
+// offsets at which it's inside the part and another thread's.
+data Findings { foreign: Remainders, outside: List<Int> }
+
+// Whether the findings for an `inner` show that the byte may be a foreign one at `place`.
+spec fn Findings.lead_to(
+  self,
+  layouts: Layouts,
+  levels: [Level],
+  inner: TypeId,
+  place: Int,
+) -> Bool {
+  (any offset in 0..layouts.size_of(inner) {
+    @foreign.covers(offset) and may_lie_at(levels, offset, place)
+  })
+    or any offset in @outside {
+      not is_inside(layouts, inner, offset)
+        and may_be_foreign(layouts, levels, inner, offset, place)
+    }
+}
+
+// Where the byte at this distance from the start of a `field` is another thread's, as the
+// remainders of its offsets in the outermost record.
+pub fn foreign_places(
   layouts: Layouts,
   levels: [Level],
   field: TypeId,
   distance: Int,
-) -> Bool {
+) -> Remainders {
   require -max_reach <= distance < layouts.types[field].size + max_reach
   proved require are_nested(layouts, levels, field)
-  claim if not is_inside(layouts, field, distance)
-      and may_be_foreign(layouts, levels, field, distance) {
-    result
+  claim every place: Int {
+    if not is_inside(layouts, field, distance)
+        and may_be_foreign(layouts, levels, field, distance, place) {
+      result.covers(place)
+    }
   }
 
   // Work outward. Wherever the byte falls outside a container, the next one decides.
-  var undecided: List<Int> = [distance]
+  var findings = Findings { foreign: nowhere, outside: [distance] }
   spec var inner = field
   for at, level in reverse levels {
-    invariant if not is_inside(layouts, field, distance)
-        and may_be_foreign(layouts, levels, field, distance) {
-      any offset in undecided {
-        not is_inside(layouts, inner, offset)
-          and may_be_foreign(layouts, levels[..at], inner, offset)
+    invariant are_nested(layouts, levels[..at], inner)
+    invariant every place: Int {
+      if not is_inside(layouts, field, distance)
+          and may_be_foreign(layouts, levels, field, distance, place) {
+        findings.lead_to(layouts, levels[..at], inner, place)
       }
     }
 
-    outside = level.offsets_outside(layouts, proof_only(inner), undecided) else return true
-    prove every offset in undecided {
-      if not is_inside(layouts, inner, offset)
-          and may_be_foreign(layouts, levels[..at + 1], inner, offset) {
-        any outer in outside {
-          not is_inside(layouts, level.container, outer)
-            and may_be_foreign(layouts, levels[..at], level.container, outer)
-        }
-      }
-    }
-
-    undecided = outside
+    findings = level.look_around(layouts, proof_only(inner), findings)
     spec inner = level.container
   }
 
-  false
+  findings.foreign
 }
 
-spec fn is_settled(layouts: Layouts, container: TypeId, offset: Int, outside: [Int]) -> Bool {
+spec fn Findings.account_for(self, layouts: Layouts, container: TypeId, offset: Int) -> Bool {
   if is_inside(layouts, container, offset) {
-    not layouts.marks_foreign(container, offset)
+    @foreign.covers(offset) or not layouts.marks_foreign(container, offset)
   } else {
-    outside.has(offset)
+    @outside.has(offset)
   }
 }
 
-// Where these bytes fall when they're outside the container. Returns none if one may be foreign.
-fn Level.offsets_outside(
+// Turns the findings for an `inner` into those for its container.
+fn Level.look_around(
   self,
   layouts: Layouts,
   inner: ProofOnly<TypeId>,
-  inner_offsets: [Int],
-) -> List<Int>? {
+  within: Findings,
+) -> Findings {
   proved require @holds(layouts, inner)
-  proved require every offset in inner_offsets { is_within_reach(layouts, inner, offset) }
-  claim if result is some(outside) {
-    every offset in outside { is_within_reach(layouts, @container, offset) }
-  }
-
-  claim if result is some(outside) {
-    every offset in inner_offsets {
-      every step in 0..@count {
-        is_settled(layouts, @container, @offset_at(step, offset), outside)
-      }
-    }
-  }
-
-  size = layouts.types[@container].size
-  steps = telling_steps(@count)
-  var outside = List<Int>()
-  for at, inner_offset in inner_offsets {
-    invariant every offset in inner_offsets[..at] {
-      every step in steps {
-        is_settled(layouts, @container, @offset_at(step, offset), outside)
-      }
-    }
-
-    for tried, step in steps {
-      invariant every offset in outside { is_within_reach(layouts, @container, offset) }
-      invariant every offset in inner_offsets[..at] {
-        every done in steps {
-          is_settled(layouts, @container, @offset_at(done, offset), outside)
-        }
-      }
-
-      invariant every done in steps[..tried] {
-        is_settled(layouts, @container, @offset_at(done, inner_offset), outside)
-      }
-
-      offset = @first + step * @stride + inner_offset
-      proof mul_monotonic(step, @count - 1, @stride)
-      if offset < 0 or offset >= size {
-        outside.push_unique(offset)
-      } else if layouts.is_foreign(@container, offset) {
-        return none
-      }
-    }
-  }
-
-  prove every offset in inner_offsets {
+  claim every offset in 0..layouts.size_of(inner) {
     every step in 0..@count {
-      is_settled(layouts, @container, @offset_at(step, offset), outside)
-    }
-  } by {
-    if not is_telling(step, @count) {
-      middle_steps_are_alike(layouts, self, inner, step, offset)
-      prove steps.has(max_reach)
-    } else {
-      prove steps.has(step)
+      if within.foreign.covers(offset) { result.foreign.covers(@offset_at(step, offset)) }
     }
   }
 
-  outside
-}
-
-spec fn is_telling(step: Int, count: Int) -> Bool {
-  step <= max_reach or step >= count - 1 - max_reach
-}
-
-// The steps that stand for all of an array's.
-fn telling_steps(count: Size) -> List<Int> {
-  claim every step in result { 0 <= step < count }
-  claim every step in 0..count {
-    if is_telling(step, count) { result.has(step) }
+  claim every offset in within.outside {
+    every step in 0..@count {
+      result.account_for(layouts, @container, @offset_at(step, offset))
+    }
   }
 
-  at_each_end = max_reach + 1
-  kept = min(count, 2 * at_each_end)
-  List.filled_by(kept, at => if at < at_each_end { at } else { count - kept + at })
+  var findings = Findings { foreign: nowhere, outside: [] }
+  if within.foreign != nowhere {
+    findings.foreign = within.foreign.moved(@first).stepped(@stride, @count)
+  }
+
+  for at, inner_offset in within.outside {
+    invariant every offset in within.outside[..at] {
+      every step in 0..@count {
+        findings.account_for(layouts, @container, @offset_at(step, offset))
+      }
+    }
+
+    findings.add_steps(layouts, self, inner, inner_offset)
+  }
+
+  findings
 }
 
-// Every element has at least one byte, so those that are `max_reach` or more elements from both
-// ends all have the same surroundings.
-proof fn middle_steps_are_alike(
+// Adds where one byte falls at each of a level's steps. It's within `max_reach` of an element, so
+// only that many steps at each end can put it outside the container.
+fn Findings.add_steps(
+  edit self,
   layouts: Layouts,
   level: Level,
-  inner: TypeId,
-  step: Int,
-  offset: Int,
+  inner: ProofOnly<TypeId>,
+  inner_offset: Int,
 ) {
-  require level.holds(layouts, inner), is_within_reach(layouts, inner, offset)
-  require not is_telling(step, level.count)
+  proved require level.holds(layouts, inner)
+  claim every offset in old @outside { @outside.has(offset) }
+  claim every remainder in 0..8 { @foreign.has(remainder) or not (old @foreign).has(remainder) }
+  claim every step in 0..level.count {
+    @account_for(layouts, level.container, level.offset_at(step, inner_offset))
+  }
 
-  spec here = level.offset_at(step, offset)
-  spec there = level.offset_at(max_reach, offset)
-  claim is_inside(layouts, level.container, here) and is_inside(layouts, level.container, there)
-  claim layouts.marks_foreign(level.container, here)
-    == layouts.marks_foreign(level.container, there)
+  size = layouts.types[level.container].size
+  first = level.first + inner_offset
+  var low = 0, high = Int(level.count)
+  while low < high and first + low * level.stride < 0 {
+    invariant every step in 0..low {
+      level.offset_at(step, inner_offset) < 0 and @outside.has(level.offset_at(step, inner_offset))
+    }
 
-  // The two bytes are a whole number of elements apart.
-  if layouts.shape_of(level.container) is some(:array(element, _)) {
-    spec size = layouts.size_of(element)
-    prove here == there + ((step - max_reach) * (level.stride / size)) * size
+    @outside.push_unique(first + low * level.stride)
+    low += 1
+  }
+
+  while low < high and first + (high - 1) * level.stride >= size {
+    invariant every step in 0..level.count {
+      offset = level.offset_at(step, inner_offset)
+      low <= step < high or not is_inside(layouts, level.container, offset) and @outside.has(offset)
+    }
+
+    high -= 1
+    @outside.push_unique(first + high * level.stride)
+  }
+
+  // The steps that are left are whole elements apart, so the first speaks for them all.
+  if low == high { return }
+  lowest = first + low * level.stride
+  if layouts.is_foreign(level.container, lowest) {
+    @foreign = @foreign.union(Remainders.modulo(8, [lowest]).stepped(level.stride, high - low))
   }
 }
