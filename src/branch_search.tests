@@ -1,0 +1,105 @@
+// Compares plans with a plain model, which finds a case's reach by walking every start and index.
+import random { Rng }
+import ./job
+import ./planner
+import ./random_jobs { RandomJob }
+import ./request { Field }
+import ./samples { request_for }
+
+// A permitted start, and how far some indexes move the pointer from it.
+data Visit { start: Int, moved: Int }
+
+fn Visit.is_at(self, when: Alignment) -> Bool { (@start + @moved) % when.modulus == when.remainder }
+
+// The strongest alignment that all of the visits' pointers have.
+fn shared_by(visits: [Visit]) -> Alignment {
+  var shared = any_address
+  for modulus in [2, 4, 8] {
+    stronger = Alignment { modulus, remainder: (visits[0].start + visits[0].moved) % modulus }
+    if visits.all(visit => visit.is_at(stronger)) { shared = stronger }
+  }
+
+  shared
+}
+
+type Reach = own_indexes | every_index
+
+data Walk { model: RandomJob, machine: Machine, request: Request, reach: Reach }
+
+// Plans the fields without an index, in a record of the bytes that all of the visits can reach.
+fn Walk.straight_cost(self, visits: [Visit]) -> Int {
+  if @reach is :every_index {
+    return sequence_for(@machine, @request, Known { alignment: shared_by(visits) }).cost(@machine)
+  }
+
+  moves = Set.of(visits.map(visit => visit.moved)).keys().sorted()
+  size = @model.is_foreign.size - (moves[moves.size - 1] - moves[0])
+  foreign = List.filled_by(size, offset => offset).filter(offset => {
+    moves.any(moved => @model.is_foreign[offset + moved - moves[0]])
+  })
+
+  fields = @request.fields.map(field => Field { ..field, offset: field.offset + moves[0] })
+  plain = request_for(@request.direction, fields, size, foreign: foreign)
+  alignment = shared_by(visits.map(visit => Visit { ..visit, moved: visit.moved - moves[0] }))
+  sequence_for(@machine, plain, Known { alignment }).cost(@machine)
+}
+
+fn Walk.cost(self, visits: [Visit]) -> Int {
+  straight = @straight_cost(visits)
+  branch = @machine.branch else return straight
+  shared = shared_by(visits)
+  if shared.modulus >= @machine.widest_access() { return straight }
+
+  clear = Alignment { ..shared, modulus: 2 * shared.modulus }
+  if_clear = @cost(visits.filter(visit => visit.is_at(clear)))
+  if_set = @cost(visits.filter(visit => not visit.is_at(clear)))
+  min(straight, branch + max(if_clear, if_set))
+}
+
+fn has_index_in_several_subscripts(model: RandomJob) -> Bool {
+  path = model.fields[0].path
+  ["i", "j"].any(index => path.count("[{index}") + path.count("*{index}") > 1)
+    or model.fields.any(field => field.firsts != model.fields[0].firsts)
+}
+
+// Reach matters most where branches are cheap and bytes are dear.
+fn job_for(edit rng: Rng) -> RandomJob {
+  var model = RandomJob(edit rng)
+  if rng.chance(0.7) {
+    model.prices["branch"] = rng.below(2)
+    for name in ["load8", "store8"] { model.prices[name] = 40 }
+  }
+
+  firsts = model.fields[0].firsts
+  if rng.chance(0.7) { model.fields.retain(field => field.firsts == firsts) }
+  model
+}
+
+fn check_random_job(edit rng: Rng) {
+  model = job_for(edit rng)
+  modulus = [2, 4, 8, 8, 12][rng.below(5)]
+  listed = List.filled_by(1 + rng.below(2), _ => rng.below(modulus))
+  parsed = job.parse(model.text("at {listed.map(each => "{each}").join(", ")} mod {modulus}"))
+  machine = parsed.machine
+  request = parsed.entries[0].request
+
+  offsets = model.index_choices().filter_map(indexes => model.locate(model.fields[0], indexes))
+  var visits = List<Visit>()
+  for start in 0..24 {
+    if not listed.has(start % modulus) { continue }
+    for offset in offsets { visits.push(Visit { start, moved: offset - offsets[0] }) }
+  }
+
+  cost = planner.plan(machine, request).cost(machine)
+  exact = Walk { model, machine, request, reach: :own_indexes }.cost(visits)
+  cautious = Walk { model, machine, request, reach: :every_index }.cost(visits)
+  expect exact <= cost <= cautious
+  if not (model.is_store and has_index_in_several_subscripts(model)) { expect cost == exact }
+  if machine.branch is none or offsets.size == 1 { expect cost == cautious }
+}
+
+test "each case reaches just as far as the starts and indexes that take it allow" (seed: u64) {
+  set_time_limit(120s)
+  var rng = random.new(seed)
+  for _ in 0..10 { check_random_job(edit rng) }
+}
