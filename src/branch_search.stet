@@ -26,7 +26,8 @@ pub spec fn price_when(
 ) -> Int {
   decreases 3 - branches
 
-  known = known_when(addresses, when) else return 0
+  exact = known_when(addresses, when) else return 0
+  known = exact.widened(site.obstacles(request, exact.alignment))
   unbranched = branches * (machine.branch else 0) + straight_price(machine, request, known)
   if branches >= 3 { return unbranched }
 
@@ -52,9 +53,11 @@ pub spec fn straight_price(machine: Machine, request: Request, known: Known) -> 
 pub type BranchSearch {
   pub readonly machine: Machine,
   pub readonly request: Request,
+  obstacles: Map<Alignment, List<Remainders>>,
   costs: Map<Known, Int>,
 }
   claim @request.pointer.start == anywhere
+  claim every alignment, found in @obstacles { site.obstacles(@request, alignment) == found }
   claim every known, cost in @costs { straight_price(@machine, @request, known) == cost }
 
 // `known` may be stronger than `when`, since some remainders may be impossible.
@@ -67,7 +70,7 @@ pub spec fn Leaf.price(self, machine: Machine, request: Request) -> Int {
 }
 
 pub fn BranchSearch.new(machine: Machine, request: Request) -> BranchSearch {
-  BranchSearch { machine, request: request.starting_at(anywhere), costs: Map() }
+  BranchSearch { machine, request: request.starting_at(anywhere), obstacles: Map(), costs: Map() }
 }
 
 // The tree for the request's plan, if its record started at these remainders.
@@ -93,7 +96,7 @@ fn BranchSearch.cheapest(edit self, addresses: Addresses, when: Alignment, branc
   claim result.cost == price_when(@machine, @request, addresses, when, branches)
   claim result.is_priced(@machine, @request)
 
-  known = known_when(addresses, when) else panic("each half has a remainder")
+  known = @widened(known_when(addresses, when) else panic("each half has a remainder"))
   cost = @straight_cost(known)
   unbranched = Tree {
     leaves: [Leaf { when, known, branches }],
@@ -104,6 +107,8 @@ fn BranchSearch.cheapest(edit self, addresses: Addresses, when: Alignment, branc
   (clear, set) = next_test(@machine, known.alignment) else return unbranched
 
   if_clear = @cheapest(addresses, clear, branches + 1)
+  if if_clear.cost >= unbranched.cost { return unbranched }
+
   if_set = @cheapest(addresses, set, branches + 1)
   branched = Tree { leaves: if_clear.leaves + if_set.leaves, cost: max(if_clear.cost, if_set.cost) }
 
@@ -114,6 +119,18 @@ fn BranchSearch.cheapest(edit self, addresses: Addresses, when: Alignment, branc
 fn next_test(machine: Machine, known: Alignment) -> (Alignment, Alignment)? {
   if machine.branch is none or known.modulus >= machine.widest_access() { return none }
   known.halves()
+}
+
+// The advice tries over a hundred cases, but few of them differ in the accesses that they may use.
+fn BranchSearch.widened(edit self, exact: Known) -> Known {
+  claim @machine == old @machine and identical(@request, old @request)
+  claim result == exact.widened(site.obstacles(@request, exact.alignment))
+
+  if @obstacles.get(exact.alignment) is some(found) { return exact.widened(found) }
+  found = site.obstacles(@request, exact.alignment)
+  known = exact.widened(found)
+  @obstacles[exact.alignment] = found
+  known
 }
 
 fn BranchSearch.straight_cost(edit self, known: Known) -> Int {

@@ -41,7 +41,8 @@ pub fn Request.suspects(self, access: Access) -> Remainders {
 
   var distances = nowhere
   for offset in access.offset..access.end() {
-    distances = distances.union(@suspected.get(offset) else anywhere)
+    more = @suspected.get(offset) else return anywhere
+    if more != nowhere { distances = distances.union(more) }
   }
 
   distances

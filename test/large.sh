@@ -43,6 +43,12 @@ echo "the largest record, and the most runs"
 echo 'start all: u64[9007199254740992] align 8 store all[i] times 4294967295' |
   expect_lines 1 '^total cost 38654705655 '
 
+echo "20,000 requests that reach to the ends of a trillion elements"
+awk 'BEGIN {
+  print "record Cell { a: u8, b: i24, c: u56 } start cells: Cell[1000000][1000000] align 8"
+  for (r = 0; r < 20000; r++) print (r % 2 ? "load" : "store") " cells[i][j].{a, b, c}"
+}' | expect_lines 20000 '^  cost '
+
 echo "the highest costs"
 most=4294967295
 machine="machine { registers: 64 endian: big load8: $most store8: $most shift: $most and: $most or: $most }"
