@@ -4,7 +4,7 @@
 // Its distance is how far it is from the record's start. A set of remainders that's called
 // `distances` stands for all values of the indexes at which the distance leaves one of them.
 import ./machine { Access }
-import ./remainders { Alignment, Remainders }
+import ./remainders { Alignment, Remainders, advanced, steps_repeat }
 
 // An index that takes each value from 0 up to, but not including, `count`.
 pub data Index { name: Text, stride: Size, count: Size } where count >= 1
@@ -63,6 +63,10 @@ pub fn distances_taking(when: Alignment, start: Remainders) -> Remainders {
 
   var is_needed = [false; 8]
   for address in 0..8 {
+    invariant every done in 0..address {
+      if start.has(done) { is_needed[(8 + when.remainder - done) % when.modulus] }
+    }
+
     if start.has(address) {
       is_needed[(8 + when.remainder - address) % when.modulus] = true
     }
@@ -111,16 +115,35 @@ pub fn Pointer.rooms(self) -> [Room; 8] {
   }
 
   var shortest = no_steps, farthest = 0
-  for index in @indexes {
+  for at, index in @indexes {
+    invariant every values: [Int] {
+      if are_in_range(@indexes, values) {
+        moved = distance(@indexes[..at], values)
+        shortest.covers(moved) and shortest.covers(farthest - moved)
+      }
+    }
+
+    spec before = farthest
     shortest = shortest.stepped(index)
     farthest += (index.count - 1) * index.stride
+    prove every values: [Int] {
+      if are_in_range(@indexes, values) {
+        moved = distance(@indexes[..at + 1], values)
+        shortest.covers(moved) and shortest.covers(farthest - moved)
+      }
+    } by {
+      spec so_far = distance(@indexes[..at], values)
+      prove shortest.covers_step(so_far, values[at], index.stride)
+      prove shortest.covers_step(before - so_far, index.count - 1 - values[at], index.stride)
+    }
   }
 
   // Counting down from the last indexes gives the same distances as counting up from the first.
   var rooms = [Room { before: @record_size, after: @record_size }; 8]
   for remainder in 0..8 {
     from_first = shortest.by_remainder[remainder] else continue
-    from_last = shortest.by_remainder[(farthest - remainder).floor_mod(8)] else continue
+    from_last = shortest.by_remainder[(farthest - remainder).floor_mod(8)]
+      else panic("the same indexes give both")
     rooms[remainder] = Room { before: from_first, after: @record_size - farthest + from_last }
   }
 
@@ -132,17 +155,53 @@ data Shortest { by_remainder: [Int?; 8] }
 
 const no_steps = Shortest { by_remainder: [0, none, none, none, none, none, none, none] }
 
+spec fn Shortest.covers(self, moved: Int) -> Bool {
+  moved >= 0 and @by_remainder[moved % 8] is some(least) and least <= moved
+}
+
+spec fn Shortest.covers_step(self, moved: Int, steps: Int, stride: Int) -> Bool {
+  @covers(moved + steps * stride)
+}
+
+// Whether `longer` allows for this many steps on from the shortest distance that leaves `from`.
+spec fn Shortest.leads_to(self, longer: Shortest, from: Int, steps: Int, stride: Int) -> Bool {
+  if @by_remainder[from.floor_mod(8)] is some(so_far) {
+    longer.by_remainder[advanced(from, steps, stride)] is some(least)
+      and least <= so_far + steps * stride
+  }
+}
+
 // Eight steps lead back to the same remainder, so more of them never give a shortest distance.
 fn Shortest.stepped(self, index: Index) -> Shortest {
-  var by_remainder: [Int?; 8] = [none; 8]
-  for from in 0..8 {
-    so_far = @by_remainder[from] else continue
-    for steps in 0..min(index.count, 8) {
+  claim every moved: Int, steps: Int {
+    if @covers(moved) and 0 <= steps < index.count {
+      result.covers_step(moved, steps, index.stride)
+    }
+  } by {
+    steps_repeat(moved, steps, index.stride)
+    mul_monotonic(steps % 8, steps, index.stride)
+    prove @leads_to(result, moved % 8, steps % 8, index.stride)
+  }
+
+  var longer = Shortest { by_remainder: [none; 8] }
+  for steps in 0..min(index.count, 8) {
+    invariant every done in 0..steps {
+      every from in 0..8 { @leads_to(longer, from, done, index.stride) }
+    }
+
+    for from in 0..8 {
+      invariant every done in 0..steps {
+        every other in 0..8 { @leads_to(longer, other, done, index.stride) }
+      }
+
+      invariant every done in 0..from { @leads_to(longer, done, steps, index.stride) }
+
+      so_far = @by_remainder[from] else continue
       moved = so_far + steps * index.stride
       to = (from + steps * index.stride) % 8
-      by_remainder[to] = min(by_remainder[to] else moved, moved)
+      longer.by_remainder[to] = min(longer.by_remainder[to] else moved, moved)
     }
   }
 
-  Shortest { by_remainder }
+  longer
 }

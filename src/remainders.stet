@@ -61,10 +61,18 @@ pub spec fn Remainders.covers(self, address: Int) -> Bool {
 pub fn Remainders.count(self) -> Int { @possible.count(is_possible => is_possible) }
 
 pub fn Remainders.overlaps(self, other: Remainders) -> Bool {
+  claim every address: Int {
+    if @covers(address) and other.covers(address) { result }
+  }
+
   any remainder in 0..8 { @has(remainder) and other.has(remainder) }
 }
 
 pub fn Remainders.union(self, other: Remainders) -> Remainders {
+  claim every remainder in 0..8 {
+    result.has(remainder) == (@has(remainder) or other.has(remainder))
+  }
+
   Remainders.matching(remainder => @has(remainder) or other.has(remainder))
 }
 
@@ -108,14 +116,14 @@ pub fn Remainders.stepped(self, stride: Size, count: Size) -> Remainders {
   Remainders { possible }
 }
 
-spec fn advanced(address: Int, steps: Int, stride: Int) -> Int {
+pub spec fn advanced(address: Int, steps: Int, stride: Int) -> Int {
   claim 0 <= result < 8
 
   (address + steps * stride).floor_mod(8)
 }
 
 // Eight steps lead back to the same remainder, so a longer array adds no new ones.
-proof fn steps_repeat(address: Int, steps: Int, stride: Int) {
+pub proof fn steps_repeat(address: Int, steps: Int, stride: Int) {
   claim if address >= 0 and steps >= 0 and stride >= 0 {
     advanced(address, steps, stride) == advanced(address % 8, steps % 8, stride)
   }

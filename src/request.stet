@@ -48,6 +48,17 @@ pub fn Request.suspects(self, access: Access) -> Remainders {
   distances
 }
 
+// Whether a store may make this access at all of these distances.
+pub fn Request.may_touch(self, access: Access, distances: Remainders) -> Bool {
+  claim every moved: Int {
+    if result and distances.covers(moved) {
+      every offset in access.offset..access.offset + access.width { @has_cleared(offset, moved) }
+    }
+  }
+
+  not @suspects(access).overlaps(distances)
+}
+
 // Whether a store may touch the byte at this offset when the pointer has moved this distance.
 pub spec fn Request.has_cleared(self, offset: Int, moved: Int) -> Bool {
   @suspected.get(offset) is some(distances) and not distances.covers(moved)

@@ -56,11 +56,22 @@ pub fn is_safe(request: Request, when: Alignment, instructions: [Instruction]) -
   remainders = request.pointer.remainders()
   distances = distances_taking(when, request.pointer.start)
   room = request.pointer.room(distances)
+  prove every start: Int, values: [Int] {
+    if is_permitted(request.pointer, start, values)
+        and is_aligned_as(when, request.pointer, start, values) {
+      moved = distance(request.pointer.indexes, values)
+      distances.covers(moved)
+        and request.pointer.has_room(room, values)
+        and remainders.covers(start + moved)
+        and when.has((start + moved) % 8)
+    }
+  }
+
   instructions.all(instruction => match instruction {
     :load(access) => fits(access, remainders, when, room)
-      and (request.direction is :load or not request.suspects(access).overlaps(distances))
+      and (request.direction is :load or request.may_touch(access, distances))
     :store(access, _) =>
-      fits(access, remainders, when, room) and not request.suspects(access).overlaps(distances)
+      fits(access, remainders, when, room) and request.may_touch(access, distances)
     :input(_) | :apply(_, _) | :merge(_, _) | :output(_, _) => true
   })
 }

@@ -36,7 +36,7 @@ fn choose(machine: Machine, request: Request, site: Site, at: Size, best: [Choic
   for width in widths {
     store_cost = machine.stores.of(width) else continue
     store = site.access_covering(site.bytes[at].offset, width) else continue
-    if request.suspects(store).overlaps(site.known.distances) { continue }
+    if not request.may_touch(store, site.known.distances) { continue }
 
     for count in 1..=site.bytes[at..].first_items(width).count(byte => byte.offset < store.end()) {
       assembly = assembly_cost(machine, request.fields, site, store, site.bytes[at..at + count])

@@ -213,6 +213,12 @@ fn Findings.add_steps(
   if low == high { return }
   lowest = first + low * level.stride
   if layouts.is_foreign(level.container, lowest) {
-    @foreign = @foreign.union(Remainders.modulo(8, [lowest]).stepped(level.stride, high - low))
+    places = Remainders.modulo(8, [lowest]).stepped(level.stride, high - low)
+    prove Remainders.modulo(8, [lowest]).covers_step(lowest, 0, 8)
+    prove every step in low..high { places.covers(level.offset_at(step, inner_offset)) } by {
+      prove places.covers_step(lowest, step - low, level.stride)
+    }
+
+    @foreign = @foreign.union(places)
   }
 }
