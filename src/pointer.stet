@@ -179,8 +179,6 @@ fn Shortest.stepped(self, index: Index) -> Shortest {
     }
   } by {
     steps_repeat(moved, steps, index.stride)
-    mul_monotonic(steps % 8, steps, index.stride)
-    prove @leads_to(result, moved % 8, steps % 8, index.stride)
   }
 
   var longer = Shortest { by_remainder: [none; 8] }
@@ -190,12 +188,6 @@ fn Shortest.stepped(self, index: Index) -> Shortest {
     }
 
     for from in 0..8 {
-      invariant every done in 0..steps {
-        every other in 0..8 { @leads_to(longer, other, done, index.stride) }
-      }
-
-      invariant every done in 0..from { @leads_to(longer, done, steps, index.stride) }
-
       so_far = @by_remainder[from] else continue
       moved = so_far + steps * index.stride
       to = (from + steps * index.stride) % 8

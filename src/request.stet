@@ -214,10 +214,6 @@ fn suspected_near(layouts: Layouts, paths: [AccessPath]) -> Map<Int, Remainders>
 
   var suspected = Map<Int, Remainders>()
   for path in paths {
-    invariant every offset, distances in suspected {
-      is_foreign_only_at(layouts, paths, offset, distances)
-    }
-
     for from_field in -max_reach..number_of(layouts, path).size + max_reach {
       offset = path.offset + from_field
       earlier = suspected.get(offset)

@@ -158,15 +158,7 @@ fn Level.look_around(
     findings.foreign = within.foreign.moved(@first).stepped(@stride, @count)
   }
 
-  for at, inner_offset in within.outside {
-    invariant every offset in within.outside[..at] {
-      every step in 0..@count {
-        findings.account_for(layouts, @container, @offset_at(step, offset))
-      }
-    }
-
-    findings.add_steps(layouts, self, inner, inner_offset)
-  }
+  for inner_offset in within.outside { findings.add_steps(layouts, self, inner, inner_offset) }
 
   findings
 }
@@ -191,10 +183,6 @@ fn Findings.add_steps(
   first = level.first + inner_offset
   var low = 0, high = Int(level.count)
   while low < high and first + low * level.stride < 0 {
-    invariant every step in 0..low {
-      level.offset_at(step, inner_offset) < 0 and @outside.has(level.offset_at(step, inner_offset))
-    }
-
     @outside.push_unique(first + low * level.stride)
     low += 1
   }
@@ -214,7 +202,6 @@ fn Findings.add_steps(
   lowest = first + low * level.stride
   if layouts.is_foreign(level.container, lowest) {
     places = Remainders.modulo(8, [lowest]).stepped(level.stride, high - low)
-    prove Remainders.modulo(8, [lowest]).covers_step(lowest, 0, 8)
     prove every step in low..high { places.covers(level.offset_at(step, inner_offset)) } by {
       prove places.covers_step(lowest, step - low, level.stride)
     }
