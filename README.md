@@ -99,14 +99,19 @@ a field that has been loaded, and `r1 = new …` the value to store.
 Above, two fields share a load, and `log.count` takes two stores because its word holds another
 thread's lock. `packet.length` has a harmless neighbor, so with `align 4` it would take just one.
 
+Each case reaches as far as is safe for the starts and indexes that take it. On a machine with `load32`
+and no `load16`, an element of a `u16[100]` at `align 4` is read by `load32 [p+0]` when `p` is 0 mod 4,
+and by `load32 [p-2]` when it's 2 mod 4. One start and index is enough to forbid an access, so neither
+a `u16[101]` nor `align 2` gets that plan.
+
 Plans are cheap, but not always the cheapest possible. Each piece of a field is moved by its own shifts
 and masks, and each store writes one run of the wanted bytes. The search doesn't try shifts by amounts
-found at run time, or overlapping stores of unfinished values. An access has to fit in the record, and a
-store's has to miss `foreign` bytes, at every index, even one that would take another branch.
+found at run time, or overlapping stores of unfinished values. Branches test no more of `p` than its
+remainder by the machine's widest access.
 
-Time grows in step with the job: 100,000 requests of three fields, on a machine that branches, take
-about 20 seconds. A store also takes longer the more deeply its neighbors are nested, which shows only
-at hundreds of levels.
+Time grows in step with the job, and not with an array's length: 100,000 requests of three fields, on a
+machine that branches, take up to about 20 seconds. A store also takes longer the more deeply its
+neighbors are nested, which shows only at hundreds of levels.
 
 ## How sure it is
 
@@ -143,6 +148,8 @@ src/guarantees.stet states the first three in terms of the job's layouts and pat
   random jobs are run on a separate emulator, at every permitted remainder and every index.
 - That the search always finds a plan that passes, and how cheap it is. Shifts, masks and loads are
   compared with exhaustive searches on small cases.
+- That a case uses all of its reach, and that no plan is dearer for it. Random jobs' costs are compared
+  with a model that walks every start and index.
 - Which alignments the advice lists, their order, the line that it names for each, and the total for
   one byte at a time. Printed advice is pasted into random jobs of several requests, which are then
   planned again.
