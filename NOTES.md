@@ -1,14 +1,21 @@
 # Notes
 
 ## Open questions
-None.
+- May a `start` name a number that isn't whole bytes, as in `start x: u12`? It's refused for now, since
+  a start is the outermost record, and nothing says whose the other bits would be.
+- "An access that the listed fields fill is stored without a load", but a job that ran before has to print
+  the same. Where it's cheaper, a plan has always been able to give some listed bytes a store of their own,
+  and keep them by a load in a wider store. That stays, with bit fields too. Should it be forbidden?
 
 ## Rules that must always hold
 1. No access is misaligned, at any starting address that I permitted and any index.
 2. No access reaches outside my record.
-3. A load gives me exactly my field's value, and a store puts exactly my value in the field.
-4. A store leaves every other byte as it was.
-5. A store never touches a byte that I marked as another thread's, even to read it or write it back.
+3. A load gives me exactly my field's value, and a store puts exactly my value in the field, in either
+   order and on either kind of machine.
+4. A store changes no bit outside the fields that I listed, even in a byte that they share, whatever
+   memory and my values hold.
+5. A store never touches another thread's byte, even to read it or write it back. A byte is another
+   thread's if I marked any of its bits `foreign`.
 6. A plan never costs more than working one byte at a time.
 7. If I align a record as advised, I save what the advice said.
 8. A case's cost counts every branch that it takes to get there, and the total is the sum of the plans
@@ -25,15 +32,22 @@ None.
 - A plan that loads may read and discard another thread's bytes. A plan that stores may not.
 - The record that an access has to stay inside is the outermost one.
 - A machine without byte loads or byte stores is refused.
-- A field is a whole number of bytes, in the machine's byte order. A request for one that's wider than
-  a register is refused.
+- A field has from 1 to 64 bits, and may cross bytes. A request for one that has more bits than a
+  register is refused.
+- A record's order is the machine's, unless it says `big` or `little`. That covers its own numbers and
+  arrays of numbers, and not the records in it.
+- A record and an array's element are whole bytes, and a nested record or array begins at a whole byte.
 - A loaded field fills its register, with zeros or its sign. A value to store may have anything above
-  its field's bytes.
+  its field's bits.
 - Costs leave out working out `p`, and suppose that there are enough registers. Any constant shift or
   mask is one instruction.
 - A plan costs as much as its worst case, and each branch has to lower the worst cost of the cases
   that it divides.
-- A request to store another thread's field is refused, and so is one that lists a field twice.
+- Where a field's order isn't the machine's, each of its bytes is moved by its own shifts and mask.
+- One store writes all of a request's bits in a byte.
+- "One byte at a time" prices each field alone, and each byte that it touches.
+- A request to store a field with a bit in another thread's byte is refused, and so is one that lists a
+  field twice.
 - An index that can only be 0 moves no field, so a request's paths needn't agree on it.
 - If an index is in several subscripts, a store may also avoid bytes that would be another thread's if
   each subscript ranged over its whole array. That's safe, but may cost more than it has to.
