@@ -1,6 +1,6 @@
 // What instructions do to real bytes. Registers hold numbers here, and the byte orders are std's,
 // so this shares nothing with the searches or with the symbolic check. Only claims use it.
-import ./machine { ByteOrder, Instruction, Lanes, Machine, Operation, Register }
+import ./machine { ByteOrder, Instruction, Machine, Operation, Register }
 import ./request { Field }
 
 // What a sequence starts with: the record's bytes, the pointer's offset in them, and a value to
@@ -29,47 +29,26 @@ pub spec fn byte_of(number: u64, byte: Int) -> u8 {
   if 0 <= byte < 8 { u8.wrap(number >> (8 * byte)) } else { 0 }
 }
 
-pub spec fn low_bytes(number: u64, size: Int) -> u64 {
-  if 0 <= size < 8 { number & ~(u64.max_value() <<% (8 * size)) } else { number }
+pub spec fn low_bits(number: u64, bits: Int) -> u64 {
+  if 0 <= bits < 64 { number & ~(u64.max_value() <<% bits) } else { number }
 }
 
-// The low `size` bytes, as a number in two's complement.
-pub spec fn signed(number: u64, size: Int) -> Int {
-  if 0 < size < 8 {
-    Int.wrap(number <<% (64 - 8 * size)) >> (64 - 8 * size)
-  } else {
-    Int.wrap(number)
-  }
+// The low bits, as a number in two's complement.
+pub spec fn signed(number: u64, bits: Int) -> Int {
+  if 0 < bits < 64 { Int.wrap(number <<% (64 - bits)) >> (64 - bits) } else { Int.wrap(number) }
 }
 
-pub spec fn mask_of(kept: Lanes) -> u64 {
-  lane_mask(kept, 0)
-    | lane_mask(kept, 1)
-    | lane_mask(kept, 2)
-    | lane_mask(kept, 3)
-    | lane_mask(kept, 4)
-    | lane_mask(kept, 5)
-    | lane_mask(kept, 6)
-    | lane_mask(kept, 7)
-}
-
-spec fn lane_mask(kept: Lanes, lane: Int) -> u64 {
-  require 0 <= lane < 8
-
-  if (kept >> lane) & 1 == 1 { u64(0xff) <<% (8 * lane) } else { 0 }
-}
-
-// What an operation gives in a register of `size` bytes.
-pub spec fn computed(operation: Operation, number: u64, size: Int) -> u64 {
+// What an operation gives in a register of this many bits.
+pub spec fn computed(operation: Operation, number: u64, bits: Int) -> u64 {
   value = match operation {
-    :shift_left(count) if 0 <= count < 8 => number <<% (8 * count)
-    :shift_right(count) if 0 <= count < 8 => low_bytes(number, size) >> (8 * count)
-    :shift_right_signed(count) if 0 <= count < 8 => u64.wrap(signed(number, size) >> (8 * count))
-    :mask(kept) => number & mask_of(kept)
+    :shift_left(count) if 0 <= count < 64 => number <<% count
+    :shift_right(count) if 0 <= count < 64 => low_bits(number, bits) >> count
+    :shift_right_signed(count) if 0 <= count < 64 => u64.wrap(signed(number, bits) >> count)
+    :mask(kept) => number & kept
     else => u64(0)
   }
 
-  low_bytes(value, size)
+  low_bits(value, bits)
 }
 
 pub spec fn stored(record: [u8], at: Int, size: Int, order: ByteOrder, number: u64) -> [u8] {
@@ -87,9 +66,9 @@ pub spec fn stored(record: [u8], at: Int, size: Int, order: ByteOrder, number: u
 pub spec fn State.after(self, machine: Machine, scene: Scene, instruction: Instruction) -> State {
   order = machine.byte_order
   value = match instruction {
-    :input(field) => low_bytes(scene.input(field), machine.register_size)
+    :input(field) => low_bits(scene.input(field), machine.register_bits())
     :load(access) => number_at(@record, scene.pointer + access.offset, access.width, order)
-    :apply(operation, source) => computed(operation, @register(source), machine.register_size)
+    :apply(operation, source) => computed(operation, @register(source), machine.register_bits())
     :merge(left, right) => @register(left) | @register(right)
     :store(_, _) | :output(_, _) => u64(0)
   }
@@ -125,7 +104,7 @@ pub spec fn Scene.has_room_for_all(self, fields: [Field], instructions: [Instruc
 pub spec fn Scene.value_of(self, machine: Machine, field: Field) -> u64 {
   number = number_at(@record, @pointer + field.offset, field.size, machine.byte_order)
   if field.is_signed {
-    low_bytes(u64.wrap(signed(number, field.size)), machine.register_size)
+    low_bits(u64.wrap(signed(number, 8 * field.size)), machine.register_bits())
   } else {
     number
   }
@@ -160,7 +139,7 @@ pub spec fn stores_exactly(
   end.record.size == scene.record.size
     and (every position, field in fields {
       number_at(end.record, scene.pointer + field.offset, field.size, machine.byte_order)
-        == low_bytes(scene.input(position), field.size)
+        == low_bits(scene.input(position), 8 * field.size)
     })
     and every at in 0..scene.record.size {
       end.record[at] == scene.record[at] or is_in_a_field(fields, at - scene.pointer)
@@ -179,9 +158,10 @@ pub spec fn is_in_a_field(fields: [Field], offset: Int) -> Bool {
 pub proof fn examples() {
   claim number_at([9, 0x12, 0x34], 1, 2, :big) == 0x1234
   claim number_at([9, 0x12, 0x34], 1, 2, :little) == 0x3412
-  claim computed(:shift_left(1), 0x8122_3344, 4) == 0x2233_4400
-  claim computed(:shift_right(1), 0x8122_3344, 4) == 0x0081_2233
-  claim computed(:shift_right_signed(1), 0x8122_3344, 4) == 0xff81_2233
-  claim computed(:mask(0b0101), 0x8122_3344, 4) == 0x0022_0044
-  claim signed(0x12_fffe, 2) == -2
+  claim computed(:shift_left(8), 0x8122_3344, 32) == 0x2233_4400
+  claim computed(:shift_right(8), 0x8122_3344, 32) == 0x0081_2233
+  claim computed(:shift_right_signed(8), 0x8122_3344, 32) == 0xff81_2233
+  claim computed(:mask(0x00ff_00ff), 0x8122_3344, 32) == 0x0022_0044
+  claim computed(:shift_right_signed(3), 0x90, 8) == 0xf2
+  claim signed(0x12_fffe, 16) == -2
 }

@@ -74,11 +74,11 @@ fn covering_both(site: Site, at: Size, later: Size) -> Held {
 fn extraction(machine: Machine, field: Field, load: Access, offset: Int, size: Int) -> Recipe {
   to = machine.byte_order.lane(offset - field.offset, size, field.size)
   move = Move {
-    size,
-    from: machine.byte_order.lane(offset - load.offset, size, load.width),
-    to,
-    source_size: load.width,
-    target_size: machine.register_size,
+    size: 8 * size,
+    from: 8 * machine.byte_order.lane(offset - load.offset, size, load.width),
+    to: 8 * to,
+    source_size: 8 * load.width,
+    target_size: machine.register_bits(),
     is_signed: field.is_signed and to + size == field.size,
   }
 

@@ -1,6 +1,6 @@
 // The processor: its instructions, and what each one costs.
 //
-// A lane is one byte of a register. Lane 0 is the least significant.
+// A lane is one byte of a register. Lane 0 and bit 0 are the least significant.
 import ./remainders { Width, widths }
 
 pub type Cost = u32
@@ -33,6 +33,8 @@ pub data Machine {
   branch: Cost? = none,  // Testing one bit of a pointer. Without it, plans don't branch.
 }
 
+pub fn Machine.register_bits(self) -> Int { 8 * @register_size }
+
 pub fn Machine.widest_access(self) -> Width {
   var widest: Width = 1
   for width in widths {
@@ -47,19 +49,18 @@ pub data Access { offset: Int, width: Width }
 
 pub fn Access.end(self) -> Int { @offset + @width }
 
-// A set of lanes, with a bit for each.
-pub type Lanes = u8
+pub type Mask = u64
 
-pub fn lane_run(first: Int, count: Int) -> Lanes { u8(((1 << count) - 1) << first) }
+pub fn bit_run(first: Int, count: Int) -> Mask { (u64.max_value() >> (64 - count)) << first }
 
-// Shifts are by whole lanes. A mask keeps its lanes, and clears the others.
-pub type Operation = shift_left(Int) | shift_right(Int) | shift_right_signed(Int) | mask(Lanes)
+// A mask keeps its bits, and clears the others.
+pub type Operation = shift_left(Int) | shift_right(Int) | shift_right_signed(Int) | mask(Mask)
 
 // A register is written once, and is named by the position of the instruction that writes it.
 pub type Register = index of Sequence.instructions
 
 pub type Instruction =
-  | input(field: Size)  // The value to store in a field. Lanes above the field's may hold anything.
+  | input(field: Size)  // The value to store in a field. Bits above the field's may hold anything.
   | load(Access)        // This clears the lanes above those that it loads.
   | apply(Operation, Register)
   | merge(Register, Register)  // Bitwise or.
@@ -124,9 +125,9 @@ pub fn Machine.can_run(self, instructions: [Instruction]) -> Bool {
 
 pub fn Machine.can_apply(self, operation: Operation) -> Bool {
   match operation {
-    :shift_left(lanes) | :shift_right(lanes) | :shift_right_signed(lanes) =>
-      0 <= lanes < @register_size
-    :mask(kept) => Int(kept) >> @register_size == 0
+    :shift_left(bits) | :shift_right(bits) | :shift_right_signed(bits) =>
+      0 <= bits < @register_bits()
+    :mask(kept) => kept.bit_width() <= @register_bits()
   }
 }
 

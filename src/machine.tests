@@ -13,7 +13,7 @@ test "a sequence costs the sum of its instructions" {
   value = sequence.emit(:input(0))
   shifted = sequence.emit(:apply(:shift_left(1), value))
   loaded = sequence.emit(:load(Access { offset: 0, width: 2 }))
-  kept = sequence.emit(:apply(:mask(lane_run(0, 1)), loaded))
+  kept = sequence.emit(:apply(:mask(0xff), loaded))
   merged = sequence.combine(shifted, kept)
   _ = sequence.emit(:store(Access { offset: 0, width: 4 }, merged))
   expect sequence.cost(sample) == 11_142
@@ -22,4 +22,4 @@ test "a sequence costs the sum of its instructions" {
 expect sample.cost_of(:load(Access { offset: 0, width: 4 })) is none
 expect sample.widest_access() == 4
 expect ByteOrder.little.lane(1, 2, 8) == 1 and ByteOrder.big.lane(1, 2, 8) == 5
-expect lane_run(2, 3) == 0b11100
+expect bit_run(2, 3) == 0b11100 and bit_run(0, 64) == u64.max_value()

@@ -1,22 +1,22 @@
-// The cheapest shifts and masks that move a run of lanes within a register, and clear the rest.
-import ./machine { Lanes, Machine, Register, Sequence, lane_run }
+// The cheapest shifts and masks that move a run of bits within a register, and clear the rest.
+import ./machine { Machine, Mask, Register, Sequence, bit_run }
 
 pub data Move {
   size: Int,
   from: Int,
   to: Int,
-  source_size: Int,         // The source's lanes from here up are known to be zero.
-  target_size: Int,         // The result's lanes from here up are never used.
-  is_signed: Bool = false,  // Whether the lanes above the run take its sign, in place of zeros.
+  source_size: Int,         // The source's bits from here up are known to be zero.
+  target_size: Int,         // The result's bits from here up are never used.
+  is_signed: Bool = false,  // Whether the bits above the run take its sign, in place of zeros.
 }
 
-// Every move is these four steps, in order. A shift by no lanes is left out.
+// Every move is these four steps, in order. A shift by no bits is left out.
 pub type Recipe {
   left: Int,
   right: Int = 0,
   is_right_signed: Bool = false,
   last_left: Int = 0,
-  mask: Lanes? = none,
+  mask: Mask? = none,
 }
 
 pub fn Move.cheapest(self, machine: Machine) -> Recipe {
@@ -26,10 +26,10 @@ pub fn Move.cheapest(self, machine: Machine) -> Recipe {
   has_junk_above = has_room_above and @from + @size < @source_size
   needs_sign = has_room_above and @is_signed
 
-  top = machine.register_size - @size
+  top = machine.register_bits() - @size
   var by_mask = if needs_sign { by_way_of(top, @from, @to, true) } else { directly(@from, @to) }
   if has_junk_below or (has_junk_above and not needs_sign) {
-    by_mask.mask = lane_run(@to, if needs_sign { @target_size - @to } else { @size })
+    by_mask.mask = bit_run(@to, if needs_sign { @target_size - @to } else { @size })
   }
 
   // Without a mask, junk has to be pushed off each end of the register.

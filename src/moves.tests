@@ -1,27 +1,52 @@
+import arrays
 import ./machine { AccessCosts, Operation }
 
-fn applied(operation: Operation, value: u32) -> u32 {
-  match operation {
-    :shift_left(lanes) => value <<% (8 * lanes)
-    :shift_right(lanes) => value >> (8 * lanes)
-    :shift_right_signed(lanes) => u32.wrap(i32.wrap(value) >> (8 * lanes))
-    :mask(kept) => {
-      var bits = u32(0)
-      for lane in 0..4 {
-        if (kept >> lane) & 1 == 1 { bits |= u32(0xff) << (8 * lane) }
-      }
+// Moves and operations are tried in whole units of `unit` bits, in a register of `bits`.
+data Scale { bits: Int, unit: Int }
 
-      value & bits
-    }
+fn low_bits(value: Int, count: Int) -> Int { value.floor_mod(1 << count) }
+
+fn signed(value: Int, bits: Int) -> Int { value - ((value >> (bits - 1)) << bits) }
+
+// What's in a register, for each of several sources that together tell all of its units apart.
+type Values = [Int; 4]
+
+const sources: Values = [0xffff_ffff, 0x8483_82aa, 0xcc, 0xf0]
+
+fn Scale.applied(self, operation: Operation, values: Values) -> Values {
+  arrays.map(
+    values,
+    value => low_bits(
+      match operation {
+        :shift_left(count) => value << count
+        :shift_right(count) => value >> count
+        :shift_right_signed(count) => signed(value, @bits) >> count
+        :mask(kept) => value & Int(kept)
+      },
+      @bits,
+    ),
+  )
+}
+
+// Every mask of bytes, or every mask of one run of bits.
+fn Scale.masks(self) -> List<Mask> {
+  var masks = List<Mask>()
+  for first in 0..@bits by @unit {
+    for count in @unit..=@bits - first by @unit { masks.push(bit_run(first, count)) }
   }
+
+  if @unit == 8 {
+    masks.extend([0x00ff_00ff, 0xff00_00ff, 0xff00_ff00, 0xff00_ffff, 0xffff_00ff])
+  }
+
+  masks
 }
 
 // The least cost of each value that up to four shifts and masks can make from `source`.
-fn reachable(machine: Machine, source: u32) -> Map<u32, Int> {
-  var operations = List<Operation>()
-  for kept in 1..15 { operations.push(:mask(u8(kept))) }
-  for lanes in 1..4 {
-    operations.extend([:shift_left(lanes), :shift_right(lanes), :shift_right_signed(lanes)])
+fn Scale.reachable(self, machine: Machine, source: Values) -> Map<Values, Int> {
+  var operations = @masks().map(kept => Operation.mask(kept))
+  for count in @unit..@bits by @unit {
+    operations.extend([:shift_left(count), :shift_right(count), :shift_right_signed(count)])
   }
 
   var costs = Map.of_pairs([(source, 0)])
@@ -29,7 +54,7 @@ fn reachable(machine: Machine, source: u32) -> Map<u32, Int> {
     for value, cost in copy costs {
       for operation in operations {
         total = cost + (if operation is :mask(_) { machine.mask } else { machine.shift })
-        edit best = costs.get_or_insert(applied(operation, value), total)
+        edit best = costs.get_or_insert(@applied(operation, value), total)
         best = min(best, total)
       }
     }
@@ -38,14 +63,14 @@ fn reachable(machine: Machine, source: u32) -> Map<u32, Int> {
   costs
 }
 
-fn all_moves(source_size: Int, target_size: Int) -> List<Move> {
+fn Scale.all_moves(self, source_size: Int, target_size: Int) -> List<Move> {
   var moves = List<Move>()
-  for size in 1..=min(source_size, target_size) {
-    for from in 0..=source_size - size {
-      for to in 0..=target_size - size {
+  for size in @unit..=min(source_size, target_size) by @unit {
+    for from in 0..=source_size - size by @unit {
+      for to in 0..=target_size - size by @unit {
         move = Move { size, from, to, source_size, target_size }
         moves.push(move)
-        if target_size == 4 { moves.push(Move { ..move, is_signed: true }) }
+        if target_size == @bits { moves.push(Move { ..move, is_signed: true }) }
       }
     }
   }
@@ -53,12 +78,15 @@ fn all_moves(source_size: Int, target_size: Int) -> List<Move> {
   moves
 }
 
-fn low_lanes(value: Int, count: Int) -> Int { value.floor_mod(1 << (8 * count)) }
+fn Move.used_part(self, values: Values) -> Values {
+  arrays.map(values, value => low_bits(value, @target_size))
+}
 
-test "every move in a 32-bit register is right, and a search finds none cheaper" {
+test "every move of bytes in a word or bits in a byte is right, and a search finds none cheaper" {
+  scale = each(Scale { bits: 32, unit: 8 }, Scale { bits: 8, unit: 1 })
   bytes = AccessCosts { byte: 1, wider: [none, none, none] }
   machine = Machine {
-    register_size: 4,
+    register_size: scale.bits / 8,
     byte_order: :little,
     loads: bytes,
     stores: bytes,
@@ -67,24 +95,26 @@ test "every move in a 32-bit register is right, and a search finds none cheaper"
     merge: 1,
   }
 
-  source_size = each(1, 2, 4)
-  source = u32(low_lanes(0x84838281, source_size))  // Every lane has its sign bit set.
-  costs = reachable(machine, source)
-  for move in all_moves(source_size, target_size: each(1, 2, 4)) {
-    run = low_lanes(source >> (8 * move.from), move.size)
-    extended = if move.is_signed { run - (1 << (8 * move.size)) } else { run }
-    expected = low_lanes(extended * (1 << (8 * move.to)), move.target_size)
+  source_size = scale.bits / each(4, 2, 1)
+  source = arrays.map(sources, value => low_bits(value, source_size))
+  costs = scale.reachable(machine, source)
+  for move in scale.all_moves(source_size, target_size: scale.bits / each(4, 2, 1)) {
+    expected = arrays.map(source, value => {
+      run = low_bits(value >> move.from, move.size)
+      extended = if move.is_signed { signed(run, move.size) } else { run }
+      low_bits(extended * (1 << move.to), move.target_size)
+    })
 
     var sequence = Sequence(), value = source
     recipe = move.cheapest(machine)
     input = sequence.emit(:input(0))
     _ = recipe.emit(edit sequence, input)
     for instruction in sequence.instructions {
-      if instruction is :apply(operation, _) { value = applied(operation, value) }
+      if instruction is :apply(operation, _) { value = scale.applied(operation, value) }
     }
 
-    rivals = costs.filter((made, _) => low_lanes(made, move.target_size) == expected)
-    expect low_lanes(value, move.target_size) == expected
+    rivals = costs.filter((made, _) => move.used_part(made) == expected)
+    expect move.used_part(value) == expected
     expect sequence.cost(machine) == recipe.cost(machine)
     expect rivals.values().min() == recipe.cost(machine)
   }

@@ -1,7 +1,7 @@
 // Writes plans and advice as text.
 import ./advice { Advice }
 import ./job { Entry }
-import ./machine { Access, Instruction, Lanes, Machine, Operation, Sequence }
+import ./machine { Access, Instruction, Machine, Operation, Sequence }
 import ./planner { Plan }
 import ./pointer { Pointer }
 import ./remainders { Alignment, Remainders, Width }
@@ -73,20 +73,11 @@ fn address(access: Access) -> Text {
 // An operation's name and its constant operand.
 fn spelled(operation: Operation) -> (Text, Text) {
   match operation {
-    :shift_left(lanes) => ("shl", "{8 * lanes}")
-    :shift_right(lanes) => ("shr", "{8 * lanes}")
-    :shift_right_signed(lanes) => ("sar", "{8 * lanes}")
-    :mask(kept) => ("and", mask_text(kept))
+    :shift_left(bits) => ("shl", "{bits}")
+    :shift_right(bits) => ("shr", "{bits}")
+    :shift_right_signed(bits) => ("sar", "{bits}")
+    :mask(kept) => ("and", "0x{kept.hex(1)}")
   }
-}
-
-fn mask_text(kept: Lanes) -> Text {
-  var text = "0x"
-  for lane in reverse 0..kept.bit_width() {
-    text.add(if (kept >> lane) & 1 == 1 { "ff" } else { "00" })
-  }
-
-  text
 }
 
 pub fn advice_text(advice: Advice) -> Text {

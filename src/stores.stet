@@ -2,7 +2,7 @@
 // written by one store. Any other bytes that the store covers are loaded first, and written back.
 //
 // The search is a dynamic program over where the runs begin.
-import ./machine { Access, Lanes, Machine, Register, Sequence, lane_run }
+import ./machine { Access, Machine, Mask, Register, Sequence, bit_run }
 import ./moves { Move, Recipe }
 import ./remainders { widths }
 import ./request { Field, Request }
@@ -12,7 +12,7 @@ import ./site { Known, Site, WantedByte }
 data Choice { store: Access, count: Int, cost: Int }
 
 // How a store keeps its other bytes: load them, mask off the rest, and shift them into place.
-data Rescue { load: Access, mask: Lanes?, left: Int, cost: Int }
+data Rescue { load: Access, mask: Mask?, left: Int, cost: Int }
 
 pub fn cheapest(machine: Machine, request: Request, known: Known) -> Sequence {
   site = Site(request, known)
@@ -74,11 +74,11 @@ fn insertion(machine: Machine, field: Field, store: Access, run: [WantedByte]) -
   offset = max(field.offset, run[0].offset)
   size = min(field.end(), run[run.size - 1].offset + 1) - offset
   move = Move {
-    size,
-    from: machine.byte_order.lane(offset - field.offset, size, field.size),
-    to: machine.byte_order.lane(offset - store.offset, size, store.width),
-    source_size: machine.register_size,
-    target_size: store.width,
+    size: 8 * size,
+    from: 8 * machine.byte_order.lane(offset - field.offset, size, field.size),
+    to: 8 * machine.byte_order.lane(offset - store.offset, size, store.width),
+    source_size: machine.register_bits(),
+    target_size: 8 * store.width,
   }
 
   move.cheapest(machine)
@@ -89,23 +89,23 @@ fn insertion(machine: Machine, field: Field, store: Access, run: [WantedByte]) -
 fn rescue(machine: Machine, site: Site, store: Access, run: [WantedByte]) -> Rescue? {
   require run.size < store.width
 
-  var kept = lane_run(0, store.width)
+  var kept = bit_run(0, 8 * store.width)
   for byte in run {
-    kept &= ~lane_run(machine.byte_order.lane(byte.offset - store.offset, 1, store.width), 1)
+    kept &= ~bit_run(8 * machine.byte_order.lane(byte.offset - store.offset, 1, store.width), 8)
   }
 
   // A byte order maps lanes to offsets just as it maps offsets to lanes.
-  kept_offset = store.offset + machine.byte_order.lane(kept.trailing_zeros(), 1, store.width)
+  kept_offset = store.offset + machine.byte_order.lane(kept.trailing_zeros() / 8, 1, store.width)
   var best: Rescue? = none
   for width in widths {
     if width > store.width { break }
     load_cost = machine.loads.of(width) else continue
     load = site.access_covering(kept_offset, width) else panic("it's part of the store")
-    left = machine.byte_order.lane(load.offset - store.offset, width, store.width)
-    loaded = lane_run(left, width)
+    left = 8 * machine.byte_order.lane(load.offset - store.offset, width, store.width)
+    loaded = bit_run(left, 8 * width)
     if kept & ~loaded != 0 { continue }
 
-    mask: Lanes? = if kept == loaded { none } else { kept >> left }
+    mask: Mask? = if kept == loaded { none } else { kept >> left }
     cost = load_cost + Int(mask is not none) * machine.mask + Int(left > 0) * machine.shift
     if best is some(other) and other.cost <= cost { continue }
     best = Rescue { load, mask, left, cost }

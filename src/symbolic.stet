@@ -1,47 +1,51 @@
-// Checks what a sequence computes, by running it on the names of bytes in place of their values.
-// Every instruction moves whole bytes, so one such run stands for all contents of memory.
-import ./byte_lemmas { sign_byte }
+// Checks what a sequence computes, by running it on the names of bits in place of their values.
+// Instructions only move, clear and merge bits, so one such run stands for all contents of memory.
+import ./bit_lemmas
 import ./execution {
-  Scene, State, byte_of, computed, has_output, is_in_a_field, loads_exactly, low_bytes, number_at,
-  run, stored, stores_exactly,
+  Scene, State, computed, has_output, loads_exactly, low_bits, number_at, run, stored,
+  stores_exactly,
 }
 import ./machine { Access, ByteOrder, Instruction, Machine, Operation }
 import ./request { Field, Request }
 
-type Byte =
+type Bit =
   | zero
-  | original(offset: Int)         // What memory held at this offset before the sequence ran.
-  | sign_of(offset: Int)          // Eight copies of that byte's top bit.
-  | input(field: Size, lane: u8)  // A byte of the value to store in a field.
+  | original(bit: u8, offset: Int)  // A bit of the byte at this offset, before the sequence ran.
+  | input(bit: u8, field: Size)     // A bit of the value to store in a field.
   | unknown
 
-// The bytes in a register's lanes. Lanes that the machine doesn't have stay zero.
-type Value = [Byte; 8]
+type Byte = [Bit; 8]
 
-const zeros: Value = [:zero; 8]
+// The bits in a register. Those that the machine doesn't have stay zero.
+type Value = [Bit; 64]
+
+const zeros: Value = [:zero; 64]
 
 // The registers so far, and what has been stored at each offset.
 data Trace { registers: List<Value> = [], written: Map<Int, Byte> = Map() }
 
-// Whether a name is true of a real byte.
-spec fn Byte.names(self, scene: Scene, real: u8) -> Bool {
+// Whether a name is true of a real bit.
+spec fn Bit.names(self, scene: Scene, real: Bool) -> Bool {
   match self {
-    :zero => real == 0
-    :original(offset) => real == scene.byte_at(offset)
-    :sign_of(offset) => real == sign_byte(scene.byte_at(offset))
-    :input(field, lane) => real == byte_of(scene.input(field), lane)
+    :zero => not real
+    :original(bit, offset) => real == has_bit(scene.byte_at(offset), bit)
+    :input(bit, field) => real == has_bit(scene.input(field), bit)
     :unknown => true
   }
 }
 
 spec fn names_number(value: Value, scene: Scene, number: u64) -> Bool {
-  every lane in 0..8 { value[lane].names(scene, byte_of(number, lane)) }
+  every bit in 0..64 { value[bit].names(scene, has_bit(number, bit)) }
+}
+
+spec fn names_byte(byte: Byte, scene: Scene, real: u8) -> Bool {
+  every bit in 0..8 { byte[bit].names(scene, has_bit(real, bit)) }
 }
 
 spec fn names_record(written: Map<Int, Byte>, scene: Scene, record: [u8]) -> Bool {
   record.size == scene.record.size and every at in 0..record.size {
     if written.get(at - scene.pointer) is some(byte) {
-      byte.names(scene, record[at])
+      names_byte(byte, scene, record[at])
     } else {
       record[at] == scene.record[at]
     }
@@ -112,14 +116,22 @@ fn Trace.step(edit self, machine: Machine, instruction: Instruction) {
 
 fn input_for(machine: Machine, field: Size) -> Value {
   claim every scene: Scene {
-    names_number(result, scene, low_bytes(scene.input(field), machine.register_size))
+    names_number(result, scene, low_bits(scene.input(field), machine.register_bits()))
   } by {
-    byte_lemmas.bytes_of_low(scene.input(field), machine.register_size)
+    bit_lemmas.bits_of_low(scene.input(field), machine.register_bits())
   }
 
   var value = zeros
-  for lane in 0..machine.register_size { value[lane] = :input(field, u8(lane)) }
+  for bit in 0..machine.register_bits() { value[bit] = :input(u8(bit), field) }
   value
+}
+
+fn byte_at(written: Map<Int, Byte>, offset: Int) -> Byte {
+  if written.get(offset) is some(byte) { return byte }
+
+  var byte: Byte = [:zero; 8]
+  for bit in 0..8 { byte[bit] = :original(u8(bit), offset) }
+  byte
 }
 
 fn loaded(order: ByteOrder, access: Access, written: Map<Int, Byte>) -> Value {
@@ -132,24 +144,14 @@ fn loaded(order: ByteOrder, access: Access, written: Map<Int, Byte>) -> Value {
       )
     }
   } by {
-    byte_lemmas.bytes_of_number(state.record, scene.pointer + access.offset, access.width, order)
+    bit_lemmas.bytes_of_number(state.record, scene.pointer + access.offset, access.width, order)
   }
 
   var value = zeros
   for lane in 0..access.width {
-    invariant every done in 0..8 {
-      if done >= lane {
-        value[done] is :zero
-      } else if written.get(access.offset + order.lane(done, 1, access.width)) is some(byte) {
-        value[done] == byte
-      } else {
-        value[done] is :original(from) and from == access.offset + order.lane(done, 1, access.width)
-      }
-    }
-
     // A byte order maps lanes to offsets just as it maps offsets to lanes.
-    offset = access.offset + order.lane(lane, 1, access.width)
-    value[lane] = written.get(offset) else :original(offset)
+    byte = byte_at(written, access.offset + order.lane(lane, 1, access.width))
+    for bit in 0..8 { value[8 * lane + bit] = byte[bit] }
   }
 
   value
@@ -169,68 +171,56 @@ fn store(order: ByteOrder, access: Access, value: Value, edit written: Map<Int, 
   for at in 0..access.width {
     invariant every offset: Int {
       if access.offset <= offset < access.offset + at {
-        written.get(offset) == value[order.lane(offset - access.offset, 1, access.width)]
+        written.get(offset) == byte_in(value, order.lane(offset - access.offset, 1, access.width))
       } else {
         written.get(offset) == (old written).get(offset)
       }
     }
 
-    written[access.offset + at] = value[order.lane(at, 1, access.width)]
+    written[access.offset + at] = byte_in(value, order.lane(at, 1, access.width))
   }
+}
+
+fn byte_in(value: Value, lane: Int) -> Byte {
+  var byte: Byte = [:zero; 8]
+  for bit in 0..8 { byte[bit] = value[8 * lane + bit] }
+  byte
 }
 
 fn applied(machine: Machine, operation: Operation, source: Value) -> Value {
   proved require machine.can_apply(operation)
   claim every scene: Scene, number: u64 {
     if names_number(source, scene, number) {
-      names_number(result, scene, computed(operation, number, machine.register_size))
+      names_number(result, scene, computed(operation, number, machine.register_bits()))
     }
   }
 
   var value = zeros
-  for lane in 0..machine.register_size {
-    invariant every later in lane..8 { value[later] is :zero }
+  for bit in 0..machine.register_bits() {
+    invariant every later in bit..64 { value[later] is :zero }
 
-    value[lane] = applied_at(machine, operation, source, lane)
-  }
-
-  prove every number: u64 {
-    every lane in machine.register_size..8 {
-      byte_of(computed(operation, number, machine.register_size), lane) == 0
-    }
+    value[bit] = applied_at(machine, operation, source, bit)
   }
 
   value
 }
 
-fn applied_at(machine: Machine, operation: Operation, source: Value, lane: Int) -> Byte {
-  proved require machine.can_apply(operation), 0 <= lane < machine.register_size
+fn applied_at(machine: Machine, operation: Operation, source: Value, bit: Int) -> Bit {
+  proved require machine.can_apply(operation), 0 <= bit < machine.register_bits()
   claim every scene: Scene, number: u64 {
     if names_number(source, scene, number) {
-      result.names(scene, byte_of(computed(operation, number, machine.register_size), lane))
+      result.names(scene, has_bit(computed(operation, number, machine.register_bits()), bit))
     }
   } by {
-    byte_lemmas.bytes_of_computed(operation, number, machine.register_size)
+    bit_lemmas.bits_of_computed(operation, number, machine.register_bits(), bit)
   }
 
-  lanes = machine.register_size
+  size = machine.register_bits()
   match operation {
-    :shift_left(count) => if lane >= count { source[lane - count] } else { :zero }
-    :shift_right(count) => if lane + count < lanes { source[lane + count] } else { :zero }
-    :shift_right_signed(count) => if lane + count < lanes {
-      source[lane + count]
-    } else {
-      sign(source[lanes - 1])
-    }
-    :mask(kept) => if (kept >> lane) & 1 == 1 { source[lane] } else { :zero }
-  }
-}
-
-fn sign(byte: Byte) -> Byte {
-  match byte {
-    :zero => :zero
-    :original(offset) | :sign_of(offset) => :sign_of(offset)
-    :input(_, _) | :unknown => :unknown
+    :shift_left(count) => if bit >= count { source[bit - count] } else { :zero }
+    :shift_right(count) => if bit + count < size { source[bit + count] } else { :zero }
+    :shift_right_signed(count) => source[min(bit + count, size - 1)]
+    :mask(kept) => if (kept >> bit) & 1 == 1 { source[bit] } else { :zero }
   }
 }
 
@@ -240,24 +230,24 @@ fn merged(left: Value, right: Value) -> Value {
       names_number(result, scene, one | other)
     }
   } by {
-    byte_lemmas.bytes_of_or(one, other)
+    bit_lemmas.bits_of_or(one, other)
   }
 
   var value = left
-  for lane, byte in right {
-    invariant every each in 0..8 {
+  for at, bit in right {
+    invariant every each in 0..64 {
       value[each]
-        == if each >= lane or right[each] is :zero {
+        == if each >= at or right[each] is :zero {
           left[each]
         } else if left[each] is :zero {
           right[each]
         } else {
-          Byte.unknown
+          Bit.unknown
         }
     }
 
-    if byte is not :zero {
-      value[lane] = if left[lane] is :zero { byte } else { :unknown }
+    if bit is not :zero {
+      value[at] = if left[at] is :zero { bit } else { :unknown }
     }
   }
 
@@ -314,54 +304,27 @@ spec fn names_only(machine: Machine, value: Value, field: Field) -> Bool {
   }
 }
 
-// Whether a register has the field's bytes in its low lanes, and zeros or its sign in the others.
+// Whether a register has the field's bits at its low end, and zeros or its sign above them.
 fn holds(machine: Machine, value: Value, field: Field) -> Bool {
   proved require field.size <= machine.register_size
   claim if result { names_only(machine, value, field) }
 
-  order = machine.byte_order
-  most_significant = field.offset + order.lane(field.size - 1, 1, field.size)
-  is_right = every lane in 0..8 {
-    value[lane]
-      == if lane < field.size {
-        Byte.original(field.offset + order.lane(lane, 1, field.size))
-      } else if field.is_signed and lane < machine.register_size {
-        Byte.sign_of(most_significant)
-      } else {
-        Byte.zero
-      }
-  }
-
-  prove every scene: Scene, number: u64 {
-    if is_right
-        and names_number(value, scene, number)
-        and scene.has_bytes(field.offset, field.size) {
-      number == scene.value_of(machine, field)
+  every bit in 0..64 {
+    if bit < 8 * field.size or field.is_signed and bit < machine.register_bits() {
+      (offset, in_byte) = locate_bit(machine.byte_order, field, min(bit, 8 * field.size - 1))
+      value[bit] == :original(in_byte, offset)
+    } else {
+      value[bit] is :zero
     }
-  } by {
-    byte_lemmas.bytes_of_field(machine, scene, field)
-    byte_lemmas.same_bytes(number, scene.value_of(machine, field))
-  }
-
-  is_right
-}
-
-spec fn has_input(
-  order: ByteOrder,
-  written: Map<Int, Byte>,
-  position: Int,
-  field: Field,
-  count: Int,
-) -> Bool {
-  every lane in 0..count {
-    written.get(field.offset + if order is :big { field.size - 1 - lane } else { lane })
-        is some(:input(from, from_lane))
-      and from == position
-      and from_lane == lane
   }
 }
 
-// Whether every byte of the fields has its new value, and every other byte has its old one.
+// The byte that has this bit of a field's value, and which of its bits that is.
+fn locate_bit(order: ByteOrder, field: Field, bit: Int) -> (Int, u8) {
+  (field.offset + order.lane(bit / 8, 1, field.size), u8(bit % 8))
+}
+
+// Whether every bit of the fields has its new value, and every other bit has its old one.
 fn Trace.has_stored(self, machine: Machine, fields: [Field], instructions: [Instruction]) -> Bool {
   claim every scene: Scene {
     if result
@@ -369,55 +332,30 @@ fn Trace.has_stored(self, machine: Machine, fields: [Field], instructions: [Inst
         and @names(scene, run(machine, scene, instructions)) {
       stores_exactly(machine, scene, fields, instructions)
     }
-  } by {
-    spec record = run(machine, scene, instructions).record
-    prove every position, field in fields {
-      number_at(record, scene.pointer + field.offset, field.size, machine.byte_order)
-        == low_bytes(scene.input(position), field.size)
-    } by {
-      input_is_stored(machine.byte_order, @written, scene, record, position, field)
-    }
   }
 
   if instructions.any(instruction => instruction is :output(_, _)) { return false }
 
   order = machine.byte_order
-  var others = copy @written
-  for position, field in fields {
-    invariant lacks_only_fields(others, @written, fields)
+  (every position, field in fields { has_input(order, @written, position, field) })
+    and every offset, byte in @written { changes_only_fields(order, fields, offset, byte) }
+}
 
-    for lane in 0..field.size {
-      invariant has_input(order, @written, position, field, lane)
-
-      offset = field.offset + order.lane(lane, 1, field.size)
-      if others.swap_remove(offset) != Byte.input(position, u8(lane)) { return false }
-    }
+fn has_input(order: ByteOrder, written: Map<Int, Byte>, position: Size, field: Field) -> Bool {
+  every bit in 0..8 * field.size {
+    (offset, in_byte) = locate_bit(order, field, bit)
+    written.get(offset) is some(byte) and byte[in_byte] == :input(u8(bit), position)
   }
-
-  others.all((offset, byte) => byte == :original(offset))
 }
 
-proof fn input_is_stored(
-  order: ByteOrder,
-  written: Map<Int, Byte>,
-  scene: Scene,
-  record: [u8],
-  position: Int,
-  field: Field,
-) {
-  require names_record(written, scene, record), scene.has_bytes(field.offset, field.size)
-  require has_input(order, written, position, field, field.size)
-
-  spec number = number_at(record, scene.pointer + field.offset, field.size, order)
-  claim number == low_bytes(scene.input(position), field.size)
-
-  byte_lemmas.bytes_of_number(record, scene.pointer + field.offset, field.size, order)
-  byte_lemmas.bytes_of_low(scene.input(position), field.size)
-  byte_lemmas.same_bytes(number, low_bytes(scene.input(position), field.size))
-}
-
-spec fn lacks_only_fields(left: Map<Int, Byte>, all: Map<Int, Byte>, fields: [Field]) -> Bool {
-  every offset: Int {
-    left.get(offset) == all.get(offset) or not left.has(offset) and is_in_a_field(fields, offset)
+fn changes_only_fields(order: ByteOrder, fields: [Field], offset: Int, byte: Byte) -> Bool {
+  every at in 0..8 {
+    if byte[at] is :input(bit, position) {
+      fields.get(position) is some(field)
+        and bit < 8 * field.size
+        and locate_bit(order, field, bit) == (offset, u8(at))
+    } else {
+      byte[at] == :original(u8(at), offset)
+    }
   }
 }

@@ -1,4 +1,4 @@
-import ./machine { Lanes, Sequence }
+import ./machine { Mask, Sequence }
 import ./samples { field_at, request_for, typical_machine }
 
 // Whether a load of the first four bytes, and then these operations, give the field.
@@ -11,26 +11,26 @@ fn extracts(field: Field, operations: [Operation], machine: Machine = typical_ma
 }
 
 test "a load has to give the right bytes, and nothing else" {
-  expect extracts(field_at(1, 2), [:shift_right(1), :mask(0b11)])
-  expect not extracts(field_at(1, 2), [:shift_right(1)])
-  expect not extracts(field_at(1, 2), [:shift_right(2)])
+  expect extracts(field_at(1, 2), [:shift_right(8), :mask(0xffff)])
+  expect not extracts(field_at(1, 2), [:shift_right(8)])
+  expect not extracts(field_at(1, 2), [:shift_right(16)])
 }
 
 test "byte order matters" {
   big_endian = Machine { ..typical_machine, byte_order: :big }
-  expect extracts(field_at(0, 3), [:shift_right(1)], big_endian)
-  expect not extracts(field_at(0, 3), [:shift_right(1)])
+  expect extracts(field_at(0, 3), [:shift_right(8)], big_endian)
+  expect not extracts(field_at(0, 3), [:shift_right(8)])
 }
 
 test "a signed field has to be extended, and an unsigned one mustn't be" {
-  extending: [Operation; 2] = [:shift_left(4), :shift_right_signed(4)]
+  extending: [Operation; 2] = [:shift_left(32), :shift_right_signed(32)]
   expect extracts(field_at(0, 4, is_signed: true), extending)
   expect not extracts(field_at(0, 4, is_signed: true), [])
   expect not extracts(field_at(0, 4), extending)
 }
 
 // Whether masking the input and the old word like this stores a field of three bytes.
-fn inserts(of_input: Lanes, of_memory: Lanes) -> Bool {
+fn inserts(of_input: Mask, of_memory: Mask) -> Bool {
   word = Access { offset: 0, width: 4 }
   var sequence = Sequence()
   input = sequence.emit(:input(0))
@@ -43,11 +43,18 @@ fn inserts(of_input: Lanes, of_memory: Lanes) -> Bool {
 }
 
 test "a store has to replace its field, and keep its neighbor" {
-  expect inserts(0b0111, 0b1000)
-  expect not inserts(0b0111, 0b0000)
-  expect not inserts(0b1111, 0b1000)
-  expect not inserts(0b0111, 0b1100)
-  expect not inserts(0b0011, 0b1100)
+  expect inserts(0x00ff_ffff, 0xff00_0000)
+  expect not inserts(0x00ff_ffff, 0x0000_0000)
+  expect not inserts(0xffff_ffff, 0xff00_0000)
+  expect not inserts(0x00ff_ffff, 0xffff_0000)
+  expect not inserts(0x0000_ffff, 0xffff_0000)
+}
+
+test "one wrong bit is enough to fail a load or a store" {
+  wrong = u64(1) << each(0..24)
+  expect not extracts(field_at(1, 2), [:shift_right(8), :mask(0xffff ^ wrong)])
+  expect not inserts(0x00ff_ffff ^ wrong, 0xff00_0000)
+  expect not inserts(0x00ff_ffff, 0xff00_0000 ^ (wrong << 8))
 }
 
 test "doing nothing fulfills nothing" {
@@ -58,18 +65,18 @@ test "a wrong output isn't excused by a right one after it" {
   var sequence = Sequence()
   word = sequence.emit(:load(Access { offset: 0, width: 4 }))
   _ = sequence.emit(:output(0, word))
-  byte = sequence.emit(:apply(:mask(1), word))
+  byte = sequence.emit(:apply(:mask(0xff), word))
   _ = sequence.emit(:output(0, byte))
   expect not fulfills(typical_machine, request_for(:load, [field_at(0, 1)]), sequence.instructions)
 }
 
 test "a load, a shift and a mask have to fit the registers" {
   narrow = Machine { ..typical_machine, register_size: 2 }
-  expect not extracts(field_at(0, 1), [:mask(1)], narrow)
+  expect not extracts(field_at(0, 1), [:mask(0xff)], narrow)
 
   word = Machine { ..typical_machine, register_size: 4 }
-  expect extracts(field_at(0, 1), [:mask(1)], word)
-  expect not extracts(field_at(0, 1), [:mask(0b1_0001)], word)
+  expect extracts(field_at(0, 1), [:mask(0xff)], word)
+  expect not extracts(field_at(0, 1), [:mask(0x1_0000_00ff)], word)
   expect not extracts(field_at(1, 3), [:shift_left(-1)], word)
 }
 
