@@ -96,15 +96,15 @@ pub spec fn Scene.has_room_for(self, instruction: Instruction) -> Bool {
 }
 
 pub spec fn Scene.has_room_for_all(self, fields: [Field], instructions: [Instruction]) -> Bool {
-  (every field in fields { @has_bytes(field.offset, field.size) })
+  (every field in fields { @has_bytes(field.offset, field.size()) })
     and every instruction in instructions { @has_room_for(instruction) }
 }
 
 // A field's value, extended with zeros or its sign to fill a register.
 pub spec fn Scene.value_of(self, machine: Machine, field: Field) -> u64 {
-  number = number_at(@record, @pointer + field.offset, field.size, machine.byte_order)
-  if field.is_signed {
-    low_bits(u64.wrap(signed(number, 8 * field.size)), machine.register_bits())
+  number = number_at(@record, @pointer + field.offset, field.size(), field.number.order)
+  if field.number.is_signed {
+    low_bits(u64.wrap(signed(number, 8 * field.size())), machine.register_bits())
   } else {
     number
   }
@@ -138,8 +138,8 @@ pub spec fn stores_exactly(
   end = run(machine, scene, instructions)
   end.record.size == scene.record.size
     and (every position, field in fields {
-      number_at(end.record, scene.pointer + field.offset, field.size, machine.byte_order)
-        == low_bits(scene.input(position), 8 * field.size)
+      number_at(end.record, scene.pointer + field.offset, field.size(), field.number.order)
+        == low_bits(scene.input(position), 8 * field.size())
     })
     and every at in 0..scene.record.size {
       end.record[at] == scene.record[at] or is_in_a_field(fields, at - scene.pointer)
@@ -151,7 +151,7 @@ pub spec fn has_output(instructions: [Instruction], position: Int) -> Bool {
 }
 
 pub spec fn is_in_a_field(fields: [Field], offset: Int) -> Bool {
-  any field in fields { field.offset <= offset < field.offset + field.size }
+  any field in fields { field.offset <= offset < field.offset + field.size() }
 }
 
 // Known answers, which a slip in the definitions above would change.

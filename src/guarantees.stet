@@ -27,12 +27,12 @@ spec fn Situation.pointer(self, request: Request) -> Int {
   @address + distance(request.pointer.indexes, listed_values(request.pointer.indexes, @values))
 }
 
-// Whether the path leads to a number of the field's size and sign, at the field's offset from `p`.
+// Whether the path leads to the field's number, at the field's offset from `p`.
 spec fn Situation.leads_to(self, path: AccessPath, p: Int, field: Field) -> Bool {
   path.place(@layouts, @values) is some(place)
     and @layouts.shape_of(place.type_id) is some(:number(number))
     and field.name == path.text
-    and (field.size, field.is_signed) == (number.size, number.is_signed)
+    and field.number == number
     and p + field.offset == @address + place.offset
 }
 
@@ -161,7 +161,7 @@ pub proof fn plans_are_right(
   if Request(at.layouts, direction, start, paths) returns request
       and planner.plan(machine, request) returns plan
       and scene.pointer == at.pointer(request) - at.address {
-    prove every field in request.fields { scene.has_bytes(field.offset, field.size) }
+    prove every field in request.fields { scene.has_bytes(field.offset, field.size()) }
     prove every case in plan.cases {
       if at.pointer(request) % case.when.modulus == case.when.remainder {
         scene.has_room_for_all(request.fields, case.sequence.instructions)

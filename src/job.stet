@@ -3,7 +3,7 @@
 import scan { Scanner }
 import ./access_path { AccessPath }
 import ./layout { Layouts, Number, Record, TypeId }
-import ./machine { Machine }
+import ./machine { ByteOrder, Machine }
 import ./machine_syntax { parse_machine }
 import ./places { Subscript, Term }
 import ./remainders { Remainders }
@@ -18,7 +18,7 @@ pub data Job { machine: Machine, entries: List<Entry> }
 data Start { type_id: TypeId, remainders: Remainders }
 
 // What has been declared so far.
-type Scope { layouts: Layouts, types: Map<Text, TypeId>, starts: Map<Text, Start> }
+type Scope { layouts: Layouts, records: Map<Text, TypeId>, starts: Map<Text, Start> }
 
 pub fn parse(saved: Str) -> Job fails scan.ParseError {
   text = tokens.plain_text(saved)
@@ -28,9 +28,9 @@ pub fn parse(saved: Str) -> Job fails scan.ParseError {
   while input.skip_to_token() is not none {
     line = lines.line_at(input.offset())
     if eat_keyword(edit input, "record") {
-      scope.parse_record(edit input)
+      scope.parse_record(edit input, machine)
     } else if eat_keyword(edit input, "start") {
-      scope.parse_start(edit input)
+      scope.parse_start(edit input, machine)
     } else if eat_keyword(edit input, "load") {
       entries.push(scope.parse_entry(edit input, machine, :load, line))
     } else if eat_keyword(edit input, "store") {
@@ -43,46 +43,60 @@ pub fn parse(saved: Str) -> Job fails scan.ParseError {
   Job { machine, entries }
 }
 
-fn Scope.new() -> Scope {
-  var layouts = Layouts(), types = Map<Text, TypeId>()
-  for size in 1..=8 {
-    types["u{8 * size}"] = layouts.add_number(Number { size, is_signed: false })
-    types["i{8 * size}"] = layouts.add_number(Number { size, is_signed: true })
-  }
+fn Scope.new() -> Scope { Scope { layouts: Layouts(), records: Map(), starts: Map() } }
 
-  Scope { layouts, types, starts: Map() }
+// The number that a name such as u8 or i24 stands for.
+fn number_named(name: Str, order: ByteOrder) -> Number? {
+  digits = try (name.strip_prefix("u") else name.strip_prefix("i"))
+  bits = try digits.to_int()
+  if digits.starts_with("0") or bits % 8 != 0 { return none }
+  Number { size: try layout.NumberSize.of(bits / 8), is_signed: name.starts_with("i"), order }
 }
 
-// Name { field: Type, field: foreign Type }
-fn Scope.parse_record(edit self, edit input: Scanner) {
+// Name big { field: Type, field: foreign Type }
+fn Scope.parse_record(edit self, edit input: Scanner, machine: Machine) {
   at = next_offset(edit input)
   name = parse_name(edit input)
-  if @types.has(name) or name == "foreign" { fail input.error_at(at, "the name {name} is taken") }
+  order = parse_order(edit input) else machine.byte_order
+  if @records.has(name) or number_named(name, order) is not none or name == "foreign" {
+    fail input.error_at(at, "the name {name} is taken")
+  }
 
   var record = Record()
-  parse_block(edit input, (edit block) => @parse_member(edit block, edit record))
+  parse_block(edit input, (edit block) => @parse_member(edit block, edit record, order))
 
   // allow(slow-guard): it looks at each member once.
-  @types[name] = @layouts.add_record(record) catch e { fail input.error_at(at, e.message) }
+  @records[name] = @layouts.add_record(record) catch e { fail input.error_at(at, e.message) }
 }
 
-fn Scope.parse_member(edit self, edit input: Scanner, edit record: Record) {
+fn parse_order(edit input: Scanner) -> ByteOrder? {
+  for order in ByteOrder.all {
+    if eat_keyword(edit input, order.name) { return order }
+  }
+
+  none
+}
+
+fn Scope.parse_member(edit self, edit input: Scanner, edit record: Record, order: ByteOrder) {
   at = next_offset(edit input)
   name = parse_name(edit input)
   input.expect_token(":")
   is_foreign = eat_keyword(edit input, "foreign")
-  type_id = @parse_type(edit input)
+  type_id = @parse_type(edit input, order)
   record.add_member(@layouts, name, type_id, is_foreign) catch e {
     fail input.error_at(at, e.message)
   }
 }
 
 // As in C, u8[3][5] is three arrays of five bytes.
-fn Scope.parse_type(edit self, edit input: Scanner) -> TypeId {
+fn Scope.parse_type(edit self, edit input: Scanner, order: ByteOrder) -> TypeId {
   at = next_offset(edit input)
   name = parse_name(edit input)
-  var type_id =
-    @types.get(name) else fail input.error_at(at, "no type named {name} has been declared")
+  var type_id = if number_named(name, order) is some(number) {
+    @layouts.add_number(number)
+  } else {
+    @records.get(name) else fail input.error_at(at, "no type named {name} has been declared")
+  }
 
   var lengths = List<Size>()
   while input.eat_token("[") {
@@ -98,13 +112,13 @@ fn Scope.parse_type(edit self, edit input: Scanner) -> TypeId {
 }
 
 // name: Type, and then what's known of its address.
-fn Scope.parse_start(edit self, edit input: Scanner) {
+fn Scope.parse_start(edit self, edit input: Scanner, machine: Machine) {
   at = next_offset(edit input)
   name = parse_name(edit input)
   if @starts.has(name) { fail input.error_at(at, "the name {name} is taken") }
 
   input.expect_token(":")
-  type_id = @parse_type(edit input)
+  type_id = @parse_type(edit input, machine.byte_order)
   @starts[name] = Start { type_id, remainders: parse_remainders(edit input) }
 }
 

@@ -19,7 +19,7 @@ fn complaint(line: Str) -> Text {
 test "a request is read, with its paths in braces or written out" {
   entry = with_line("store sheet.cells[i][2*j+1].\{level, tag} times 7").entries[0]
   expect (entry.root, entry.times, entry.line) == ("sheet", 7, 5)
-  expect entry.request.fields.map(field => (field.offset, field.size, field.is_signed))
+  expect entry.request.fields.map(field => (field.offset, field.size(), field.number.is_signed))
     == [(13, 1, false), (14, 3, true)]
   expect entry.request.pointer.indexes.map(index => (index.stride, index.count))
     == [(25, 3), (10, 2)]
@@ -39,6 +39,18 @@ test "what's known of a start" {
   expect start_remainders("") == [0, 1, 2, 3, 4, 5, 6, 7]
   expect start_remainders("align 4") == [0, 4]
   expect start_remainders("at 1, 14 mod 16") == [1, 6]
+}
+
+test "a record's order covers its own numbers and arrays, and not the records in it" {
+  outer = "record Outer little \{ a: u16, b: u16[2][2], cell: Cell, cells: Cell[2] } start o: Outer"
+  request = with_line("{outer} load o.\{a, b[1][1], cell.level, cells[1].level}").entries[0].request
+  expect request.fields.map(field => field.number.order) == [:little, :little, :big, :big]
+}
+
+test "big and little are still names" {
+  records = "record little little \{ big: u16 } record big \{ little: little }"
+  request = with_line("{records} start big: big load big.little.big").entries[0].request
+  expect request.fields[0].number.order == :little
 }
 
 test "mistakes in declarations" {

@@ -1,8 +1,9 @@
 // The types of a job. Records and arrays are packed: they have no padding.
+import ./machine { ByteOrder }
 
 pub type NumberSize = Int where 1 <= it <= 8
 
-pub data Number { size: NumberSize, is_signed: Bool }
+pub data Number { size: NumberSize, is_signed: Bool, order: ByteOrder }
 
 pub type TypeId = index of Layouts.types
 

@@ -5,6 +5,7 @@
 // a byte, so all that matters of the earlier choices is which of those loads they've already made.
 import ./machine { Access, Machine, Register, Sequence }
 import ./moves { Move, Recipe }
+import ./pieces { Piece, longest_piece }
 import ./remainders { Width, widths }
 import ./request { Field, Request }
 import ./site { Known, Site }
@@ -42,7 +43,7 @@ fn choose(machine: Machine, field: Field, site: Site, at: Size, best: [Choices])
   for width in widths {
     load_cost = machine.loads.of(width) else continue
     load = site.access_covering(offset, width) else continue
-    for size in 1..=min(field.end(), load.end()) - offset {
+    for size in 1..=min(min(field.end(), load.end()) - offset, longest_piece(machine, field)) {
       piece_cost = extraction(machine, field, load, offset, size).cost(machine)
         + Int(offset > field.offset) * machine.merge
       lasting = covering_both(site, at, at + size)
@@ -70,16 +71,16 @@ fn covering_both(site: Site, at: Size, later: Size) -> Held {
   both
 }
 
-// Moves the `size` bytes at `offset` from their lanes in the load to their lanes in the field.
+// Moves the field's piece in the `size` bytes at `offset` from the load to its place in the field.
 fn extraction(machine: Machine, field: Field, load: Access, offset: Int, size: Int) -> Recipe {
-  to = machine.byte_order.lane(offset - field.offset, size, field.size)
+  piece = Piece(machine, field, load, offset, size)
   move = Move {
-    size: 8 * size,
-    from: 8 * machine.byte_order.lane(offset - load.offset, size, load.width),
-    to: 8 * to,
+    size: piece.bits,
+    from: piece.in_access,
+    to: piece.in_field,
     source_size: 8 * load.width,
     target_size: machine.register_bits(),
-    is_signed: field.is_signed and to + size == field.size,
+    is_signed: field.number.is_signed and piece.in_field + piece.bits == 8 * field.size(),
   }
 
   move.cheapest(machine)

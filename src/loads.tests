@@ -1,4 +1,4 @@
-import ./machine { AccessCosts }
+import ./machine { AccessCosts, ByteOrder }
 import ./remainders { Alignment }
 import ./safety
 import ./samples {
@@ -41,7 +41,7 @@ test "loads are safe and right" (any_machine: AnyMachine, any_request: AnyReques
 // field's bytes that are already in place.
 fn plain_cost(machine: Machine, fields: [Field], done: Int, made: List<Access>) -> Int {
   field = fields.first() else return 0
-  if done == field.size { return plain_cost(machine, fields[1..], 0, made) }
+  if done == field.size() { return plain_cost(machine, fields[1..], 0, made) }
 
   offset = field.offset + done
   var least = Int.max_value()
@@ -49,7 +49,9 @@ fn plain_cost(machine: Machine, fields: [Field], done: Int, made: List<Access>) 
     load = Access { offset: offset / width * width, width }
     load_cost = machine.loads.of(width) else continue
     if load.end() > 12 { continue }
-    for size in 1..=min(field.size - done, load.end() - offset) {
+    for size in 1..=min(field.size() - done, load.end() - offset) {
+      if size > 1 and field.number.order != machine.byte_order { break }
+
       var cost = extraction(machine, field, load, offset, size).cost(machine)
       if not made.has(load) { cost += load_cost }
       if done > 0 { cost += machine.merge }
@@ -60,10 +62,11 @@ fn plain_cost(machine: Machine, fields: [Field], done: Int, made: List<Access>) 
   least
 }
 
-test "no other choice of pieces is cheaper" (any_machine: AnyMachine, shape: u8) {
+test "no other choice of pieces is cheaper" (any_machine: AnyMachine, shape: u8, order: ByteOrder) {
   machine = any_machine.machine()
-  first = field_at(shape % 7, 1 + shape % 3, is_signed: shape >= 128)
-  fields = [first, field_at(first.end(), 1), field_at(first.end() + 1 + shape % 2, 4 - first.size)]
+  first = field_at(shape % 7, 1 + shape % 3, shape >= 128, order)
+  last = field_at(first.end() + 1 + shape % 2, 4 - first.size(), order: machine.byte_order)
+  fields = [first, field_at(first.end(), 1), last]
   request = request_for(:load, fields, record_size: 12)
   sequence = cheapest(machine, request, Known { alignment: aligned })
   expect sequence.cost(machine) == plain_cost(machine, fields, 0, [])

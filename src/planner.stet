@@ -128,12 +128,12 @@ fn propose(machine: Machine, request: Request) -> Plan {
 // The cost of working one byte at a time.
 pub fn bytewise_cost(machine: Machine, request: Request) -> Int {
   request.fields.sum(field => {
-    later_bytes = field.size - 1
+    later_bytes = field.size() - 1
     match request.direction {
-      :load => field.size * machine.loads.byte
+      :load => field.size() * machine.loads.byte
         + later_bytes * machine.merge
         + (later_bytes + shifts_for_sign(machine, field)) * machine.shift
-      :store => field.size * machine.stores.byte + later_bytes * machine.shift
+      :store => field.size() * machine.stores.byte + later_bytes * machine.shift
     }
   })
 }
@@ -141,6 +141,6 @@ pub fn bytewise_cost(machine: Machine, request: Request) -> Int {
 // A signed field's top byte goes to the top of the register and back, which takes two shifts. In a
 // field of several bytes, it needed one of them anyway.
 fn shifts_for_sign(machine: Machine, field: Field) -> Int {
-  if not field.is_signed or field.size == machine.register_size { return 0 }
-  if field.size == 1 { 2 } else { 1 }
+  if not field.number.is_signed or field.size() == machine.register_size { return 0 }
+  if field.size() == 1 { 2 } else { 1 }
 }

@@ -17,6 +17,7 @@ pub data ModelField {
 pub data RandomJob {
   bits: Int,
   is_big_endian: Bool,
+  is_record_big: Bool = false,  // The order of the innermost record, which has the fields.
   is_store: Bool,
   prices: Map<Text, Int> = Map(),
   records: List<Text> = [],  // The declarations, from the innermost record out.
@@ -42,10 +43,14 @@ pub fn RandomJob.new(edit rng: Rng) -> RandomJob {
   }
 
   if job.fields.size > 1 and rng.chance(0.5) { _ = job.fields.remove(0) }
-  job.records.push("record R0 \{ {members} }")
+  order = any_order(edit rng)
+  job.is_record_big = if order == "" { job.is_big_endian } else { order == "big" }
+  job.records.push("record R0 {order} \{ {members} }")
   for _ in 0..rng.below(4) { job.nest(edit rng) }
   job
 }
+
+fn any_order(edit rng: Rng) -> Text { ["", "big", "little"][rng.below(3)] }
 
 fn RandomJob.choose_prices(edit self, edit rng: Rng) {
   for verb in ["load", "store"] {
@@ -109,7 +114,7 @@ fn RandomJob.nest(edit self, edit rng: Rng) {
   first = rng.below(min(length, 3))
   @subscript_fields(nesting, first, last: min(first + rng.below(2), length - 1))
   @nestings.push(nesting)
-  @records.push("record R{@nestings.size} \{ {members} }")
+  @records.push("record R{@nestings.size} {any_order(edit rng)} \{ {members} }")
 }
 
 // Asks for each field in one element of the new array, or in two that are side by side.

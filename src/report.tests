@@ -80,7 +80,7 @@ fn check_run(
 }
 
 fn plain_load(model: RandomJob, field: ModelField, bytes: [u8]) -> u64 {
-  from_the_top = if model.is_big_endian { copy bytes } else { bytes.reversed() }
+  from_the_top = if model.is_record_big { copy bytes } else { bytes.reversed() }
   var value = if field.is_signed and from_the_top[0] >= 128 { u64.max_value() } else { u64(0) }
   for byte in from_the_top { value = (value <<% 8) | byte }
   value
@@ -88,5 +88,5 @@ fn plain_load(model: RandomJob, field: ModelField, bytes: [u8]) -> u64 {
 
 fn plain_store(model: RandomJob, edit bytes: [u8], value: u64) {
   bytes.copy_from(value.le_bytes()[..bytes.size])
-  if model.is_big_endian { bytes.reverse() }
+  if model.is_record_big { bytes.reverse() }
 }

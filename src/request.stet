@@ -1,7 +1,7 @@
 // A group of fields to load or store together, with all that the planner has to know of the record.
 import ./access_path { AccessPath }
 import ./indexing { listed_values, shared_indexes }
-import ./layout { Layouts, Number, NumberSize }
+import ./layout { Layouts, Number }
 import ./machine { Access }
 import ./places { IndexValues }
 import ./pointer { Index, Pointer, are_in_range, distance }
@@ -11,9 +11,11 @@ import ./surroundings { max_reach }
 pub type Direction = load | store
 
 // `offset` is from the request's pointer.
-pub data Field { name: Text, offset: Size, size: NumberSize, is_signed: Bool = false }
+pub data Field { name: Text, offset: Size, number: Number }
 
-pub fn Field.end(self) -> Int { @offset + @size }
+pub fn Field.size(self) -> Int { @number.size }
+
+pub fn Field.end(self) -> Int { @offset + @size() }
 
 pub data Request {
   direction: Direction,
@@ -102,8 +104,7 @@ pub spec fn Field.is_for(self, layouts: Layouts, path: AccessPath) -> Bool {
   layouts.shape_of(path.type_id) is some(:number(number))
     and @name == path.text
     and @offset == path.offset
-    and @size == number.size
-    and @is_signed == number.is_signed
+    and @number == number
 }
 
 // Whether the byte at this offset from the pointer is nobody else's, wherever all paths are in
@@ -180,13 +181,7 @@ pub fn Request.new(
 
     if fields.last()?.offset == path.offset { fail RequestError.repeated(path.text) }
     if direction is :store and path.is_foreign { fail RequestError.foreign_store(path.text) }
-    number = number_of(layouts, path)
-    fields.push(Field {
-      name: path.text,
-      offset: path.offset,
-      size: number.size,
-      is_signed: number.is_signed,
-    })
+    fields.push(Field { name: path.text, offset: path.offset, number: number_of(layouts, path) })
   }
 
   suspected = if direction is :store {

@@ -1,5 +1,5 @@
 // Machines and requests for the tests of several modules.
-import ./layout { NumberSize }
+import ./layout { Number, NumberSize }
 import ./machine { AccessCosts, ByteOrder, Machine, Sequence }
 import ./pointer { Pointer }
 import ./remainders { Alignment, Remainders, Width, anywhere, nowhere }
@@ -18,8 +18,13 @@ pub const typical_machine = Machine {
 
 pub const aligned = Alignment { modulus: 8, remainder: 0 }
 
-pub fn field_at(offset: Size, size: NumberSize, is_signed: Bool = false) -> Field {
-  Field { name: "f{offset}", offset, size, is_signed }
+pub fn field_at(
+  offset: Size,
+  size: NumberSize,
+  is_signed: Bool = false,
+  order: ByteOrder = :little,
+) -> Field {
+  Field { name: "f{offset}", offset, number: Number { size, is_signed, order } }
 }
 
 pub fn request_for(
@@ -89,7 +94,13 @@ pub fn AnyMachine.machine(self) -> Machine {
 }
 
 // A field to generate, and the bytes before it.
-pub data AnyField { gap: Gap, is_gap_foreign: Bool, size: NumberSize, is_signed: Bool }
+pub data AnyField {
+  gap: Gap,
+  is_gap_foreign: Bool,
+  size: NumberSize,
+  is_signed: Bool,
+  order: ByteOrder,
+}
 
 pub data AnyRequest { fields: List<AnyField>, tail: Gap, modulus: Width, address: u8 }
 
@@ -101,7 +112,7 @@ pub fn AnyRequest.request(self, direction: Direction) -> Request {
   var fields = List<Field>(), foreign = List<Int>(), end = 0
   for field in @fields {
     if field.is_gap_foreign and field.gap > 0 { foreign.push(end) }
-    fields.push(field_at(end + field.gap, field.size, field.is_signed))
+    fields.push(field_at(end + field.gap, field.size, field.is_signed, field.order))
     end += field.gap + field.size
   }
 

@@ -4,6 +4,7 @@
 // The search is a dynamic program over where the runs begin.
 import ./machine { Access, Machine, Mask, Register, Sequence, bit_run }
 import ./moves { Move, Recipe }
+import ./pieces { Piece, longest_piece }
 import ./remainders { widths }
 import ./request { Field, Request }
 import ./site { Known, Site, WantedByte }
@@ -57,11 +58,15 @@ fn assembly_cost(
   store: Access,
   run: [WantedByte],
 ) -> Int? {
-  var cost = (run[run.size - 1].field - run[0].field) * machine.merge
+  var cost = 0, piece_count = 0
   for field in run[0].field..=run[run.size - 1].field {
-    cost += insertion(machine, fields[field], store, run).cost(machine)
+    each_insertion(machine, fields[field], store, run, recipe => {
+      cost += recipe.cost(machine)
+      piece_count += 1
+    })
   }
 
+  cost += (piece_count - 1) * machine.merge
   if run.size < store.width {
     cost += (try rescue(machine, site, store, run)).cost + machine.merge
   }
@@ -69,19 +74,30 @@ fn assembly_cost(
   cost
 }
 
-// Moves the field's part of the run from its lanes in the input to its lanes in the store.
-fn insertion(machine: Machine, field: Field, store: Access, run: [WantedByte]) -> Recipe {
-  offset = max(field.offset, run[0].offset)
-  size = min(field.end(), run[run.size - 1].offset + 1) - offset
-  move = Move {
-    size: 8 * size,
-    from: 8 * machine.byte_order.lane(offset - field.offset, size, field.size),
-    to: 8 * machine.byte_order.lane(offset - store.offset, size, store.width),
-    source_size: machine.register_bits(),
-    target_size: 8 * store.width,
-  }
+// Gives the move from the input to the store for each of the field's pieces in the run, by address.
+fn each_insertion(
+  machine: Machine,
+  field: Field,
+  store: Access,
+  run: [WantedByte],
+  handle: fn(Recipe),
+) {
+  end = min(field.end(), run[run.size - 1].offset + 1)
+  var offset: Int = max(field.offset, run[0].offset)
+  while offset < end {
+    size = min(end - offset, longest_piece(machine, field))
+    piece = Piece(machine, field, store, offset, size)
+    move = Move {
+      size: piece.bits,
+      from: piece.in_field,
+      to: piece.in_access,
+      source_size: machine.register_bits(),
+      target_size: 8 * store.width,
+    }
 
-  move.cheapest(machine)
+    handle(move.cheapest(machine))
+    offset += size
+  }
 }
 
 // The cheapest single load of all that the store covers apart from the run. A narrower load than
@@ -134,8 +150,10 @@ fn emit(machine: Machine, fields: [Field], site: Site, best: [Choice]) -> Sequen
 
     for field in run[0].field..=run[count - 1].field {
       if field == inputs.size { inputs.push(sequence.emit(:input(field))) }
-      piece = insertion(machine, fields[field], store, run).emit(edit sequence, inputs[field])
-      value = sequence.combine(value, piece)
+      each_insertion(machine, fields[field], store, run, recipe => {
+        piece = recipe.emit(edit sequence, inputs[field])
+        value = sequence.combine(value, piece)
+      })
     }
 
     _ = sequence.emit(:store(store, value else panic("a run has at least one byte")))

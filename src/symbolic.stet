@@ -73,7 +73,7 @@ pub fn fulfills(machine: Machine, request: Request, instructions: [Instruction])
   }
 
   if not machine.can_run(instructions) { return false }
-  if request.fields.any(field => field.size > machine.register_size) { return false }
+  if request.fields.any(field => field.size() > machine.register_size) { return false }
 
   var trace = Trace {}
   for at, instruction in instructions {
@@ -256,7 +256,7 @@ fn merged(left: Value, right: Value) -> Value {
 
 // Whether nothing was stored, every field is named as an output, and every output is right.
 fn Trace.has_loaded(self, machine: Machine, fields: [Field], instructions: [Instruction]) -> Bool {
-  proved require every field in fields { field.size <= machine.register_size }
+  proved require every field in fields { field.size() <= machine.register_size }
   claim every scene: Scene {
     if result
         and scene.has_room_for_all(fields, instructions)
@@ -298,7 +298,7 @@ spec fn is_right_output(
 
 spec fn names_only(machine: Machine, value: Value, field: Field) -> Bool {
   every scene: Scene, number: u64 {
-    if names_number(value, scene, number) and scene.has_bytes(field.offset, field.size) {
+    if names_number(value, scene, number) and scene.has_bytes(field.offset, field.size()) {
       number == scene.value_of(machine, field)
     }
   }
@@ -306,12 +306,12 @@ spec fn names_only(machine: Machine, value: Value, field: Field) -> Bool {
 
 // Whether a register has the field's bits at its low end, and zeros or its sign above them.
 fn holds(machine: Machine, value: Value, field: Field) -> Bool {
-  proved require field.size <= machine.register_size
+  proved require field.size() <= machine.register_size
   claim if result { names_only(machine, value, field) }
 
   every bit in 0..64 {
-    if bit < 8 * field.size or field.is_signed and bit < machine.register_bits() {
-      (offset, in_byte) = locate_bit(machine.byte_order, field, min(bit, 8 * field.size - 1))
+    if bit < 8 * field.size() or field.number.is_signed and bit < machine.register_bits() {
+      (offset, in_byte) = locate_bit(field, min(bit, 8 * field.size() - 1))
       value[bit] == :original(in_byte, offset)
     } else {
       value[bit] is :zero
@@ -320,8 +320,8 @@ fn holds(machine: Machine, value: Value, field: Field) -> Bool {
 }
 
 // The byte that has this bit of a field's value, and which of its bits that is.
-fn locate_bit(order: ByteOrder, field: Field, bit: Int) -> (Int, u8) {
-  (field.offset + order.lane(bit / 8, 1, field.size), u8(bit % 8))
+fn locate_bit(field: Field, bit: Int) -> (Int, u8) {
+  (field.offset + field.number.order.lane(bit / 8, 1, field.size()), u8(bit % 8))
 }
 
 // Whether every bit of the fields has its new value, and every other bit has its old one.
@@ -336,24 +336,23 @@ fn Trace.has_stored(self, machine: Machine, fields: [Field], instructions: [Inst
 
   if instructions.any(instruction => instruction is :output(_, _)) { return false }
 
-  order = machine.byte_order
-  (every position, field in fields { has_input(order, @written, position, field) })
-    and every offset, byte in @written { changes_only_fields(order, fields, offset, byte) }
+  (every position, field in fields { has_input(@written, position, field) })
+    and every offset, byte in @written { changes_only_fields(fields, offset, byte) }
 }
 
-fn has_input(order: ByteOrder, written: Map<Int, Byte>, position: Size, field: Field) -> Bool {
-  every bit in 0..8 * field.size {
-    (offset, in_byte) = locate_bit(order, field, bit)
+fn has_input(written: Map<Int, Byte>, position: Size, field: Field) -> Bool {
+  every bit in 0..8 * field.size() {
+    (offset, in_byte) = locate_bit(field, bit)
     written.get(offset) is some(byte) and byte[in_byte] == :input(u8(bit), position)
   }
 }
 
-fn changes_only_fields(order: ByteOrder, fields: [Field], offset: Int, byte: Byte) -> Bool {
+fn changes_only_fields(fields: [Field], offset: Int, byte: Byte) -> Bool {
   every at in 0..8 {
     if byte[at] is :input(bit, position) {
       fields.get(position) is some(field)
-        and bit < 8 * field.size
-        and locate_bit(order, field, bit) == (offset, u8(at))
+        and bit < 8 * field.size()
+        and locate_bit(field, bit) == (offset, u8(at))
     } else {
       byte[at] == :original(u8(at), offset)
     }

@@ -18,7 +18,8 @@ test "a load has to give the right bytes, and nothing else" {
 
 test "byte order matters" {
   big_endian = Machine { ..typical_machine, byte_order: :big }
-  expect extracts(field_at(0, 3), [:shift_right(8)], big_endian)
+  expect extracts(field_at(0, 3, order: :big), [:shift_right(8)], big_endian)
+  expect not extracts(field_at(0, 3), [:shift_right(8)], big_endian)
   expect not extracts(field_at(0, 3), [:shift_right(8)])
 }
 
