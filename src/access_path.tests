@@ -3,8 +3,8 @@ import ./places { Term }
 
 // record { before: foreign u8, bytes: u8[length], gap: u16, after: foreign u8 }
 fn fenced_bytes(edit layouts: Layouts, length: Size) -> AccessPath {
-  byte = layouts.add_number(Number { size: 1, is_signed: false, order: :little })
-  short = layouts.add_number(Number { size: 2, is_signed: false, order: :little })
+  byte = layouts.add_number(Number { bits: 8, is_signed: false, order: :little })
+  short = layouts.add_number(Number { bits: 16, is_signed: false, order: :little })
   bytes = layouts.add_array(byte, length)
   var record = Record()
   record.add_member(layouts, "before", byte, is_foreign: true)

@@ -100,13 +100,41 @@ pub spec fn Scene.has_room_for_all(self, fields: [Field], instructions: [Instruc
     and every instruction in instructions { @has_room_for(instruction) }
 }
 
-// A field's value, extended with zeros or its sign to fill a register.
-pub spec fn Scene.value_of(self, machine: Machine, field: Field) -> u64 {
-  number = number_at(@record, @pointer + field.offset, field.size(), field.number.order)
-  if field.number.is_signed {
-    low_bits(u64.wrap(signed(number, 8 * field.size())), machine.register_bits())
-  } else {
-    number
+// Where a bit is: its byte's offset from the pointer, and its place in that byte. In a byte and in
+// a value, bit 0 is the least significant.
+pub spec data Spot { offset: Int, bit: Int }
+
+// Where a bit of the field's value is kept. A big record fills each byte from its most significant
+// bit, beginning with the field's most significant. A little one fills from the least.
+pub spec fn spot_of(field: Field, bit: Int) -> Spot {
+  match field.number.order {
+    :big => {
+      filled = field.number.skipped + (field.number.bits - 1 - bit)
+      Spot { offset: field.offset + filled / 8, bit: 7 - filled % 8 }
+    }
+    :little => {
+      filled = field.number.skipped + bit
+      Spot { offset: field.offset + filled / 8, bit: filled % 8 }
+    }
+  }
+}
+
+pub spec fn is_set(record: [u8], pointer: Int, spot: Spot) -> Bool {
+  has_bit(record.get(pointer + spot.offset) else 0, spot.bit)
+}
+
+// Whether the field holds the low bits of this number.
+pub spec fn field_holds(record: [u8], pointer: Int, field: Field, number: u64) -> Bool {
+  every bit in 0..field.number.bits {
+    is_set(record, pointer, spot_of(field, bit)) == has_bit(number, bit)
+  }
+}
+
+// Whether the number is the field's value, extended with zeros or its sign to fill a register.
+pub spec fn Scene.is_value_of(self, machine: Machine, field: Field, number: u64) -> Bool {
+  is_negative = field.number.is_signed and has_bit(number, field.number.bits - 1)
+  field_holds(@record, @pointer, field, number) and every bit in field.number.bits..64 {
+    has_bit(number, bit) == (is_negative and bit < machine.register_bits())
   }
 }
 
@@ -123,12 +151,12 @@ pub spec fn loads_exactly(
     and (every position in 0..fields.size { has_output(instructions, position) })
     and every instruction in instructions {
       if instruction is :output(field, source) {
-        field < fields.size and end.register(source) == scene.value_of(machine, fields[field])
+        field < fields.size and scene.is_value_of(machine, fields[field], end.register(source))
       }
     }
 }
 
-// Whether each field ends up with the low bytes of its input, and every other byte is as it was.
+// Whether each field ends up with the low bits of its input, and every other bit is as it was.
 pub spec fn stores_exactly(
   machine: Machine,
   scene: Scene,
@@ -138,11 +166,13 @@ pub spec fn stores_exactly(
   end = run(machine, scene, instructions)
   end.record.size == scene.record.size
     and (every position, field in fields {
-      number_at(end.record, scene.pointer + field.offset, field.size(), field.number.order)
-        == low_bits(scene.input(position), 8 * field.size())
+      field_holds(end.record, scene.pointer, field, scene.input(position))
     })
     and every at in 0..scene.record.size {
-      end.record[at] == scene.record[at] or is_in_a_field(fields, at - scene.pointer)
+      every bit in 0..8 {
+        has_bit(end.record[at], bit) == has_bit(scene.record[at], bit)
+          or is_in_a_field(fields, Spot { offset: at - scene.pointer, bit })
+      }
     }
 }
 
@@ -150,8 +180,10 @@ pub spec fn has_output(instructions: [Instruction], position: Int) -> Bool {
   any instruction in instructions { instruction is :output(field, _) and field == position }
 }
 
-pub spec fn is_in_a_field(fields: [Field], offset: Int) -> Bool {
-  any field in fields { field.offset <= offset < field.offset + field.size() }
+pub spec fn is_in_a_field(fields: [Field], spot: Spot) -> Bool {
+  any field in fields {
+    any bit in 0..field.number.bits { spot_of(field, bit) == spot }
+  }
 }
 
 // Known answers, which a slip in the definitions above would change.

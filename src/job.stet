@@ -2,7 +2,7 @@
 // syntax. A name has to be declared before it's used, so no record can contain itself.
 import scan { Scanner }
 import ./access_path { AccessPath }
-import ./layout { Layouts, Number, Record, TypeId }
+import ./layout { Layouts, Number, NumberBits, Record, TypeId }
 import ./machine { ByteOrder, Machine }
 import ./machine_syntax { parse_machine }
 import ./places { Subscript, Term }
@@ -50,7 +50,7 @@ fn number_named(name: Str, order: ByteOrder) -> Number? {
   digits = try (name.strip_prefix("u") else name.strip_prefix("i"))
   bits = try digits.to_int()
   if digits.starts_with("0") or bits % 8 != 0 { return none }
-  Number { size: try layout.NumberSize.of(bits / 8), is_signed: name.starts_with("i"), order }
+  Number { bits: try NumberBits.of(bits), is_signed: name.starts_with("i"), order }
 }
 
 // Name big { field: Type, field: foreign Type }
@@ -253,7 +253,7 @@ fn parse_subscript(edit input: Scanner) -> Subscript {
 
 fn Scope.check_field(self, input: Scanner, at: Size, machine: Machine, path: AccessPath) {
   number = path.number(@layouts) else fail input.error_at(at, "{path.text} isn't a number")
-  if number.size > machine.register_size {
+  if number.bits > machine.register_bits() {
     fail input.error_at(at, "{path.text} is wider than the machine's registers")
   }
 }

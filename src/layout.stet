@@ -1,9 +1,15 @@
 // The types of a job. Records and arrays are packed: they have no padding.
 import ./machine { ByteOrder }
 
-pub type NumberSize = Int where 1 <= it <= 8
+pub type NumberBits = Int where 1 <= it <= 64
+pub type BitInByte = Int where 0 <= it < 8
 
-pub data Number { size: NumberSize, is_signed: Bool, order: ByteOrder }
+// A number as it lies in memory. `skipped` counts the bits that come before it in its first byte,
+// which are the most significant ones if its order is big, and otherwise the least.
+pub data Number { bits: NumberBits, is_signed: Bool, order: ByteOrder, skipped: BitInByte = 0 }
+
+// How many bytes it touches.
+pub fn Number.size(self) -> Size { (@skipped + @bits + 7) / 8 }
 
 pub type TypeId = index of Layouts.types
 
@@ -30,7 +36,7 @@ pub type Layouts { pub readonly types: List<Type> }
 // Whether the type's parts are among the first `count` types, and add up to its size.
 spec fn has_right_size(types: [Type], count: Int, described: Type) -> Bool {
   match described.shape {
-    :number(number) => described.size == number.size
+    :number(number) => described.size == number.size()
     :array(element, length) =>
       Int(element) < count and described.size == length * size_in(types, element)
     :record(record) => described.size == record.size and every member in record.members {
@@ -78,7 +84,7 @@ fn Layouts.add(edit self, take shape: Shape, size: Size) -> TypeId {
 }
 
 pub fn Layouts.add_number(edit self, number: Number) -> TypeId {
-  @add(:number(number), number.size)
+  @add(:number(number), number.size())
 }
 
 pub fn Layouts.add_array(edit self, element: TypeId, length: Size) -> TypeId {

@@ -1,7 +1,7 @@
 test "members are packed, and foreign bytes are found through arrays and records" {
   var layouts = Layouts(), cell = Record(), outer = Record()
-  short = layouts.add_number(Number { size: 2, is_signed: false, order: :little })
-  byte = layouts.add_number(Number { size: 1, is_signed: false, order: :little })
+  short = layouts.add_number(Number { bits: 16, is_signed: false, order: :little })
+  byte = layouts.add_number(Number { bits: 8, is_signed: false, order: :little })
   cell.add_member(layouts, "value", short, is_foreign: false)
   cell.add_member(layouts, "lock", byte, is_foreign: true)
   cell_id = layouts.add_record(cell)
@@ -23,7 +23,7 @@ test "members are packed, and foreign bytes are found through arrays and records
 
 test "empty and oversized types, and repeated names, are refused" {
   var layouts = Layouts(), record = Record()
-  long = layouts.add_number(Number { size: 8, is_signed: true, order: :little })
+  long = layouts.add_number(Number { bits: 64, is_signed: true, order: :little })
   expect layouts.add_array(long, 0) fails :empty
   expect layouts.add_record(Record()) fails :empty
 

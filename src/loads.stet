@@ -10,17 +10,14 @@ import ./remainders { Width, widths }
 import ./request { Field, Request }
 import ./site { Known, Site }
 
-// Which of the loads that cover a byte are in registers, with a bit each for 2, 4 and 8 bytes.
-type Held = Int where 0 <= it < 8
-
-// A load of one byte can't be used twice, so it has no bit.
-fn held_bit(width: Width) -> Held { width / 2 }
+// Which of the loads that cover a byte are in registers, as the sum of their widths.
+type Held = Int where 0 <= it < 16
 
 // The next piece to take, and the cost of it and of all that follow.
 data Choice { load: Access, size: Int, cost: Int }
 
 // The best choice at one byte, for each set of held loads.
-type Choices = [Choice; 8]
+type Choices = [Choice; 16]
 
 pub fn cheapest(machine: Machine, request: Request, known: Known) -> Sequence {
   site = Site(request, known)
@@ -33,7 +30,7 @@ pub fn cheapest(machine: Machine, request: Request, known: Known) -> Sequence {
 }
 
 fn no_piece(cost: Int) -> Choices {
-  [Choice { load: Access { offset: 0, width: 1 }, size: 0, cost }; 8]
+  [Choice { load: Access { offset: 0, width: 1 }, size: 0, cost }; 16]
 }
 
 // `best` has to be known for the bytes after `at`.
@@ -47,9 +44,9 @@ fn choose(machine: Machine, field: Field, site: Site, at: Size, best: [Choices])
       piece_cost = extraction(machine, field, load, offset, size).cost(machine)
         + Int(offset > field.offset) * machine.merge
       lasting = covering_both(site, at, at + size)
-      for held in 0..8 {
-        is_new = held & held_bit(width) == 0
-        rest = best[at + size][(held | held_bit(width)) & lasting]
+      for held in 0..16 {
+        is_new = held & width == 0
+        rest = best[at + size][(held | width) & lasting]
         cost = Int(is_new) * load_cost + piece_cost + rest.cost
         if cost < choices[held].cost { choices[held] = Choice { load, size, cost } }
       }
@@ -65,7 +62,7 @@ fn covering_both(site: Site, at: Size, later: Size) -> Held {
   var both: Held = 0
   for width in widths {
     load = site.access_covering(site.bytes[at].offset, width) else continue
-    if byte.offset < load.end() { both |= held_bit(width) }
+    if byte.offset < load.end() { both |= width }
   }
 
   both
@@ -80,7 +77,7 @@ fn extraction(machine: Machine, field: Field, load: Access, offset: Int, size: I
     to: piece.in_field,
     source_size: 8 * load.width,
     target_size: machine.register_bits(),
-    is_signed: field.number.is_signed and piece.in_field + piece.bits == 8 * field.size(),
+    is_signed: field.number.is_signed and piece.in_field + piece.bits == field.number.bits,
   }
 
   move.cheapest(machine)
@@ -96,7 +93,7 @@ fn emit(machine: Machine, request: Request, site: Site, best: [Choices]) -> Sequ
       source = loaded.get_or_insert_by(load, () => sequence.emit(:load(load)))
       piece = extraction(machine, field, load, offset, size).emit(edit sequence, source)
       value = sequence.combine(value, piece)
-      held = (held | held_bit(load.width)) & covering_both(site, at, at + size)
+      held = (held | load.width) & covering_both(site, at, at + size)
       at += size
       offset += size
     }

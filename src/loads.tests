@@ -1,8 +1,9 @@
+import random
 import ./machine { AccessCosts, ByteOrder }
 import ./remainders { Alignment }
 import ./safety
 import ./samples {
-  AnyMachine, AnyRequest, accesses_in, aligned, field_at, request_for, typical_machine,
+  AnyMachine, AnyRequest, accesses_in, aligned, bits_at, field_at, request_for, typical_machine,
 }
 import ./symbolic
 
@@ -67,6 +68,25 @@ test "no other choice of pieces is cheaper" (any_machine: AnyMachine, shape: u8,
   first = field_at(shape % 7, 1 + shape % 3, shape >= 128, order)
   last = field_at(first.end() + 1 + shape % 2, 4 - first.size(), order: machine.byte_order)
   fields = [first, field_at(first.end(), 1), last]
+  request = request_for(:load, fields, record_size: 12)
+  sequence = cheapest(machine, request, Known { alignment: aligned })
+  expect sequence.cost(machine) == plain_cost(machine, fields, 0, [])
+}
+
+test "no other choice of pieces is cheaper where fields share bytes" (
+  any_machine: AnyMachine,
+  seed: u64,
+  order: ByteOrder,
+) {
+  machine = any_machine.machine()
+  var rng = random.new(seed), fields = List<Field>()
+  var first: Int = rng.below(48)
+  for _ in 0..3 {
+    bits = 1 + rng.below(11)
+    fields.push(bits_at(first, bits, rng.chance(0.5), order))
+    first += bits + rng.below(2)
+  }
+
   request = request_for(:load, fields, record_size: 12)
   sequence = cheapest(machine, request, Known { alignment: aligned })
   expect sequence.cost(machine) == plain_cost(machine, fields, 0, [])

@@ -14,7 +14,8 @@ pub fn AccessCosts.of(self, width: Width) -> Cost? {
 
 pub type ByteOrder = little | big
 
-// The lowest lane of the `size` bytes at `offset` in a value of `whole` bytes.
+// The lowest lane of the `size` bytes at `offset` in a value of `whole` bytes. Bits are filled in
+// the same order, so it works for them too.
 pub fn ByteOrder.lane(self, offset: Int, size: Int, whole: Int) -> Int {
   match self {
     :little => offset

@@ -14,9 +14,13 @@ pub fn longest_piece(machine: Machine, field: Field) -> Int {
 
 // The field's bits in the `size` bytes at `offset`.
 pub fn Piece.new(machine: Machine, field: Field, access: Access, offset: Int, size: Int) -> Piece {
+  order = field.number.order
+  first = max(field.first_bit(), 8 * offset)
+  bits = min(field.end_bit(), 8 * (offset + size)) - first
   Piece {
-    bits: 8 * size,
-    in_field: 8 * field.number.order.lane(offset - field.offset, size, field.size()),
-    in_access: 8 * machine.byte_order.lane(offset - access.offset, size, access.width),
+    bits,
+    in_field: order.lane(first - field.first_bit(), bits, field.number.bits),
+    in_access: 8 * machine.byte_order.lane(offset - access.offset, size, access.width)
+      + order.lane(first - 8 * offset, bits, 8 * size),
   }
 }

@@ -1,9 +1,10 @@
 // Makes a request's plan. The searches only propose, and no plan leaves here without being checked.
 import ./branch_search { BranchSearch, price, sequence_for }
 import ./branching { Tests }
+import ./layout { Number }
 import ./machine { Machine, Sequence }
 import ./remainders { Alignment, Remainders }
-import ./request { Field, Request }
+import ./request { Direction, Request }
 import ./safety { is_aligned_as, is_harmless, is_permitted }
 import ./symbolic
 
@@ -125,22 +126,47 @@ fn propose(machine: Machine, request: Request) -> Plan {
   Plan { cases }
 }
 
-// The cost of working one byte at a time.
+// The cost of working one byte at a time, with each field alone. It limits what the searches may
+// spend, so it doesn't ask them what a move costs.
 pub fn bytewise_cost(machine: Machine, request: Request) -> Int {
-  request.fields.sum(field => {
-    later_bytes = field.size() - 1
-    match request.direction {
-      :load => field.size() * machine.loads.byte
-        + later_bytes * machine.merge
-        + (later_bytes + shifts_for_sign(machine, field)) * machine.shift
-      :store => field.size() * machine.stores.byte + later_bytes * machine.shift
+  var total = 0
+  for field in request.fields {
+    for byte in 0..field.size() {
+      total += byte_cost(machine, request.direction, field.number, byte)
     }
-  })
+  }
+
+  total
 }
 
-// A signed field's top byte goes to the top of the register and back, which takes two shifts. In a
-// field of several bytes, it needed one of them anyway.
-fn shifts_for_sign(machine: Machine, field: Field) -> Int {
-  if not field.number.is_signed or field.size() == machine.register_size { return 0 }
-  if field.size() == 1 { 2 } else { 1 }
+// `byte` counts from the first that the number touches.
+fn byte_cost(machine: Machine, direction: Direction, number: Number, byte: Int) -> Int {
+  first = max(number.skipped, 8 * byte)
+  bits = min(number.skipped + number.bits, 8 * byte + 8) - first
+
+  // One of these is 0, so a shift into place leaves nothing below the bits.
+  in_byte = number.order.lane(first - 8 * byte, bits, 8)
+  in_value = number.order.lane(first - number.skipped, bits, number.bits)
+
+  // What's above them is cleared by a mask, or by a shift to the top of the register and back.
+  has_room_above = in_value + bits < machine.register_bits()
+  var placing = Int(in_byte != in_value) * machine.shift
+  if has_room_above and in_byte + bits < 8 {
+    placing = min(placing + machine.mask, 2 * Int(machine.shift))
+  }
+
+  match direction {
+    :load => {
+      // Only a shift down from the top of the register spreads a sign.
+      if has_room_above and number.is_signed and in_value + bits == number.bits {
+        placing = (Int(in_byte + bits < machine.register_bits()) + 1) * machine.shift
+      }
+
+      placing + machine.loads.byte + Int(byte > 0) * machine.merge
+    }
+    :store => {
+      keeping = Int(machine.loads.byte) + machine.mask + machine.merge
+      placing + machine.stores.byte + Int(bits < 8) * keeping
+    }
+  }
 }

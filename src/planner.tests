@@ -1,6 +1,6 @@
-import ./remainders { any_address }
-import ./request { Direction }
-import ./samples { AnyMachine, AnyRequest, field_at, request_for, typical_machine }
+import ./machine { ByteOrder }
+import ./remainders { Width, any_address }
+import ./samples { AnyMachine, AnyRequest, bits_at, field_at, request_for, typical_machine }
 import ./site { Known }
 
 test "the cost of a word, at once and a byte at a time" {
@@ -30,8 +30,31 @@ test "the bytewise cost is that of a real sequence of byte accesses" (
 ) {
   machine = any_machine.machine()
   request = any_request.request(direction)
-  expect sequence_for(machine, request, Known { alignment: any_address }).cost(machine)
-    == bytewise_cost(machine, request)
+  alone = request.fields.map(field => Request { ..request, fields: [field] })
+  expect alone.sum(each => unaligned_cost(machine, each)) == bytewise_cost(machine, request)
+
+  fields = request.fields
+  if every at in 1..fields.size { fields[at - 1].end() <= fields[at].offset } {
+    expect unaligned_cost(machine, request) == bytewise_cost(machine, request)
+  }
+}
+
+fn unaligned_cost(machine: Machine, request: Request) -> Int {
+  sequence_for(machine, request, Known { alignment: any_address }).cost(machine)
+}
+
+test "with only byte accesses, every number has a plan that costs just the bytewise cost" {
+  register_size: Width = each(1, 2, 4, 8)
+  machine = Machine { ..typical_machine, register_size, shift: 2, mask: each(1, 3, 5) }
+  order = each(ByteOrder.all)
+  (direction, is_signed) =
+    each((Direction.load, false), (Direction.load, true), (Direction.store, true))
+  for bits in 1..=machine.register_bits() {
+    for first in 0..8 {
+      request = request_for(direction, [bits_at(first, bits, is_signed, order)], 9, any_address)
+      expect plan(machine, request).cost(machine) == bytewise_cost(machine, request)
+    }
+  }
 }
 
 test "a plan branches only if that lowers its worst cost" {

@@ -13,9 +13,13 @@ pub type Direction = load | store
 // `offset` is from the request's pointer.
 pub data Field { name: Text, offset: Size, number: Number }
 
-pub fn Field.size(self) -> Int { @number.size }
+pub fn Field.size(self) -> Int { @number.size() }
 
 pub fn Field.end(self) -> Int { @offset + @size() }
+
+pub fn Field.first_bit(self) -> Int { 8 * @offset + @number.skipped }
+
+pub fn Field.end_bit(self) -> Int { @first_bit() + @number.bits }
 
 pub data Request {
   direction: Direction,
@@ -26,7 +30,7 @@ pub data Request {
   // another thread's. A store touches no other offsets, so a byte that was never looked at is safe
   // from it.
   suspected: Map<Int, Remainders> = Map(),
-} where every at in 1..fields.size { fields[at - 1].end() <= fields[at].offset }
+} where every at in 1..fields.size { fields[at - 1].end_bit() <= fields[at].first_bit() }
 
 // The same request, of a record that starts at other remainders.
 pub fn Request.starting_at(self, start: Remainders) -> Request {
@@ -209,7 +213,7 @@ fn suspected_near(layouts: Layouts, paths: [AccessPath]) -> Map<Int, Remainders>
 
   var suspected = Map<Int, Remainders>()
   for path in paths {
-    for from_field in -max_reach..number_of(layouts, path).size + max_reach {
+    for from_field in -max_reach..number_of(layouts, path).size() + max_reach {
       offset = path.offset + from_field
       earlier = suspected.get(offset)
       if earlier == nowhere { continue }

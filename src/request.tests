@@ -5,7 +5,7 @@ import ./samples { always_cleared }
 // A request for cells of: record { cells: u8[3][5], lock: foreign u8 }
 fn for_cells(direction: Direction, cells: [(Subscript, Subscript)]) -> Request {
   var layouts = Layouts(), record = Record()
-  byte = layouts.add_number(Number { size: 1, is_signed: false, order: :little })
+  byte = layouts.add_number(Number { bits: 8, is_signed: false, order: :little })
   row = layouts.add_array(byte, 5)
   grid = layouts.add_array(row, 3)
   record.add_member(layouts, "cells", grid, is_foreign: false)

@@ -1,5 +1,5 @@
 // Machines and requests for the tests of several modules.
-import ./layout { Number, NumberSize }
+import ./layout { Number, NumberBits }
 import ./machine { AccessCosts, ByteOrder, Machine, Sequence }
 import ./pointer { Pointer }
 import ./remainders { Alignment, Remainders, Width, anywhere, nowhere }
@@ -20,11 +20,21 @@ pub const aligned = Alignment { modulus: 8, remainder: 0 }
 
 pub fn field_at(
   offset: Size,
-  size: NumberSize,
+  size: Int,
   is_signed: Bool = false,
   order: ByteOrder = :little,
 ) -> Field {
-  Field { name: "f{offset}", offset, number: Number { size, is_signed, order } }
+  bits_at(8 * offset, 8 * size, is_signed, order)
+}
+
+pub fn bits_at(
+  first: Size,
+  bits: NumberBits,
+  is_signed: Bool = false,
+  order: ByteOrder = :little,
+) -> Field {
+  number = Number { bits, is_signed, order, skipped: first % 8 }
+  Field { name: "f{first}", offset: first / 8, number }
 }
 
 pub fn request_for(
@@ -93,11 +103,13 @@ pub fn AnyMachine.machine(self) -> Machine {
   }
 }
 
-// A field to generate, and the bytes before it.
+// A field to generate, and the bytes before it. A packed one may begin and end inside a byte, and
+// its gap is in bits.
 pub data AnyField {
   gap: Gap,
   is_gap_foreign: Bool,
-  size: NumberSize,
+  bits: NumberBits,
+  is_packed: Bool,
   is_signed: Bool,
   order: ByteOrder,
 }
@@ -111,12 +123,22 @@ pub fn AnyRequest.alignment(self) -> Alignment {
 pub fn AnyRequest.request(self, direction: Direction) -> Request {
   var fields = List<Field>(), foreign = List<Int>(), end = 0
   for field in @fields {
-    if field.is_gap_foreign and field.gap > 0 { foreign.push(end) }
-    fields.push(field_at(end + field.gap, field.size, field.is_signed, field.order))
-    end += field.gap + field.size
+    first = if field.is_packed { end + field.gap } else { end.round_up(8) + 8 * field.gap }
+    bits = if field.is_packed { field.bits } else { field.bits.round_up(8) }
+    if field.is_gap_foreign and end.ceil_div(8) < first / 8 { foreign.push(end.ceil_div(8)) }
+
+    // Fields that share a byte are in one record.
+    order = if first % 8 > 0 and fields.last() is some(last) {
+      last.number.order
+    } else {
+      field.order
+    }
+
+    fields.push(bits_at(first, bits, field.is_signed, order))
+    end = first + bits
   }
 
-  request_for(direction, fields, end + @tail, @alignment(), foreign)
+  request_for(direction, fields, end.ceil_div(8) + @tail, @alignment(), foreign)
 }
 
 // The accesses of a sequence, as in "load 0..4, store 0..4".

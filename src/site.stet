@@ -4,7 +4,7 @@ import ./pointer { Room }
 import ./remainders { Alignment, Remainders, Width, anywhere, nowhere, widths }
 import ./request { Request }
 
-// `field` is a position in the request's fields.
+// `field` is a position in the request's fields. A byte is listed once for each field that's in it.
 pub data WantedByte { offset: Int, field: Size }
 
 // What a case knows of the pointer: its alignment, and the distances that it may have moved.

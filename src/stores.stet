@@ -1,7 +1,8 @@
 // Plans stores. The wanted bytes are cut into runs, and each run is put together in a register and
-// written by one store. Any other bytes that the store covers are loaded first, and written back.
+// written by one store. Any other bits that the store covers are loaded first, and written back.
 //
-// The search is a dynamic program over where the runs begin.
+// The search is a dynamic program over where the runs begin. Fields that share a byte are in the
+// same run there.
 import ./machine { Access, Machine, Mask, Register, Sequence, bit_run }
 import ./moves { Move, Recipe }
 import ./pieces { Piece, longest_piece }
@@ -12,7 +13,7 @@ import ./site { Known, Site, WantedByte }
 // The next store, how many wanted bytes it writes, and the cost of it and of all that follow.
 data Choice { store: Access, count: Int, cost: Int }
 
-// How a store keeps its other bytes: load them, mask off the rest, and shift them into place.
+// How a store keeps its other bits: load them, mask off the rest, and shift them into place.
 data Rescue { load: Access, mask: Mask?, left: Int, cost: Int }
 
 pub fn cheapest(machine: Machine, request: Request, known: Known) -> Sequence {
@@ -23,8 +24,15 @@ pub fn cheapest(machine: Machine, request: Request, known: Known) -> Sequence {
 // Returns the best choice at each wanted byte.
 fn search(machine: Machine, request: Request, site: Site) -> List<Choice> {
   var best = List.filled(site.bytes.size + 1, no_store(cost: 0))
-  for at in reverse 0..site.bytes.size { best[at] = choose(machine, request, site, at, best) }
+  for at in reverse 0..site.bytes.size {
+    if is_between_bytes(site, at) { best[at] = choose(machine, request, site, at, best) }
+  }
+
   best
+}
+
+fn is_between_bytes(site: Site, at: Size) -> Bool {
+  at == 0 or at == site.bytes.size or site.bytes[at - 1].offset < site.bytes[at].offset
 }
 
 fn no_store(cost: Int) -> Choice {
@@ -39,7 +47,10 @@ fn choose(machine: Machine, request: Request, site: Site, at: Size, best: [Choic
     store = site.access_covering(site.bytes[at].offset, width) else continue
     if not request.may_touch(store, site.known.distances) { continue }
 
-    for count in 1..=site.bytes[at..].first_items(width).count(byte => byte.offset < store.end()) {
+    for count in 1..=site.bytes.size - at {
+      if site.bytes[at + count - 1].offset >= store.end() { break }
+      if not is_between_bytes(site, at + count) { continue }
+
       assembly = assembly_cost(machine, request.fields, site, store, site.bytes[at..at + count])
         else continue
       cost = store_cost + assembly + best[at + count].cost
@@ -50,7 +61,7 @@ fn choose(machine: Machine, request: Request, site: Site, at: Size, best: [Choic
   choice
 }
 
-// The cost of making the value to store. Returns none if its other bytes can't be loaded.
+// The cost of making the value to store. Returns none if its other bits can't be loaded.
 fn assembly_cost(
   machine: Machine,
   fields: [Field],
@@ -59,56 +70,61 @@ fn assembly_cost(
   run: [WantedByte],
 ) -> Int? {
   var cost = 0, piece_count = 0
-  for field in run[0].field..=run[run.size - 1].field {
-    each_insertion(machine, fields[field], store, run, recipe => {
-      cost += recipe.cost(machine)
-      piece_count += 1
-    })
-  }
+  each_insertion(machine, fields, store, run, (_, move) => {
+    cost += move.cheapest(machine).cost(machine)
+    piece_count += 1
+  })
 
   cost += (piece_count - 1) * machine.merge
-  if run.size < store.width {
-    cost += (try rescue(machine, site, store, run)).cost + machine.merge
+  kept = kept_bits(machine, fields, store, run)
+  if kept != 0 {
+    cost += (try rescue(machine, site, store, kept)).cost + machine.merge
   }
 
   cost
 }
 
-// Gives the move from the input to the store for each of the field's pieces in the run, by address.
+// Gives each piece in the run, in order, as its field and its move from that input to the store.
 fn each_insertion(
   machine: Machine,
-  field: Field,
+  fields: [Field],
   store: Access,
   run: [WantedByte],
-  handle: fn(Recipe),
+  handle: fn(Size, Move),
 ) {
-  end = min(field.end(), run[run.size - 1].offset + 1)
-  var offset: Int = max(field.offset, run[0].offset)
-  while offset < end {
-    size = min(end - offset, longest_piece(machine, field))
-    piece = Piece(machine, field, store, offset, size)
-    move = Move {
-      size: piece.bits,
-      from: piece.in_field,
-      to: piece.in_access,
-      source_size: machine.register_bits(),
-      target_size: 8 * store.width,
-    }
+  last = run[run.size - 1]
+  for position in run[0].field..=last.field {
+    field = fields[position]
+    end = min(field.end(), last.offset + 1)
+    var offset: Int = max(field.offset, run[0].offset)
+    while offset < end {
+      size = min(end - offset, longest_piece(machine, field))
+      piece = Piece(machine, field, store, offset, size)
+      move = Move {
+        size: piece.bits,
+        from: piece.in_field,
+        to: piece.in_access,
+        source_size: machine.register_bits(),
+        target_size: 8 * store.width,
+      }
 
-    handle(move.cheapest(machine))
-    offset += size
+      handle(position, move)
+      offset += size
+    }
   }
 }
 
-// The cheapest single load of all that the store covers apart from the run. A narrower load than
-// the store may need no mask.
-fn rescue(machine: Machine, site: Site, store: Access, run: [WantedByte]) -> Rescue? {
-  require run.size < store.width
-
+// The bits of the store that the run doesn't fill.
+fn kept_bits(machine: Machine, fields: [Field], store: Access, run: [WantedByte]) -> Mask {
   var kept = bit_run(0, 8 * store.width)
-  for byte in run {
-    kept &= ~bit_run(8 * machine.byte_order.lane(byte.offset - store.offset, 1, store.width), 8)
-  }
+  each_insertion(machine, fields, store, run, (_, move) => { kept &= ~bit_run(move.to, move.size) })
+  kept
+}
+
+// The cheapest single load of the store's kept bits. A narrower load than the store may need no
+// mask.
+fn rescue(machine: Machine, site: Site, store: Access, kept: Mask) -> Rescue? {
+  require kept != 0
 
   // A byte order maps lanes to offsets just as it maps offsets to lanes.
   kept_offset = store.offset + machine.byte_order.lane(kept.trailing_zeros() / 8, 1, store.width)
@@ -143,18 +159,17 @@ fn emit(machine: Machine, fields: [Field], site: Site, best: [Choice]) -> Sequen
     Choice { store, count, .. } = best[at]
     run = site.bytes[at..at + count]
     var value: Register? = none
-    if count < store.width {
-      others = rescue(machine, site, store, run) else panic("the search found its cost")
+    kept = kept_bits(machine, fields, store, run)
+    if kept != 0 {
+      others = rescue(machine, site, store, kept) else panic("the search found its cost")
       value = others.emit(edit sequence)
     }
 
-    for field in run[0].field..=run[count - 1].field {
+    each_insertion(machine, fields, store, run, (field, move) => {
       if field == inputs.size { inputs.push(sequence.emit(:input(field))) }
-      each_insertion(machine, fields[field], store, run, recipe => {
-        piece = recipe.emit(edit sequence, inputs[field])
-        value = sequence.combine(value, piece)
-      })
-    }
+      piece = move.cheapest(machine).emit(edit sequence, inputs[field])
+      value = sequence.combine(value, piece)
+    })
 
     _ = sequence.emit(:store(store, value else panic("a run has at least one byte")))
     at += count

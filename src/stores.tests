@@ -1,7 +1,7 @@
 import ./machine { AccessCosts }
 import ./safety
 import ./samples {
-  AnyMachine, AnyRequest, accesses_in, aligned, field_at, request_for, typical_machine,
+  AnyMachine, AnyRequest, accesses_in, aligned, bits_at, field_at, request_for, typical_machine,
 }
 import ./symbolic
 
@@ -18,6 +18,12 @@ fn accesses_for(request: Request, machine: Machine = slow_stores) -> Text {
 test "adjacent fields share a store" {
   request = request_for(:store, [field_at(0, 1), field_at(1, 4), field_at(5, 3)])
   expect accesses_for(request, typical_machine) == "store 0..8"
+}
+
+test "bit fields that fill a store need no load, even in different orders" {
+  fields = [bits_at(0, 3), bits_at(3, 13), bits_at(16, 9, order: :big), bits_at(25, 7, order: :big)]
+  expect accesses_for(request_for(:store, fields)) == "store 0..4"
+  expect accesses_for(request_for(:store, fields[1..])) == "load 0..1, store 0..4"
 }
 
 test "neighbors are written back, unless they're foreign or outside the record" {

@@ -73,7 +73,7 @@ pub fn fulfills(machine: Machine, request: Request, instructions: [Instruction])
   }
 
   if not machine.can_run(instructions) { return false }
-  if request.fields.any(field => field.size() > machine.register_size) { return false }
+  if request.fields.any(field => field.number.bits > machine.register_bits()) { return false }
 
   var trace = Trace {}
   for at, instruction in instructions {
@@ -256,7 +256,7 @@ fn merged(left: Value, right: Value) -> Value {
 
 // Whether nothing was stored, every field is named as an output, and every output is right.
 fn Trace.has_loaded(self, machine: Machine, fields: [Field], instructions: [Instruction]) -> Bool {
-  proved require every field in fields { field.size() <= machine.register_size }
+  proved require every field in fields { field.number.bits <= machine.register_bits() }
   claim every scene: Scene {
     if result
         and scene.has_room_for_all(fields, instructions)
@@ -299,19 +299,19 @@ spec fn is_right_output(
 spec fn names_only(machine: Machine, value: Value, field: Field) -> Bool {
   every scene: Scene, number: u64 {
     if names_number(value, scene, number) and scene.has_bytes(field.offset, field.size()) {
-      number == scene.value_of(machine, field)
+      scene.is_value_of(machine, field, number)
     }
   }
 }
 
 // Whether a register has the field's bits at its low end, and zeros or its sign above them.
 fn holds(machine: Machine, value: Value, field: Field) -> Bool {
-  proved require field.size() <= machine.register_size
+  proved require field.number.bits <= machine.register_bits()
   claim if result { names_only(machine, value, field) }
 
   every bit in 0..64 {
-    if bit < 8 * field.size() or field.number.is_signed and bit < machine.register_bits() {
-      (offset, in_byte) = locate_bit(field, min(bit, 8 * field.size() - 1))
+    if bit < field.number.bits or field.number.is_signed and bit < machine.register_bits() {
+      (offset, in_byte) = locate_bit(field, min(bit, field.number.bits - 1))
       value[bit] == :original(in_byte, offset)
     } else {
       value[bit] is :zero
@@ -321,7 +321,9 @@ fn holds(machine: Machine, value: Value, field: Field) -> Bool {
 
 // The byte that has this bit of a field's value, and which of its bits that is.
 fn locate_bit(field: Field, bit: Int) -> (Int, u8) {
-  (field.offset + field.number.order.lane(bit / 8, 1, field.size()), u8(bit % 8))
+  order = field.number.order
+  filled = field.number.skipped + order.lane(bit, 1, field.number.bits)
+  (field.offset + filled / 8, u8(order.lane(filled % 8, 1, 8)))
 }
 
 // Whether every bit of the fields has its new value, and every other bit has its old one.
@@ -341,7 +343,7 @@ fn Trace.has_stored(self, machine: Machine, fields: [Field], instructions: [Inst
 }
 
 fn has_input(written: Map<Int, Byte>, position: Size, field: Field) -> Bool {
-  every bit in 0..8 * field.size() {
+  every bit in 0..field.number.bits {
     (offset, in_byte) = locate_bit(field, bit)
     written.get(offset) is some(byte) and byte[in_byte] == :input(u8(bit), position)
   }
@@ -351,7 +353,7 @@ fn changes_only_fields(fields: [Field], offset: Int, byte: Byte) -> Bool {
   every at in 0..8 {
     if byte[at] is :input(bit, position) {
       fields.get(position) is some(field)
-        and bit < 8 * field.size()
+        and bit < field.number.bits
         and locate_bit(field, bit) == (offset, u8(at))
     } else {
       byte[at] == :original(u8(at), offset)
