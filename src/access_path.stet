@@ -1,11 +1,14 @@
 // An access path, such as log.frames[i].samples[2*j+1].level, followed through the layouts.
-import ./layout { Layouts, Number, TypeId }
+import ./layout { Layouts, Member, Number, TypeId }
 import ./places { IndexValues, Place, Step, Subscript, locate, value_of }
 import ./remainders { Remainders }
 import ./surroundings { Level, are_nested, max_reach, may_be_foreign, may_lie_at }
 
 // One subscript's use of an index: the bytes that a step moves, and how many values stay in bounds.
 pub data IndexUse { index: Text, stride: Size, count: Size }
+
+// Only a number can share a byte with another thread's field.
+pub type Ownership = own | shares_foreign_byte | foreign
 
 pub type AccessPath {
   pub readonly root: Text,
@@ -14,7 +17,7 @@ pub type AccessPath {
   pub readonly text: Text,
   pub readonly offset: Size = 0,  // From the record's start, when every index is 0.
   pub readonly index_uses: List<IndexUse> = [],
-  pub readonly is_foreign: Bool = false,
+  pub readonly ownership: Ownership = :own,
   pub readonly type_id: TypeId,
   levels: List<Level> = [],
 }
@@ -48,10 +51,10 @@ pub spec fn AccessPath.follows(self, layouts: Layouts) -> Bool {
 }
 
 // Whether the levels show where each byte near the path's place lies, and each foreign one among
-// them, unless that place is foreign itself.
+// them, unless that place is in a foreign byte itself.
 spec fn AccessPath.sees_surroundings_at(self, layouts: Layouts, values: IndexValues) -> Bool {
   place = @place(layouts, values) else return true
-  @is_foreign or every distance in -max_reach..layouts.size_of(@type_id) + max_reach {
+  @ownership is not :own or every distance in -max_reach..layouts.size_of(@type_id) + max_reach {
     may_lie_at(@levels, distance, place.offset + distance)
       and if layouts.marks_foreign(@root_type, place.offset + distance) {
         may_be_foreign(layouts, @levels, @type_id, distance, place.offset + distance)
@@ -82,13 +85,23 @@ pub fn AccessPath.enter_member(edit self, layouts: Layouts, name: Str) {
 
   :record(record) = layouts.types[@type_id].shape else fail PathError.not_a_record
   member = record.member(name) else fail PathError.no_such_field
-  @descend(Level { container: @type_id, first: member.offset }, member.type_id, ".{name}")
+  if member.is_foreign {
+    @ownership = :foreign
+  } else if @ownership is :own and shares_foreign_byte(layouts, @type_id, member) {
+    @ownership = :shares_foreign_byte
+  }
+
+  @descend(Level { container: @type_id, first: member.offset() }, member.type_id, ".{name}")
   @steps = proof_only(@steps + [:member(name)])
-  if member.is_foreign { @is_foreign = true }
   proof layout.member_bytes(layouts, old @type_id, member)
   prove every values: IndexValues {
     if (old self).follows(layouts) { @sees_surroundings_at(layouts, values) }
   }
+}
+
+fn shares_foreign_byte(layouts: Layouts, container: TypeId, member: Member) -> Bool {
+  :number(number) = layouts.types[member.type_id].shape else return false
+  any byte in 0..number.size() { layouts.is_foreign(container, member.offset() + byte) }
 }
 
 pub fn AccessPath.enter_element(edit self, layouts: Layouts, subscript: Subscript) {
@@ -153,7 +166,7 @@ proof fn still_sees_surroundings(
   require after.levels == before.levels + [level],
     level.container == before.type_id,
     after.root_type == before.root_type
-  require after.is_foreign or not before.is_foreign
+  require after.ownership is not :own or before.ownership is :own
   require before.sees_surroundings_at(layouts, values)
   require 0 <= step < level.count, level.offset_at(step, size) <= layouts.size_of(before.type_id)
   require if after.place(layouts, values) is some(inner) {
@@ -161,7 +174,7 @@ proof fn still_sees_surroundings(
       and inner.offset == level.offset_at(step, outer.offset)
   }
 
-  require after.is_foreign or every offset in 0..size {
+  require after.ownership is not :own or every offset in 0..size {
     layouts.marks_foreign(before.type_id, level.offset_at(step, 0) + offset)
       == layouts.marks_foreign(after.type_id, offset)
   }
@@ -202,7 +215,7 @@ pub spec fn AccessPath.is_foreign_only_at(
 // side when another use of the same index ties it down.
 pub fn AccessPath.foreign_distances(self, layouts: Layouts, distance: Int) -> Remainders {
   proved require @follows(layouts)
-    and not @is_foreign
+    and @ownership is :own
     and layouts.shape_of(@type_id) is some(:number(_))
   require -max_reach <= distance < layouts.types[@type_id].size + max_reach
 

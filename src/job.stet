@@ -2,7 +2,7 @@
 // syntax. A name has to be declared before it's used, so no record can contain itself.
 import scan { Scanner }
 import ./access_path { AccessPath }
-import ./layout { Layouts, Number, NumberBits, Record, TypeId }
+import ./layout { BitInByte, Layouts, Number, NumberBits, Record, TypeId }
 import ./machine { ByteOrder, Machine }
 import ./machine_syntax { parse_machine }
 import ./places { Subscript, Term }
@@ -45,11 +45,11 @@ pub fn parse(saved: Str) -> Job fails scan.ParseError {
 
 fn Scope.new() -> Scope { Scope { layouts: Layouts(), records: Map(), starts: Map() } }
 
-// The number that a name such as u8 or i24 stands for.
+// The number that a name such as u4 or i24 stands for.
 fn number_named(name: Str, order: ByteOrder) -> Number? {
   digits = try (name.strip_prefix("u") else name.strip_prefix("i"))
   bits = try digits.to_int()
-  if digits.starts_with("0") or bits % 8 != 0 { return none }
+  if digits.starts_with("0") { return none }
   Number { bits: try NumberBits.of(bits), is_signed: name.starts_with("i"), order }
 }
 
@@ -82,18 +82,25 @@ fn Scope.parse_member(edit self, edit input: Scanner, edit record: Record, order
   name = parse_name(edit input)
   input.expect_token(":")
   is_foreign = eat_keyword(edit input, "foreign")
-  type_id = @parse_type(edit input, order)
+  type_id = @parse_type(edit input, order, skipped: record.bits % 8)
   record.add_member(@layouts, name, type_id, is_foreign) catch e {
     fail input.error_at(at, e.message)
   }
 }
 
-// As in C, u8[3][5] is three arrays of five bytes.
-fn Scope.parse_type(edit self, edit input: Scanner, order: ByteOrder) -> TypeId {
+// As in C, u8[3][5] is three arrays of five bytes. `skipped` counts the bits of its first byte that
+// are already filled.
+fn Scope.parse_type(
+  edit self,
+  edit input: Scanner,
+  order: ByteOrder,
+  skipped: BitInByte,
+) -> TypeId {
   at = next_offset(edit input)
   name = parse_name(edit input)
   var type_id = if number_named(name, order) is some(number) {
-    @layouts.add_number(number)
+    is_element = input.skip_to_token() is some('[')
+    @layouts.add_number(if is_element { number } else { Number { ..number, skipped } })
   } else {
     @records.get(name) else fail input.error_at(at, "no type named {name} has been declared")
   }
@@ -118,7 +125,12 @@ fn Scope.parse_start(edit self, edit input: Scanner, machine: Machine) {
   if @starts.has(name) { fail input.error_at(at, "the name {name} is taken") }
 
   input.expect_token(":")
-  type_id = @parse_type(edit input, machine.byte_order)
+  type_at = next_offset(edit input)
+  type_id = @parse_type(edit input, machine.byte_order, skipped: 0)
+  if not @layouts.types[type_id].is_whole_bytes() {
+    fail input.error_at(type_at, "a start has to be a whole number of bytes")
+  }
+
   @starts[name] = Start { type_id, remainders: parse_remainders(edit input) }
 }
 

@@ -68,6 +68,47 @@ test "mistakes in declarations" {
   expect complaint("start x: u8 at 4") == "17: expected mod"
 }
 
+test "fields are packed bit by bit, and sorted as they're laid out" {
+  bits = "record Bits \{ a: u3, b: i1, c: u32, d: u4, e: u8 } start x: Bits"
+  fields = with_line("{bits} load x.\{e, d, c, b, a}").entries[0].request.fields
+  expect fields.map(field => (field.offset, field.number.skipped, field.size()))
+    == [(0, 0, 1), (0, 3, 1), (0, 4, 5), (4, 4, 1), (5, 0, 1)]
+  expect complaint("{bits}\nload x.\{b, a, b}") == "6: x.b is listed twice"
+}
+
+test "the names of numbers from 1 to 64 bits are taken, and no others" {
+  taken = each("u1", "i1", "u4", "u8", "i63", "u64")
+  expect complaint("record {taken} \{ a: u8 }") == "8: the name {taken} is taken"
+
+  free = each("u", "u0", "i65", "u04", "u08", "u1_6", "U4", "ui4", "u99999999999999999999")
+  expect complaint("record {free} \{ a: u8 } start x: {free} load x.a") == "none"
+  expect complaint("start x: {free}") == "10: no type named {free} has been declared"
+}
+
+test "only a record's own numbers may begin or end inside a byte" {
+  expect complaint("record A \{ a: u4, b: u8 }") == "8: a record has to be a whole number of bytes"
+  expect complaint("record A \{ a: u1 }") == "8: a record has to be a whole number of bytes"
+  expect complaint("record A \{ a: {each("u12[2]", "u1 [8]", "u4[3][2]")} }")
+    == "15: an array's element has to be a whole number of bytes"
+  expect complaint("record A \{ a: u4, b: {each("Cell", "u8[2]", "u8 [1]")}, c: u4 }")
+    == "19: a nested record or array has to begin at a whole byte"
+  expect complaint("start x: u12") == "10: a start has to be a whole number of bytes"
+}
+
+test "a field is too wide only if it has more bits than a register" {
+  wide = "record Wide \{ a: u7, b: u32, c: u33 } start x: Wide"
+  expect complaint("{wide}\nstore x.b") == "none"
+  expect complaint("{wide}\nload x.c") == "6: x.c is wider than the machine's registers"
+}
+
+test "a field with a bit in another thread's byte can be loaded, and not stored" {
+  locked = "record L \{ a: u4, b: u5, c: u2, lock: foreign u1, d: u3, e: u5, f: u4 } start x: L"
+  name = each("b", "c", "d", "e")
+  expect complaint("{locked} load x.{name} store x.\{a, f}") == "none"
+  expect complaint("{locked}\nstore x.{name}")
+    == "7: x.{name} shares a byte with another thread's field, so it can't be stored"
+}
+
 test "mistakes in requests" {
   expect complaint("load other") == "6: no start named other has been declared"
   expect complaint("load sheet.cells") == "6: sheet.cells isn't a number"

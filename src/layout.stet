@@ -1,4 +1,4 @@
-// The types of a job. Records and arrays are packed: they have no padding.
+// The types of a job. Records and arrays are packed bit by bit: they have no padding.
 import ./machine { ByteOrder }
 
 pub type NumberBits = Int where 1 <= it <= 64
@@ -13,21 +13,44 @@ pub fn Number.size(self) -> Size { (@skipped + @bits + 7) / 8 }
 
 pub type TypeId = index of Layouts.types
 
-// A member is foreign if its bytes are another thread's.
-pub data Member { offset: Size, size: Size, type_id: TypeId, is_foreign: Bool }
+// Up to the bits of the largest record.
+type BitCount = Int where 0 <= it <= 1 << 59
 
-pub type Record { members: List<Member>, positions: Map<Text, Size>, size: Size }
+// A member is foreign if its bits are another thread's.
+pub data Member { first_bit: BitCount, end_bit: BitCount, type_id: TypeId, is_foreign: Bool }
+  where first_bit < end_bit
+
+// The first byte that it touches.
+pub fn Member.offset(self) -> Size { @first_bit / 8 }
+
+pub spec fn Member.touches(self, offset: Int) -> Bool {
+  @first_bit < 8 * offset + 8 and 8 * offset < @end_bit
+}
+
+pub type Record { members: List<Member>, positions: Map<Text, Size>, pub readonly bits: BitCount }
   // The members lie end to end in the order that they were added, and fill the record.
   claim every at, member in @members {
-    member.offset == if at == 0 { 0 } else { @members[at - 1].offset + @members[at - 1].size }
+    member.first_bit == if at == 0 { 0 } else { @members[at - 1].end_bit }
   }
-  claim @size == if @members.last() is some(last) { last.offset + last.size } else { 0 }
+  claim @bits == if @members.last() is some(last) { last.end_bit } else { 0 }
   claim every _, at in @positions { at < @members.size }
 
 pub type Shape = number(Number) | array(element: TypeId, length: Size) | record(Record)
 
-// No type is empty, which the search for neighboring foreign bytes relies on.
+// `size` counts the bytes that it touches. No type is empty, which the search for neighboring
+// foreign bytes relies on.
 pub data Type { shape: Shape, size: Size } where size >= 1
+
+// Only a number can begin or end inside a byte.
+fn Type.bits(self) -> Int {
+  if @shape is :number(number) { number.bits } else { 8 * @size }
+}
+
+fn Type.skipped(self) -> BitInByte {
+  if @shape is :number(number) { number.skipped } else { 0 }
+}
+
+pub fn Type.is_whole_bytes(self) -> Bool { @bits() == 8 * @size }
 
 pub type Layouts { pub readonly types: List<Type> }
   // Every type is made of earlier ones, and is just as large as its parts.
@@ -37,12 +60,20 @@ pub type Layouts { pub readonly types: List<Type> }
 spec fn has_right_size(types: [Type], count: Int, described: Type) -> Bool {
   match described.shape {
     :number(number) => described.size == number.size()
-    :array(element, length) =>
-      Int(element) < count and described.size == length * size_in(types, element)
-    :record(record) => described.size == record.size and every member in record.members {
-      Int(member.type_id) < count and member.size == size_in(types, member.type_id)
+    :array(element, length) => Int(element) < count
+      and described.size == length * size_in(types, element)
+      and types.get(Int(element)) is some(part)
+      and part.is_whole_bytes()
+    :record(record) => 8 * described.size == record.bits and every member in record.members {
+      Int(member.type_id) < count
+        and types.get(Int(member.type_id)) is some(part)
+        and member.fits(part)
     }
   }
+}
+
+fn Member.fits(self, part: Type) -> Bool {
+  @first_bit % 8 == part.skipped() and @end_bit - @first_bit == part.bits()
 }
 
 spec fn size_in(types: [Type], id: TypeId) -> Int { types.get(Int(id))?.size else 0 }
@@ -51,7 +82,8 @@ pub spec fn Layouts.size_of(self, id: TypeId) -> Int { size_in(@types, id) }
 
 pub spec fn Layouts.shape_of(self, id: TypeId) -> Shape? { @types.get(Int(id))?.shape }
 
-// Whether a value of this type has a byte at this offset, and the job marks it as another thread's.
+// Whether a value of this type has a byte at this offset, and the job marks any of its bits as
+// another thread's.
 pub spec fn Layouts.marks_foreign(self, id: TypeId, offset: Int) -> Bool {
   decreases Int(id)
 
@@ -61,8 +93,8 @@ pub spec fn Layouts.marks_foreign(self, id: TypeId, offset: Int) -> Bool {
     :number(_) => false
     :array(element, _) => @marks_foreign(element, offset % @size_of(element))
     :record(record) => any member in record.members {
-      member.offset <= offset < member.offset + member.size
-        and (member.is_foreign or @marks_foreign(member.type_id, offset - member.offset))
+      member.touches(offset)
+        and (member.is_foreign or @marks_foreign(member.type_id, offset - member.offset()))
     }
   }
 }
@@ -70,6 +102,9 @@ pub spec fn Layouts.marks_foreign(self, id: TypeId, offset: Int) -> Bool {
 pub table LayoutError | message: Str {
   empty               | "a record or an array can't be empty"
   too_large           | "this is too large for any address space"
+  partial_record      | "a record has to be a whole number of bytes"
+  partial_element     | "an array's element has to be a whole number of bytes"
+  inside_byte         | "a nested record or array has to begin at a whole byte"
   repeated_member     | "the record already has a field of this name"
 }
 
@@ -89,19 +124,23 @@ pub fn Layouts.add_number(edit self, number: Number) -> TypeId {
 
 pub fn Layouts.add_array(edit self, element: TypeId, length: Size) -> TypeId {
   if length == 0 { fail LayoutError.empty }
+  if not @types[element].is_whole_bytes() { fail LayoutError.partial_element }
   size = Size.of(i128(@types[element].size) * length) else fail LayoutError.too_large
   @add(:array(element, length), size)
 }
 
 pub fn Layouts.add_record(edit self, take record: Record) -> TypeId {
-  require every member in record.members { @types.get(Int(member.type_id))?.size == member.size }
+  require every member in record.members {
+    @types.get(Int(member.type_id)) is some(part) and member.fits(part)
+  }
 
-  size = record.size
+  if record.bits % 8 != 0 { fail LayoutError.partial_record }
+  size = record.bits / 8
   if size == 0 { fail LayoutError.empty }
   @add(:record(record), size)
 }
 
-pub fn Record.new() -> Record { Record { members: [], positions: Map(), size: 0 } }
+pub fn Record.new() -> Record { Record { members: [], positions: Map(), bits: 0 } }
 
 pub fn Record.add_member(
   edit self,
@@ -113,7 +152,7 @@ pub fn Record.add_member(
   // The name finds the new member, which follows the others. Their names find what they did before.
   claim if succeeds {
     @member(name) is some(added)
-      and added.offset == old @size
+      and added.first_bit == old @bits
       and added.type_id == type_id
       and added.is_foreign == is_foreign
   }
@@ -121,11 +160,12 @@ pub fn Record.add_member(
   claim every other: Text { other == name or @member(other) == (old self).member(other) }
 
   if @positions.has(name) { fail LayoutError.repeated_member }
-  size = layouts.types[type_id].size
-  end = Size.of(@size + size) else fail LayoutError.too_large
+  part = layouts.types[type_id]
+  if part.skipped() != @bits % 8 { fail LayoutError.inside_byte }
+  end_bit = BitCount.of(@bits + part.bits()) else fail LayoutError.too_large
   @positions[name] = @members.size
-  @members.push(Member { offset: @size, size, type_id, is_foreign })
-  @size = end
+  @members.push(Member { first_bit: @bits, end_bit, type_id, is_foreign })
+  @bits = end_bit
 }
 
 pub fn Record.member(self, name: Str) -> Member? { @members[try @positions.get(name)] }
@@ -147,33 +187,43 @@ pub fn Layouts.is_foreign(self, outermost: TypeId, offset: Size) -> Bool {
         type_id = element
       }
       :record(record) => {
-        member =
-          record.members[record.members.partition_point(each => each.offset <= inner_offset) - 1]
-        proof members_are_in_order(record)
-        if member.is_foreign { return true }
-        inner_offset -= member.offset
+        touching = record.members_touching(inner_offset)
+        if touching.any(each => each.is_foreign) { return true }
+
+        // If there are several, they're all numbers.
+        member = touching[0]
+        inner_offset -= member.offset()
         type_id = member.type_id
       }
     }
   }
 }
 
+fn Record.members_touching(self, offset: Size) -> [Member] {
+  first = @members.partition_point(member => member.end_bit <= 8 * offset)
+  end = @members.partition_point(member => member.offset() <= offset)
+  proof members_are_in_order(self)
+  @members[first..end]
+}
+
 proof fn members_are_in_order(record: Record) {
   claim every later in 0..record.members.size {
     every earlier in 0..later {
-      record.members[earlier].offset + record.members[earlier].size <= record.members[later].offset
+      record.members[earlier].end_bit <= record.members[later].first_bit
     }
   }
 }
 
-// A member lies inside its record, which has no other member's bytes there.
+// A member lies inside its record. Unless it's a number, the record has no other member's bits in
+// those bytes.
 pub proof fn member_bytes(layouts: Layouts, container: TypeId, member: Member) {
   require layouts.shape_of(container) is some(:record(record)) and record.members.has(member)
-  claim member.offset + layouts.size_of(member.type_id) <= layouts.size_of(container)
-  claim every offset in 0..layouts.size_of(member.type_id) {
-    layouts.marks_foreign(container, member.offset + offset)
-      == (member.is_foreign or layouts.marks_foreign(member.type_id, offset))
-  }
+  claim member.offset() + layouts.size_of(member.type_id) <= layouts.size_of(container)
+  claim layouts.shape_of(member.type_id) is some(:number(_))
+    or every offset in 0..layouts.size_of(member.type_id) {
+      layouts.marks_foreign(container, member.offset() + offset)
+        == (member.is_foreign or layouts.marks_foreign(member.type_id, offset))
+    }
 }
 
 // An element lies inside its array, which has the element's foreign bytes there.

@@ -9,7 +9,7 @@ test "members are packed, and foreign bytes are found through arrays and records
   outer.add_member(layouts, "tag", byte, is_foreign: false)
   outer.add_member(layouts, "cells", cells, is_foreign: false)
   outer.add_member(layouts, "spare", cell_id, is_foreign: true)
-  expect outer.member("spare")?.offset == 7
+  expect outer.member("spare")?.offset() == 7
   expect outer.member("value") is none
 
   outer_id = layouts.add_record(outer)

@@ -26,7 +26,7 @@ pub spec fn value_of(values: IndexValues, index: Text) -> Int {
   values.get(index) else 0
 }
 
-// `offset` is from the start of the outermost record.
+// `offset` is from the start of the outermost record to the first byte that the place touches.
 pub spec data Place { type_id: TypeId, offset: Int }
 
 // Where these steps lead from a value of type `root`. Returns none if a subscript is out of bounds.
@@ -37,7 +37,7 @@ pub spec fn locate(layouts: Layouts, root: TypeId, steps: [Step], values: IndexV
     :member(name) => {
       some(:record(record)) = layouts.shape_of(outer.type_id) else return none
       member = try record.member(name)
-      Place { type_id: member.type_id, offset: outer.offset + member.offset }
+      Place { type_id: member.type_id, offset: outer.offset + member.offset() }
     }
     :element(subscript) => {
       some(:array(element, length)) = layouts.shape_of(outer.type_id) else return none

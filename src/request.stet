@@ -75,6 +75,7 @@ pub type RequestError =
   | different_pointers(Text, Text)
   | repeated(Text)
   | foreign_store(Text)
+  | shared_byte_store(Text)
   | stride_too_large(Text)
 
 pub fn RequestError.message(self) -> Text {
@@ -83,6 +84,8 @@ pub fn RequestError.message(self) -> Text {
       "{other} isn't at a fixed distance from {first}, so it needs its own request"
     :repeated(path) => "{path} is listed twice"
     :foreign_store(path) => "{path} is another thread's, so it can't be stored"
+    :shared_byte_store(path) =>
+      "{path} shares a byte with another thread's field, so it can't be stored"
     :stride_too_large(path) => "an index's step in {path} is too large for any address space"
   }
 }
@@ -174,18 +177,26 @@ pub fn Request.new(
 
   record_size = layouts.types[paths[0].root_type].size
   pointer = Pointer { start, record_size, indexes: shared_indexes(paths) }
-  paths.sort_by_int(path => path.offset)
+  paths.sort_by_int(path => 8 * path.offset + number_of(layouts, path).skipped)
 
   var fields = List<Field>()
   for at, path in paths {
     invariant fields.size == at
       and every done in 0..at { fields[done].is_for(layouts, paths[done]) }
 
-    invariant direction is :load or every done in 0..at { not paths[done].is_foreign }
+    invariant direction is :load or every done in 0..at { paths[done].ownership is :own }
 
-    if fields.last()?.offset == path.offset { fail RequestError.repeated(path.text) }
-    if direction is :store and path.is_foreign { fail RequestError.foreign_store(path.text) }
-    fields.push(Field { name: path.text, offset: path.offset, number: number_of(layouts, path) })
+    field = Field { name: path.text, offset: path.offset, number: number_of(layouts, path) }
+    if fields.last()?.first_bit() == field.first_bit() { fail RequestError.repeated(path.text) }
+    if direction is :store {
+      match path.ownership {
+        :own => {}
+        :shares_foreign_byte => fail RequestError.shared_byte_store(path.text)
+        :foreign => fail RequestError.foreign_store(path.text)
+      }
+    }
+
+    fields.push(field)
   }
 
   suspected = if direction is :store {
@@ -205,7 +216,7 @@ fn number_of(layouts: Layouts, path: AccessPath) -> Number {
 fn suspected_near(layouts: Layouts, paths: [AccessPath]) -> Map<Int, Remainders> {
   proved require every path in paths {
     path.follows(layouts)
-      and not path.is_foreign
+      and path.ownership is :own
       and layouts.shape_of(path.type_id) is some(:number(_))
   }
 
