@@ -4,11 +4,14 @@ import random { Rng }
 // A record with an array of the next record in. The array begins at `offset`.
 data Nesting { offset: Int, element_size: Int, length: Int, index: Text?, scale: Int }
 
-// `firsts` has the constant part of the subscript for each nesting.
+// A field touches `size` bytes, and is foreign if any of them is. `skipped` counts the bits before
+// it in the first. `firsts` has the constant part of the subscript for each nesting.
 pub data ModelField {
   path: Text,
   offset: Int,
   size: Int,
+  skipped: Int,
+  bits: Int,
   is_signed: Bool,
   is_foreign: Bool,
   firsts: List<Int> = [],
@@ -37,9 +40,12 @@ pub fn RandomJob.new(edit rng: Rng) -> RandomJob {
 
   var members = ""
   for at in 0..1 + rng.below(5) {
-    field = job.add_member(edit rng, edit members, "f{at}", is_foreign: at > 0 and rng.chance(0.2))
-    is_wanted = at == 0 or rng.chance(0.6)
-    if is_wanted and not (job.is_store and field.is_foreign) { job.fields.push(field) }
+    group = job.add_group(edit rng, edit members, "f{at}", has_foreign: at > 0 and rng.chance(0.2))
+    favored = rng.below(group.size)
+    for position, field in group {
+      is_wanted = (at == 0 and position == favored) or rng.chance(0.6)
+      if is_wanted and not (job.is_store and field.is_foreign) { job.fields.push(field) }
+    }
   }
 
   if job.fields.size > 1 and rng.chance(0.5) { _ = job.fields.remove(0) }
@@ -65,26 +71,57 @@ fn RandomJob.choose_prices(edit self, edit rng: Rng) {
   if rng.chance(0.6) { @prices["branch"] = rng.below(3) }
 }
 
-fn RandomJob.add_member(
+// The widths of one field of whole bytes, or of several that fill whole bytes between them.
+fn RandomJob.any_widths(self, edit rng: Rng) -> List<Int> {
+  if rng.chance(0.6) { return [8 + 8 * rng.below(@bits / 8)] }
+
+  var widths = List<Int>()
+  for _ in 0..1 + rng.below(3) {
+    widths.push(if rng.chance(0.1) { @bits } else { 1 + rng.below([4, 8, @bits][rng.below(3)]) })
+  }
+
+  if widths.sum() % 8 > 0 { widths.push(8 - widths.sum() % 8) }
+  widths
+}
+
+fn RandomJob.add_group(
   edit self,
   edit rng: Rng,
   edit members: Text,
   name: Str,
-  is_foreign: Bool,
-) -> ModelField {
-  field = ModelField {
-    path: name,
-    offset: @is_foreign.size,
-    size: 1 + rng.below(@bits / 8),
-    is_signed: rng.chance(0.4),
-    is_foreign,
+  has_foreign: Bool,
+) -> List<ModelField> {
+  widths = @any_widths(edit rng)
+  marked: Int? = if has_foreign { rng.below(widths.size) } else { none }
+  var group = List<ModelField>(), first = 8 * @is_foreign.size
+  @is_foreign.grow_by(widths.sum() / 8, false)
+  for at, bits in widths {
+    field = ModelField {
+      path: "{name}_{at}",
+      offset: first / 8,
+      size: (first + bits - 1) / 8 - first / 8 + 1,
+      skipped: first % 8,
+      bits,
+      is_signed: rng.chance(0.4),
+      is_foreign: false,
+    }
+
+    marker = if at == marked { "foreign " } else { "" }
+    letter = if field.is_signed { "i" } else { "u" }
+    members.add("{field.path}: {marker}{letter}{bits}, ")
+    if at == marked {
+      for bit in first..first + bits { @is_foreign[bit / 8] = true }
+    }
+
+    group.push(field)
+    first += bits
   }
 
-  marker = if is_foreign { "foreign " } else { "" }
-  letter = if field.is_signed { "i" } else { "u" }
-  members.add("{name}: {marker}{letter}{8 * field.size}, ")
-  @is_foreign.grow_by(field.size, is_foreign)
-  field
+  for edit field in group {
+    field.is_foreign = @is_foreign[field.offset..field.offset + field.size].has(true)
+  }
+
+  group
 }
 
 // Puts an array of the outermost record in a new one, between other members.
@@ -93,7 +130,7 @@ fn RandomJob.nest(edit self, edit rng: Rng) {
   length = 1 + rng.below(if @nestings.is_empty() { 20 } else { 4 })
   var members = ""
   for at in 0..rng.below(3) {
-    _ = @add_member(edit rng, edit members, "before{at}", is_foreign: rng.chance(0.4))
+    _ = @add_group(edit rng, edit members, "before{at}", has_foreign: rng.chance(0.4))
   }
 
   index: Text? = if rng.chance(0.2) { none } else { ["i", "j"][rng.below(2)] }
@@ -108,7 +145,7 @@ fn RandomJob.nest(edit self, edit rng: Rng) {
   members.add("items: R{@nestings.size}[{length}], ")
   for _ in 0..length { @is_foreign.extend(element) }
   for at in 0..rng.below(3) {
-    _ = @add_member(edit rng, edit members, "after{at}", is_foreign: rng.chance(0.4))
+    _ = @add_group(edit rng, edit members, "after{at}", has_foreign: rng.chance(0.4))
   }
 
   first = rng.below(min(length, 3))

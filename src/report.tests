@@ -13,7 +13,19 @@ test "the cost of one byte at a time is what a machine with only bytes spends" (
   var model = RandomJob(edit rng)
   stated = first_run(edit rng, model).1
   model.prices.retain((name, _) => name is "load8" | "store8" | "shift" | "and" | "or")
-  expect first_run(edit rng, model) == (stated, stated)
+  var alone = 0, touched = List<Int>()
+  for field in model.fields {
+    (cost, bytewise_cost) = first_run(edit rng, RandomJob { ..model, fields: [field] })
+    expect cost == bytewise_cost
+    alone += cost
+
+    offset = model.locate(field, model.index_choices()[0]) else panic("the indexes are in bounds")
+    for byte in offset..offset + field.size { touched.push(byte) }
+  }
+
+  expect alone == stated
+  has_shared_byte = Set.of(touched).size < touched.size
+  if not has_shared_byte { expect first_run(edit rng, model) == (stated, stated) }
 }
 
 fn printed_plan(model: RandomJob, known: Str) -> Text {
@@ -57,7 +69,7 @@ fn check_run(
     offset = model.locate(field, indexes) else panic("the indexes are in bounds")
     edit bytes = expected_record[offset..offset + field.size]
     value = if model.is_store { rng.next() } else { plain_load(model, field, bytes) }
-    if model.is_store { plain_store(model, edit bytes, value) }
+    if model.is_store { plain_store(model, field, edit bytes, value) }
     values["root.{field.path}"] = value & (u64.max_value() >> (64 - model.bits))
   }
 
@@ -79,14 +91,38 @@ fn check_run(
   (cost, bytewise_cost)
 }
 
-fn plain_load(model: RandomJob, field: ModelField, bytes: [u8]) -> u64 {
+// All of the bytes that a field touches, as one number in its record's order.
+fn joined(model: RandomJob, bytes: [u8]) -> i128 {
   from_the_top = if model.is_record_big { copy bytes } else { bytes.reversed() }
-  var value = if field.is_signed and from_the_top[0] >= 128 { u64.max_value() } else { u64(0) }
-  for byte in from_the_top { value = (value <<% 8) | byte }
-  value
+  var number = i128(0)
+  for byte in from_the_top { number = 256 * number + byte }
+  number
 }
 
-fn plain_store(model: RandomJob, edit bytes: [u8], value: u64) {
-  bytes.copy_from(value.le_bytes()[..bytes.size])
+// What the field's least significant bit is worth in that number.
+fn unit_of(model: RandomJob, field: ModelField) -> i128 {
+  1 << if model.is_record_big { 8 * field.size - field.skipped - field.bits } else { field.skipped }
+}
+
+fn value_count(field: ModelField) -> i128 { i128(u64.max_value() >> (64 - field.bits)) + 1 }
+
+fn unsigned_value(model: RandomJob, field: ModelField, bytes: [u8]) -> i128 {
+  joined(model, bytes) / unit_of(model, field) % value_count(field)
+}
+
+fn plain_load(model: RandomJob, field: ModelField, bytes: [u8]) -> u64 {
+  value = unsigned_value(model, field, bytes)
+  is_negative = field.is_signed and value >= value_count(field) / 2
+  u64.wrap(if is_negative { value - value_count(field) } else { value })
+}
+
+fn plain_store(model: RandomJob, field: ModelField, edit bytes: [u8], value: u64) {
+  change = i128(value) % value_count(field) - unsigned_value(model, field, bytes)
+  var number = joined(model, bytes) + change * unit_of(model, field)
+  for edit byte in bytes {
+    byte = u8(number % 256)
+    number /= 256
+  }
+
   if model.is_record_big { bytes.reverse() }
 }

@@ -1,5 +1,5 @@
 import ./machine { Mask, Sequence }
-import ./samples { field_at, request_for, typical_machine }
+import ./samples { bits_at, field_at, request_for, typical_machine }
 
 // Whether a load of the first four bytes, and then these operations, give the field.
 fn extracts(field: Field, operations: [Operation], machine: Machine = typical_machine) -> Bool {
@@ -30,8 +30,8 @@ test "a signed field has to be extended, and an unsigned one mustn't be" {
   expect not extracts(field_at(0, 4), extending)
 }
 
-// Whether masking the input and the old word like this stores a field of three bytes.
-fn inserts(of_input: Mask, of_memory: Mask) -> Bool {
+// Whether masking the input and the old word like this stores the field.
+fn inserts(of_input: Mask, of_memory: Mask, field: Field = field_at(0, 3)) -> Bool {
   word = Access { offset: 0, width: 4 }
   var sequence = Sequence()
   input = sequence.emit(:input(0))
@@ -40,7 +40,7 @@ fn inserts(of_input: Mask, of_memory: Mask) -> Bool {
   kept = sequence.emit(:apply(:mask(of_memory), loaded))
   both = sequence.combine(fresh, kept)
   _ = sequence.emit(:store(word, both))
-  fulfills(typical_machine, request_for(:store, [field_at(0, 3)]), sequence.instructions)
+  fulfills(typical_machine, request_for(:store, [field]), sequence.instructions)
 }
 
 test "a store has to replace its field, and keep its neighbor" {
@@ -49,6 +49,20 @@ test "a store has to replace its field, and keep its neighbor" {
   expect not inserts(0xffff_ffff, 0xff00_0000)
   expect not inserts(0x00ff_ffff, 0xffff_0000)
   expect not inserts(0x0000_ffff, 0xffff_0000)
+}
+
+test "a bit field's order says which end of a byte it's at" {
+  expect extracts(bits_at(0, 3), [:mask(0b111)])
+  expect not extracts(bits_at(0, 3, order: :big), [:mask(0b111)])
+  expect extracts(bits_at(0, 3, order: :big), [:shift_right(5), :mask(0b111)])
+  expect extracts(bits_at(2, 1, is_signed: true), [:shift_left(61), :shift_right_signed(63)])
+}
+
+test "a store has to keep its neighbor's bits in a byte that they share" {
+  expect inserts(0x07, 0xffff_fff8, bits_at(0, 3))
+  expect not inserts(0x07, 0xffff_ff00, bits_at(0, 3))
+  expect not inserts(0x0f, 0xffff_fff0, bits_at(0, 3))
+  expect not inserts(0x07, 0xffff_fff8, bits_at(0, 3, order: :big))
 }
 
 test "one wrong bit is enough to fail a load or a store" {
