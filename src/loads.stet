@@ -13,15 +13,16 @@ import ./site { Known, Site }
 // Which of the loads that cover a byte are in registers, as the sum of their widths.
 type Held = Int where 0 <= it < 16
 
-// The next piece to take, and the cost of it and of all that follow.
-data Choice { load: Access, size: Int, cost: Int }
+// The next piece to take, the width of its load, and the cost of it and of all that follow.
+data Choice { width: u8, size: u8, cost: Int }
 
-// The best choice at one byte, for each set of held loads.
-type Choices = [Choice; 16]
+// The best choice at one wanted byte, for each set of loads that may be held there. Those are the
+// subsets of `carried`, the loads that also cover the wanted byte before it.
+data Choices { carried: Held, by_held: [Choice; 16] }
 
 pub fn cheapest(machine: Machine, request: Request, known: Known) -> Sequence {
   site = Site(request, known)
-  var best = List.filled(site.bytes.size + 1, no_piece(cost: 0))
+  var best = List.filled(site.bytes.size + 1, no_piece(carried: 0, cost: 0))
   for at in reverse 0..site.bytes.size {
     best[at] = choose(machine, request.fields[site.bytes[at].field], site, at, best)
   }
@@ -29,40 +30,52 @@ pub fn cheapest(machine: Machine, request: Request, known: Known) -> Sequence {
   emit(machine, request, site, best)
 }
 
-fn no_piece(cost: Int) -> Choices {
-  [Choice { load: Access { offset: 0, width: 1 }, size: 0, cost }; 16]
+fn no_piece(carried: Held, cost: Int) -> Choices {
+  Choices { carried, by_held: [Choice { width: 1, size: 0, cost }; 16] }
 }
 
 // `best` has to be known for the bytes after `at`.
 fn choose(machine: Machine, field: Field, site: Site, at: Size, best: [Choices]) -> Choices {
   offset = site.bytes[at].offset
-  var choices = no_piece(cost: Int.max_value())
+  carried = carried_to(site, at)
+  var choices = no_piece(carried, cost: Int.max_value())
   for width in widths {
     load_cost = machine.loads.of(width) else continue
     load = site.access_covering(offset, width) else continue
+    var lasting: Held = 15
     for size in 1..=min(min(field.end(), load.end()) - offset, longest_piece(machine, field)) {
       piece_cost = extraction(machine, field, load, offset, size).cost(machine)
         + Int(offset > field.offset) * machine.merge
-      lasting = covering_both(site, at, at + size)
-      for held in 0..16 {
+      next = best[at + size]
+      lasting &= next.carried
+      each_subset(carried, held => {
         is_new = held & width == 0
-        rest = best[at + size][(held | width) & lasting]
-        cost = Int(is_new) * load_cost + piece_cost + rest.cost
-        if cost < choices[held].cost { choices[held] = Choice { load, size, cost } }
-      }
+        cost = Int(is_new) * load_cost + piece_cost + next.by_held[(held | width) & lasting].cost
+        edit choice = choices.by_held[held]
+        if cost < choice.cost { choice = Choice { width: u8(width), size: u8(size), cost } }
+      })
     }
   }
 
   choices
 }
 
-// The loads that cover both of these wanted bytes.
-fn covering_both(site: Site, at: Size, later: Size) -> Held {
-  byte = site.bytes.get(later) else return 0
+fn each_subset(loads: Held, handle: fn(Held)) {
+  var subset = loads
+  while subset > 0 {
+    handle(subset)
+    subset = (subset - 1) & loads
+  }
+
+  handle(0)
+}
+
+fn carried_to(site: Site, at: Size) -> Held {
+  previous = site.bytes.get(at - 1) else return 0
   var both: Held = 0
   for width in widths {
     load = site.access_covering(site.bytes[at].offset, width) else continue
-    if byte.offset < load.end() { both |= width }
+    if load.offset <= previous.offset { both |= width }
   }
 
   both
@@ -89,11 +102,13 @@ fn emit(machine: Machine, request: Request, site: Site, best: [Choices]) -> Sequ
   for position, field in request.fields {
     var value: Register? = none, offset = field.offset
     while offset < field.end() {
-      Choice { load, size, .. } = best[at][held]
+      Choice { width, size, .. } = best[at].by_held[held]
+      load = site.access_covering(offset, Int(width)) else panic("the search chose it")
       source = loaded.get_or_insert_by(load, () => sequence.emit(:load(load)))
       piece = extraction(machine, field, load, offset, size).emit(edit sequence, source)
       value = sequence.combine(value, piece)
-      held = (held | load.width) & covering_both(site, at, at + size)
+      held |= load.width
+      for later in best[at + 1..=at + size] { held &= later.carried }
       at += size
       offset += size
     }

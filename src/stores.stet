@@ -51,9 +51,12 @@ fn choose(machine: Machine, request: Request, site: Site, at: Size, best: [Choic
       if site.bytes[at + count - 1].offset >= store.end() { break }
       if not is_between_bytes(site, at + count) { continue }
 
+      least = store_cost + best[at + count].cost
+      if least >= choice.cost { continue }
+
       assembly = assembly_cost(machine, request.fields, site, store, site.bytes[at..at + count])
         else continue
-      cost = store_cost + assembly + best[at + count].cost
+      cost = least + assembly
       if cost < choice.cost { choice = Choice { store, count, cost } }
     }
   }
@@ -69,19 +72,24 @@ fn assembly_cost(
   store: Access,
   run: [WantedByte],
 ) -> Int? {
-  var cost = 0, piece_count = 0
+  (cost, kept) = insertions(machine, fields, store, run)
+  if kept == 0 {
+    cost
+  } else {
+    cost + (try rescue(machine, site, store, kept)).cost + machine.merge
+  }
+}
+
+// The cost of moving and merging the run's pieces, and the bits of the store that they don't fill.
+fn insertions(machine: Machine, fields: [Field], store: Access, run: [WantedByte]) -> (Int, Mask) {
+  var cost = 0, piece_count = 0, kept = bit_run(0, 8 * store.width)
   each_insertion(machine, fields, store, run, (_, move) => {
     cost += move.cheapest(machine).cost(machine)
     piece_count += 1
+    kept &= ~bit_run(move.to, move.size)
   })
 
-  cost += (piece_count - 1) * machine.merge
-  kept = kept_bits(machine, fields, store, run)
-  if kept != 0 {
-    cost += (try rescue(machine, site, store, kept)).cost + machine.merge
-  }
-
-  cost
+  (cost + (piece_count - 1) * machine.merge, kept)
 }
 
 // Gives each piece in the run, in order, as its field and its move from that input to the store.
@@ -112,13 +120,6 @@ fn each_insertion(
       offset += size
     }
   }
-}
-
-// The bits of the store that the run doesn't fill.
-fn kept_bits(machine: Machine, fields: [Field], store: Access, run: [WantedByte]) -> Mask {
-  var kept = bit_run(0, 8 * store.width)
-  each_insertion(machine, fields, store, run, (_, move) => { kept &= ~bit_run(move.to, move.size) })
-  kept
 }
 
 // The cheapest single load of the store's kept bits. A narrower load than the store may need no
@@ -159,7 +160,7 @@ fn emit(machine: Machine, fields: [Field], site: Site, best: [Choice]) -> Sequen
     Choice { store, count, .. } = best[at]
     run = site.bytes[at..at + count]
     var value: Register? = none
-    kept = kept_bits(machine, fields, store, run)
+    (_, kept) = insertions(machine, fields, store, run)
     if kept != 0 {
       others = rescue(machine, site, store, kept) else panic("the search found its cost")
       value = others.emit(edit sequence)
