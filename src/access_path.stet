@@ -96,10 +96,18 @@ pub fn AccessPath.enter_member(edit self, layouts: Layouts, name: Str) {
   proof layout.member_bytes(layouts, old @type_id, member)
   prove every values: IndexValues {
     if (old self).follows(layouts) { @sees_surroundings_at(layouts, values) }
+  } by {
+    still_sees_surroundings(layouts, old self, self, values, 0)
   }
 }
 
 fn shares_foreign_byte(layouts: Layouts, container: TypeId, member: Member) -> Bool {
+  claim if not result and layouts.shape_of(member.type_id) is some(:number(_)) {
+    every offset in 0..layouts.size_of(member.type_id) {
+      not layouts.marks_foreign(container, member.offset() + offset)
+    }
+  }
+
   :number(number) = layouts.types[member.type_id].shape else return false
   any byte in 0..number.size() { layouts.is_foreign(container, member.offset() + byte) }
 }

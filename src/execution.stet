@@ -1,5 +1,6 @@
 // What instructions do to real bytes. Registers hold numbers here, and the byte orders are std's,
 // so this shares nothing with the searches or with the symbolic check. Only claims use it.
+import ./layout { Number }
 import ./machine { ByteOrder, Instruction, Machine, Operation, Register }
 import ./request { Field }
 
@@ -196,4 +197,20 @@ pub proof fn examples() {
   claim computed(:mask(0x00ff_00ff), 0x8122_3344, 32) == 0x0022_0044
   claim computed(:shift_right_signed(3), 0x90, 8) == 0xf2
   claim signed(0x12_fffe, 16) == -2
+}
+
+// The first byte of an IPv4 header, and a field that crosses a byte in each order.
+pub proof fn bit_field_examples() {
+  spec version = Field {
+    name: "",
+    offset: 0,
+    number: Number { bits: 4, is_signed: false, order: :big },
+  }
+
+  spec big = Field { ..version, number: Number { ..version.number, bits: 8, skipped: 4 } }
+  spec little = Field { ..big, number: Number { ..big.number, order: :little } }
+
+  claim field_holds([0x45], 0, version, 4) and not field_holds([0x45], 0, version, 5)
+  claim field_holds([0x12, 0x34], 0, big, 0x23)
+  claim field_holds([0x12, 0x34], 0, little, 0x41)
 }

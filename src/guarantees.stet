@@ -66,7 +66,7 @@ spec fn Situation.is_safe(
 
 // Wherever the record may start, and whatever indexes keep the paths in bounds, the plan's fields
 // are where the paths lead, and it has a case to run. Each access of that case is aligned and
-// inside the record, and a store's are on no byte that the layouts mark as foreign.
+// inside the record, and a store's are on no byte in which the layouts mark a bit as foreign.
 pub proof fn plans_are_safe(
   machine: Machine,
   direction: Direction,
@@ -124,7 +124,7 @@ pub proof fn plans_are_safe(
 }
 
 // Whatever the record holds, the case that runs is made of the machine's instructions. It loads
-// exactly the fields' values, or stores exactly the inputs in them, and changes no other byte.
+// exactly the fields' values, or stores exactly the inputs in them, and changes no other bit.
 pub proof fn plans_are_right(
   machine: Machine,
   direction: Direction,

@@ -224,6 +224,16 @@ pub proof fn member_bytes(layouts: Layouts, container: TypeId, member: Member) {
       layouts.marks_foreign(container, member.offset() + offset)
         == (member.is_foreign or layouts.marks_foreign(member.type_id, offset))
     }
+
+  if layouts.shape_of(container) is some(:record(record))
+      and layouts.shape_of(member.type_id) is not some(:number(_)) {
+    members_are_in_order(record)
+    prove member.first_bit == 8 * member.offset()
+    prove member.end_bit == 8 * (member.offset() + layouts.size_of(member.type_id))
+    prove every offset in 0..layouts.size_of(member.type_id) {
+      every other in record.members { other.touches(member.offset() + offset) == (other == member) }
+    }
+  }
 }
 
 // An element lies inside its array, which has the element's foreign bytes there.

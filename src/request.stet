@@ -21,16 +21,19 @@ pub fn Field.first_bit(self) -> Int { 8 * @offset + @number.skipped }
 
 pub fn Field.end_bit(self) -> Int { @first_bit() + @number.bits }
 
+pub type OrderedFields = List<Field>
+  where every at in 1..it.size { it[at - 1].end_bit() <= it[at].first_bit() }
+
 pub data Request {
   direction: Direction,
   pointer: Pointer,
-  fields: List<Field>,
+  fields: OrderedFields,
 
   // For each offset near a store's fields, the pointer's distances at which that byte may be
   // another thread's. A store touches no other offsets, so a byte that was never looked at is safe
   // from it.
   suspected: Map<Int, Remainders> = Map(),
-} where every at in 1..fields.size { fields[at - 1].end_bit() <= fields[at].first_bit() }
+}
 
 // The same request, of a record that starts at other remainders.
 pub fn Request.starting_at(self, start: Remainders) -> Request {

@@ -2,8 +2,8 @@
 // Instructions only move, clear and merge bits, so one such run stands for all contents of memory.
 import ./bit_lemmas
 import ./execution {
-  Scene, State, computed, has_output, loads_exactly, low_bits, number_at, run, stored,
-  stores_exactly,
+  Scene, Spot, State, byte_of, computed, field_holds, is_in_a_field, spot_of, has_output,
+  loads_exactly, low_bits, number_at, run, stored, stores_exactly,
 }
 import ./machine { Access, ByteOrder, Instruction, Machine, Operation }
 import ./request { Field, Request }
@@ -127,6 +127,12 @@ fn input_for(machine: Machine, field: Size) -> Value {
 }
 
 fn byte_at(written: Map<Int, Byte>, offset: Int) -> Byte {
+  claim every scene: Scene, state: State {
+    if names_record(written, scene, state.record) and scene.has_bytes(offset, 1) {
+      names_byte(result, scene, state.record[scene.pointer + offset])
+    }
+  }
+
   if written.get(offset) is some(byte) { return byte }
 
   var byte: Byte = [:zero; 8]
@@ -147,13 +153,45 @@ fn loaded(order: ByteOrder, access: Access, written: Map<Int, Byte>) -> Value {
     bit_lemmas.bytes_of_number(state.record, scene.pointer + access.offset, access.width, order)
   }
 
-  var value = zeros
+  var lanes: [Byte; 8] = [[:zero; 8]; 8]
   for lane in 0..access.width {
+    invariant every later in lane..8 {
+      every bit in 0..8 { lanes[later][bit] is :zero }
+    }
+
+    invariant every scene: Scene, state: State {
+      if names_record(written, scene, state.record)
+          and scene.has_bytes(access.offset, access.width) {
+        every done in 0..lane {
+          names_byte(
+            lanes[done],
+            scene,
+            state.record[scene.pointer + access.offset + order.lane(done, 1, access.width)],
+          )
+        }
+      }
+    }
+
     // A byte order maps lanes to offsets just as it maps offsets to lanes.
-    byte = byte_at(written, access.offset + order.lane(lane, 1, access.width))
-    for bit in 0..8 { value[8 * lane + bit] = byte[bit] }
+    lanes[lane] = byte_at(written, access.offset + order.lane(lane, 1, access.width))
   }
 
+  joined(lanes)
+}
+
+fn joined(lanes: [Byte; 8]) -> Value {
+  claim every scene: Scene, number: u64 {
+    if every lane in 0..8 { names_byte(lanes[lane], scene, byte_of(number, lane)) } {
+      names_number(result, scene, number)
+    }
+  } by {
+    prove every bit in 0..64 { result[bit].names(scene, has_bit(number, bit)) } by {
+      bit_lemmas.bits_of_byte(number, bit / 8, bit % 8)
+    }
+  }
+
+  var value = zeros
+  for bit in 0..64 { value[bit] = lanes[bit / 8][bit % 8] }
   value
 }
 
@@ -182,6 +220,17 @@ fn store(order: ByteOrder, access: Access, value: Value, edit written: Map<Int, 
 }
 
 fn byte_in(value: Value, lane: Int) -> Byte {
+  proved require 0 <= lane < 8
+  claim every scene: Scene, number: u64 {
+    if names_number(value, scene, number) { names_byte(result, scene, byte_of(number, lane)) }
+  } by {
+    prove every bit in 0..8 {
+      result[bit].names(scene, has_bit(byte_of(number, lane), bit))
+    } by {
+      bit_lemmas.bits_of_byte(number, lane, bit)
+    }
+  }
+
   var byte: Byte = [:zero; 8]
   for bit in 0..8 { byte[bit] = value[8 * lane + bit] }
   byte
@@ -321,6 +370,10 @@ fn holds(machine: Machine, value: Value, field: Field) -> Bool {
 
 // The byte that has this bit of a field's value, and which of its bits that is.
 fn locate_bit(field: Field, bit: Int) -> (Int, u8) {
+  proved require 0 <= bit < field.number.bits
+  claim spot_of(field, bit) == Spot { offset: result.0, bit: result.1 }
+  claim field.offset <= result.0 < field.end() and result.1 < 8
+
   order = field.number.order
   filled = field.number.skipped + order.lane(bit, 1, field.number.bits)
   (field.offset + filled / 8, u8(order.lane(filled % 8, 1, 8)))
@@ -343,6 +396,14 @@ fn Trace.has_stored(self, machine: Machine, fields: [Field], instructions: [Inst
 }
 
 fn has_input(written: Map<Int, Byte>, position: Size, field: Field) -> Bool {
+  claim every scene: Scene, state: State {
+    if result
+        and names_record(written, scene, state.record)
+        and scene.has_bytes(field.offset, field.size()) {
+      field_holds(state.record, scene.pointer, field, scene.input(position))
+    }
+  }
+
   every bit in 0..field.number.bits {
     (offset, in_byte) = locate_bit(field, bit)
     written.get(offset) is some(byte) and byte[in_byte] == :input(u8(bit), position)
@@ -350,6 +411,12 @@ fn has_input(written: Map<Int, Byte>, position: Size, field: Field) -> Bool {
 }
 
 fn changes_only_fields(fields: [Field], offset: Int, byte: Byte) -> Bool {
+  claim every bit in 0..8 {
+    if result {
+      byte[bit] == :original(u8(bit), offset) or is_in_a_field(fields, Spot { offset, bit })
+    }
+  }
+
   every at in 0..8 {
     if byte[at] is :input(bit, position) {
       fields.get(position) is some(field)
