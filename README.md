@@ -38,8 +38,9 @@ The machine comes first, and a name is declared before it's used. `#` begins a c
 - **`machine`** gives the bits in a register (8, 16, 32 or 64), the byte order, and each instruction's
   cost. Leave out any load or store of 16, 32 or 64 bits that the machine lacks. `branch` is the cost
   of testing one bit of a pointer and jumping. Leave it out to get only straight-line code.
-- **`record`** lists fields, which are packed without padding. A type is `u8`, `u16`, `u24` … `u64`,
-  `i8` … `i64`, an earlier record, or an array such as `u16[3][5]`. `foreign` marks another thread's bytes.
+- **`record`** lists fields, which are packed bit by bit without padding. A type is `u1` … `u64`,
+  `i1` … `i64`, an earlier record, or an array such as `u16[3][5]`. `foreign` marks another thread's field.
+  `big` or `little` may follow the record's name (see "Bit fields and order").
 - **`start`** names a record in memory, and says what's known of its address: `align 4`, a list of
   remainders such as `at 2, 6 mod 8`, or nothing.
 - **`load`** and **`store`** ask for one plan for all the fields listed, as in `load a.x, a.y` or
@@ -113,6 +114,72 @@ Time grows in step with the job, and not with an array's length: 100,000 request
 machine that branches, take up to about 20 seconds. A store also takes longer the more deeply its
 neighbors are nested, which shows only at hundreds of levels.
 
+## Bit fields and order
+
+```
+# The first two words of an IPv4 header, on a 32-bit little-endian processor.
+machine {
+  registers: 32, endian: little
+  load8: 3, load16: 3, load32: 3
+  store8: 8, store16: 8, store32: 8
+  shift: 1, and: 1, or: 1
+}
+
+record Ipv4 big {
+  version: u4, ihl: u4, dscp: u6, ecn: u2, length: u16
+  id: u16, flags: u3, offset: u13
+}
+
+start header: Ipv4 align 4
+
+load header.{version, ihl, length}
+store header.flags
+```
+
+```
+line 16: load 3 fields
+  p = header   at 0 mod 4
+  cost 10 (one byte at a time: 16)
+    r1 = load32 [p+0]
+    r2 = shr r1, 4
+    r3 = and r2, 0xf
+    r3 is header.version
+    r4 = and r1, 0xf
+    r4 is header.ihl
+    r5 = shr r1, 8
+    r6 = and r5, 0xff00
+    r7 = shr r1, 24
+    r8 = or r6, r7
+    r8 is header.length
+
+line 17: store 1 field
+  p = header   at 0 mod 4
+  cost 14 (one byte at a time: 14)
+    r1 = load8 [p+6]
+    r2 = and r1, 0x1f
+    r3 = new header.flags
+    r4 = shl r3, 5
+    r5 = or r2, r4
+    store8 [p+6], r5
+
+total cost 24 (one byte at a time: 30)
+no other starting alignment would cost less
+```
+
+- A `big` record fills each byte from its most significant bit, beginning with a field's most significant.
+  A `little` one fills from the least, beginning with the least. Without either word, a record has the
+  machine's order, even inside another. The order covers its own numbers and arrays of numbers.
+- Accesses keep the machine's order. Where a field's differs, each of its bytes is moved by itself, as
+  those of `header.length` are.
+- A field may cross bytes, and is too wide for a request only if it has more bits than a register.
+- A record, an array's element and a start have to be whole bytes, so `u12[2]` is refused. A nested
+  record or array has to begin at a whole byte.
+- A byte is another thread's if any of its bits is `foreign`. A field with a bit there can be loaded,
+  and not stored.
+- "One byte at a time" prices each field alone, and each byte that it touches. A load takes a `load8`,
+  the cheapest shifts and mask, and an `or` after the first byte. A store takes the cheapest shifts and
+  mask and a `store8`, plus a `load8`, an `and` and an `or` where the field doesn't fill the byte.
+
 ## How sure it is
 
 The searches only propose plans. Each plan is checked before it's printed, and the program stops if a
@@ -122,15 +189,17 @@ check fails. What's proved is that those checks are enough, and not that a searc
 indexes that keep the paths in bounds, and whatever memory and the values to store hold.
 src/guarantees.stet states the first three in terms of the job's layouts and paths.
 - There's a case to run, and each of its accesses is aligned and inside the record.
-- A plan that stores neither writes nor reads a byte that the layouts mark as `foreign`.
-- A load gives exactly each field's value, and a store puts exactly the value in each field. No other
-  byte ends up changed. src/execution.stet says what that takes the instructions to do.
+- A plan that stores neither writes nor reads a byte in which the layouts mark any bit as `foreign`.
+- A load gives exactly each field's value, and a store puts exactly the value in each field, in either
+  order and on either kind of machine. No other bit ends up changed, even in a field's own bytes.
+  src/execution.stet says what that takes the instructions to do, and where each order keeps a field's bits.
 - No pointer has two cases, and tests of one bit at a time can reach each case in just the branches
   that it pays for.
 
 **Proved**
-- Records and arrays are packed. A request's offsets and strides are where its paths lead in them, and
-  its indexes take just the values that keep every path in bounds.
+- Records and arrays are packed bit by bit, and only a number can begin or end inside a byte.
+- A request's offsets and strides are where its paths lead in the layouts, and its indexes
+  take just the values that keep every path in bounds.
 - Tracking remainders through indexes never misses one.
 - A plan's cost is that of its worst case, and the total is the sum of the plans' costs, each counted
   as many times as it runs.
@@ -139,11 +208,11 @@ src/guarantees.stet states the first three in terms of the job's layouts and pat
 
 **Checked on every plan**
 - It costs no more than the figure for one byte at a time. That figure's formula is only tested, against
-  what a machine with only byte accesses spends.
+  what a machine with only byte accesses spends on each field alone, at every width and first bit.
 
 **Only tested**
 - Reading a job's text into a machine, layouts, starts and paths, and refusing only jobs with mistakes.
-  The proofs begin with what was read.
+  That includes giving each number its record's order. The proofs begin with what was read.
 - Writing plans and advice as text, and looking up each instruction's cost. The printed plans for
   random jobs are run on a separate emulator, at every permitted remainder and every index.
 - That the search always finds a plan that passes, and how cheap it is. Shifts, masks and loads are

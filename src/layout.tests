@@ -31,5 +31,7 @@ test "empty and oversized types, and repeated names, are refused" {
   expect layouts.add_array(largest, 1 << 53) fails :too_large
   record.add_member(layouts, "all", largest, is_foreign: false)
   expect record.add_member(layouts, "more", long, is_foreign: false) fails :too_large
+  bit = layouts.add_number(Number { bits: 1, is_signed: false, order: :little })
+  expect record.add_member(layouts, "more", bit, is_foreign: false) fails :too_large
   expect record.add_member(layouts, "all", long, is_foreign: false) fails :repeated_member
 }
