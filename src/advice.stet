@@ -98,6 +98,7 @@ fn add_gains(
   var search = BranchSearch(machine, entry.request)
   cost = search.tree_from(entry.request.pointer.start).cost
   for at, edit candidate in priced {
+    // The candidates that are done count this request too.
     invariant are_true_of(priced[..at], entry.root, machine, earlier + [entry])
 
     moved_cost = search.tree_from(candidate.alignment.remainders()).cost

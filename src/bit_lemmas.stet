@@ -8,12 +8,6 @@ pub proof fn bits_of_byte(number: u64, lane: Int, bit: Int) {
   claim has_bit(byte_of(number, lane), bit) == has_bit(number, 8 * lane + bit) by bits
 }
 
-pub proof fn bits_of_or(left: u64, right: u64) {
-  claim every bit in 0..64 {
-    has_bit(left | right, bit) == (has_bit(left, bit) or has_bit(right, bit))
-  } by bits
-}
-
 pub proof fn bits_of_low(number: u64, size: Int) {
   require 1 <= size <= 64
   claim every bit in 0..64 {

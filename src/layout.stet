@@ -230,6 +230,8 @@ pub proof fn member_bytes(layouts: Layouts, container: TypeId, member: Member) {
     members_are_in_order(record)
     prove member.first_bit == 8 * member.offset()
     prove member.end_bit == 8 * (member.offset() + layouts.size_of(member.type_id))
+
+    // It fills its bytes, so no other member touches them.
     prove every offset in 0..layouts.size_of(member.type_id) {
       every other in record.members { other.touches(member.offset() + offset) == (other == member) }
     }

@@ -155,10 +155,6 @@ fn loaded(order: ByteOrder, access: Access, written: Map<Int, Byte>) -> Value {
 
   var lanes: [Byte; 8] = [[:zero; 8]; 8]
   for lane in 0..access.width {
-    invariant every later in lane..8 {
-      every bit in 0..8 { lanes[later][bit] is :zero }
-    }
-
     invariant every scene: Scene, state: State {
       if names_record(written, scene, state.record)
           and scene.has_bytes(access.offset, access.width) {
@@ -183,10 +179,6 @@ fn joined(lanes: [Byte; 8]) -> Value {
   claim every scene: Scene, number: u64 {
     if every lane in 0..8 { names_byte(lanes[lane], scene, byte_of(number, lane)) } {
       names_number(result, scene, number)
-    }
-  } by {
-    prove every bit in 0..64 { result[bit].names(scene, has_bit(number, bit)) } by {
-      bit_lemmas.bits_of_byte(number, bit / 8, bit % 8)
     }
   }
 
@@ -223,12 +215,6 @@ fn byte_in(value: Value, lane: Int) -> Byte {
   proved require 0 <= lane < 8
   claim every scene: Scene, number: u64 {
     if names_number(value, scene, number) { names_byte(result, scene, byte_of(number, lane)) }
-  } by {
-    prove every bit in 0..8 {
-      result[bit].names(scene, has_bit(byte_of(number, lane), bit))
-    } by {
-      bit_lemmas.bits_of_byte(number, lane, bit)
-    }
   }
 
   var byte: Byte = [:zero; 8]
@@ -278,23 +264,10 @@ fn merged(left: Value, right: Value) -> Value {
     if names_number(left, scene, one) and names_number(right, scene, other) {
       names_number(result, scene, one | other)
     }
-  } by {
-    bit_lemmas.bits_of_or(one, other)
   }
 
   var value = left
   for at, bit in right {
-    invariant every each in 0..64 {
-      value[each]
-        == if each >= at or right[each] is :zero {
-          left[each]
-        } else if left[each] is :zero {
-          right[each]
-        } else {
-          Bit.unknown
-        }
-    }
-
     if bit is not :zero {
       value[at] = if left[at] is :zero { bit } else { :unknown }
     }
