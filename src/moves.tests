@@ -1,4 +1,3 @@
-import arrays
 import ./machine { AccessCosts, Operation }
 
 // Moves and operations are tried in whole units of `unit` bits, in a register of `bits`.
@@ -9,23 +8,21 @@ fn low_bits(value: Int, count: Int) -> Int { value.floor_mod(1 << count) }
 fn signed(value: Int, bits: Int) -> Int { value - ((value >> (bits - 1)) << bits) }
 
 // What's in a register, for each of several sources that together tell all of its units apart.
-type Values = [Int; 4]
+type Values = List<Int>
 
 const sources: Values = [0xffff_ffff, 0x8483_82aa, 0xcc, 0xf0]
 
 fn Scale.applied(self, operation: Operation, values: Values) -> Values {
-  arrays.map(
-    values,
-    value => low_bits(
-      match operation {
-        :shift_left(count) => value << count
-        :shift_right(count) => value >> count
-        :shift_right_signed(count) => signed(value, @bits) >> count
-        :mask(kept) => value & Int(kept)
-      },
-      @bits,
-    ),
-  )
+  values.map(value => {
+    unlimited = match operation {
+      :shift_left(count) => value << count
+      :shift_right(count) => value >> count
+      :shift_right_signed(count) => signed(value, @bits) >> count
+      :mask(kept) => value & Int(kept)
+    }
+
+    low_bits(unlimited, @bits)
+  })
 }
 
 // Every mask of bytes, or every mask of one run of bits.
@@ -79,7 +76,7 @@ fn Scale.all_moves(self, source_size: Int, target_size: Int) -> List<Move> {
 }
 
 fn Move.used_part(self, values: Values) -> Values {
-  arrays.map(values, value => low_bits(value, @target_size))
+  values.map(value => low_bits(value, @target_size))
 }
 
 test "every move of bytes in a word or bits in a byte is right, and a search finds none cheaper" {
@@ -96,10 +93,10 @@ test "every move of bytes in a word or bits in a byte is right, and a search fin
   }
 
   source_size = scale.bits / each(4, 2, 1)
-  source = arrays.map(sources, value => low_bits(value, source_size))
+  source = sources.map(value => low_bits(value, source_size))
   costs = scale.reachable(machine, source)
   for move in scale.all_moves(source_size, target_size: scale.bits / each(4, 2, 1)) {
-    expected = arrays.map(source, value => {
+    expected = source.map(value => {
       run = low_bits(value >> move.from, move.size)
       extended = if move.is_signed { signed(run, move.size) } else { run }
       low_bits(extended * (1 << move.to), move.target_size)
