@@ -1,11 +1,9 @@
 # Notes
 
 ## Open questions
-- May a `start` name a number that isn't whole bytes, as in `start x: u12`? It's refused for now, since
-  a start is the outermost record, and nothing says whose the other bits would be.
-- "An access that the listed fields fill is stored without a load", but a job that ran before has to print
-  the same. Where it's cheaper, a plan has always been able to give some listed bytes a store of their own,
-  and keep them by a load in a wider store. That stays, with bit fields too. Should it be forbidden?
+- An unsplit plan can cost more than working one byte at a time, as when `load32` is very dear or the plan
+  has to branch. The ticket asks for the cheapest unsplit plan, but doesn't lift rule 6. So such a request
+  is refused, with both costs in the message. Should `unsplit` be an exception to rule 6 instead?
 
 ## Rules that must always hold
 1. No access is misaligned, at any starting address that I permitted and any index.
@@ -21,6 +19,7 @@
 8. A case's cost counts every branch that it takes to get there, and the total is the sum of the plans
    that I was shown.
 9. No plan costs more than it would if each case reached only as far as is safe at every index.
+10. If I say `unsplit`, every case of my plan moves each of my fields by a single access.
 
 ## Other rules
 - A permitted start, with indexes that keep the request's paths in bounds, takes a case when its `p`
@@ -36,7 +35,8 @@
   register is refused.
 - A record's order is the machine's, unless it says `big` or `little`. That covers its own numbers and
   arrays of numbers, and not the records in it.
-- A record and an array's element are whole bytes, and a nested record or array begins at a whole byte.
+- A record, an array's element and a start are whole bytes, and a nested record or array begins at a
+  whole byte.
 - A loaded field fills its register, with zeros or its sign. A value to store may have anything above
   its field's bits.
 - Costs leave out working out `p`, and suppose that there are enough registers. Any constant shift or
@@ -45,6 +45,11 @@
   that it divides.
 - Where a field's order isn't the machine's, each of its bytes is moved by its own shifts and mask.
 - One store writes all of a request's bits in a byte.
+- A wider store may keep, by a load, listed bytes that another store writes, even in an unsplit request.
+- An unsplit request is a mistake in the job if some permitted start and indexes leave it no unsplit plan,
+  or if its cheapest costs more than one byte at a time. It's reported at the request's first path.
+- Among unsplit plans, ties go as they do for other requests. So a field may still be moved in several
+  pieces, so long as they share one access.
 - "One byte at a time" prices each field alone, and each byte that it touches.
 - A request to store a field with a bit in another thread's byte is refused, and so is one that lists a
   field twice.
@@ -53,6 +58,8 @@
   each subscript ranged over its whole array. That's safe, but may cost more than it has to.
 - Advice may move a record to a remainder that it doesn't have now. An alignment is listed only if it
   saves more than every easier one, and a plain `align` counts as easier than an `at`.
+- Advice never names an alignment at which one of the record's requests would be refused, and such an
+  alignment doesn't count as an easier one.
 - Advice names the line whose requests would save most in all. That may be more than the whole
   saving, if other lines would cost more.
 - A cost or a `times` is at most 2^32 - 1, a record has from 1 to 2^56 bytes, and an index's step is at
