@@ -4,12 +4,16 @@ import ./remainders { Alignment }
 import ./safety
 import ./samples {
   AnyMachine, AnyRequest, accesses_in, aligned, bits_at, field_at, request_for, typical_machine,
+  unsplit,
 }
 import ./symbolic
 
+fn planned(machine: Machine, request: Request, alignment: Alignment = aligned) -> Sequence {
+  cheapest(machine, request, Known { alignment }) else panic("the request has a sequence")
+}
+
 fn loads_for(fields: [Field], record_size: Size = 8, start: Alignment = aligned) -> Text {
-  request = request_for(:load, fields, record_size, start)
-  accesses_in(cheapest(typical_machine, request, Known { alignment: start }))
+  accesses_in(planned(typical_machine, request_for(:load, fields, record_size, start), start))
 }
 
 test "adjacent fields share a load" {
@@ -26,14 +30,13 @@ test "a load reads past its field only where the record goes on" {
 test "a wide load is used again after a narrow one inside it" {
   machine = Machine { ..typical_machine, loads: AccessCosts { byte: 1, wider: [9, 9, 3] } }
   request = request_for(:load, [field_at(0, 3), field_at(3, 1), field_at(4, 4)])
-  expect accesses_in(cheapest(machine, request, Known { alignment: aligned }))
-    == "load 0..8, load 3..4"
+  expect accesses_in(planned(machine, request)) == "load 0..8, load 3..4"
 }
 
 test "loads are safe and right" (any_machine: AnyMachine, any_request: AnyRequest) {
   machine = any_machine.machine()
   request = any_request.request(:load)
-  sequence = cheapest(machine, request, Known { alignment: any_request.alignment() })
+  sequence = planned(machine, request, any_request.alignment())
   expect safety.is_safe(request, any_request.alignment(), sequence.instructions)
   expect symbolic.fulfills(machine, request, sequence.instructions)
 }
@@ -69,7 +72,7 @@ test "no other choice of pieces is cheaper" (any_machine: AnyMachine, shape: u8,
   last = field_at(first.end() + 1 + shape % 2, 4 - first.size(), order: machine.byte_order)
   fields = [first, field_at(first.end(), 1), last]
   request = request_for(:load, fields, record_size: 12)
-  sequence = cheapest(machine, request, Known { alignment: aligned })
+  sequence = planned(machine, request)
   expect sequence.cost(machine) == plain_cost(machine, fields, 0, [])
 }
 
@@ -88,6 +91,82 @@ test "no other choice of pieces is cheaper where fields share bytes" (
   }
 
   request = request_for(:load, fields, record_size: 12)
-  sequence = cheapest(machine, request, Known { alignment: aligned })
+  sequence = planned(machine, request)
   expect sequence.cost(machine) == plain_cost(machine, fields, 0, [])
+}
+
+test "an unsplit field comes from one load, even where two would be cheaper" {
+  machine = Machine { ..typical_machine, loads: AccessCosts { byte: 1, wider: [1, 9, 20] } }
+  request = request_for(:load, [field_at(1, 3), field_at(6, 2, order: :big)])
+  expect accesses_in(planned(machine, request)) == "load 1..2, load 2..4, load 6..7, load 7..8"
+  expect accesses_in(planned(machine, unsplit(request))) == "load 0..4, load 6..8"
+}
+
+test "an unsplit field has no sequence if its load would be misaligned or leave the record" {
+  request = each(
+    request_for(:load, [field_at(0, 1), bits_at(63, 2)], record_size: 16),
+    request_for(:load, [field_at(0, 3)], record_size: 3),
+  )
+
+  expect cheapest(typical_machine, unsplit(request), Known { alignment: aligned }) is none
+}
+
+// Tries every load for each field of an aligned record of 12 bytes, and every cut of the field.
+fn plain_unsplit_cost(machine: Machine, fields: [Field], made: List<Access>) -> Int? {
+  field = fields.first() else return 0
+  var costs = List<Int>()
+  for width in widths {
+    load = Access { offset: field.offset / width * width, width }
+    load_cost = machine.loads.of(width) else continue
+    if load.end() > 12 or load.end() < field.end() { continue }
+
+    rest = plain_unsplit_cost(machine, fields[1..], made + [load]) else continue
+    costs.push(Int(not made.has(load)) * load_cost + plain_cut_cost(machine, field, load, 0) + rest)
+  }
+
+  costs.min()
+}
+
+fn plain_cut_cost(machine: Machine, field: Field, load: Access, done: Int) -> Int {
+  if done == field.size() { return 0 }
+
+  var least = Int.max_value()
+  for size in 1..=field.size() - done {
+    if size > 1 and field.number.order != machine.byte_order { break }
+
+    cost = extraction(machine, field, load, field.offset + done, size).cost(machine)
+      + Int(done > 0) * machine.merge
+    least = min(least, cost + plain_cut_cost(machine, field, load, done + size))
+  }
+
+  least
+}
+
+test "no other choice of a load for each unsplit field is cheaper" (
+  any_machine: AnyMachine,
+  seed: u64,
+  order: ByteOrder,
+) {
+  machine = any_machine.machine()
+  var rng = random.new(seed), fields = List<Field>()
+  var first: Int = rng.below(16)
+  for _ in 0..4 {
+    bits = 1 + rng.below(17)
+    fields.push(bits_at(first, bits, rng.chance(0.5), order))
+    first += bits + rng.below(3)
+  }
+
+  request = unsplit(request_for(:load, fields, record_size: 12))
+  sequence = cheapest(machine, request, Known { alignment: aligned })
+  expect sequence?.cost(machine) == plain_unsplit_cost(machine, fields, [])
+  if sequence is some(found) {
+    expect symbolic.fulfills(machine, request, found.instructions)
+  }
+}
+
+test "ties go the same way for an unsplit field, even if that cuts it into pieces" {
+  machine = Machine { ..typical_machine, mask: 0, merge: 0 }
+  request = request_for(:load, [field_at(0, 4)])
+  expect planned(machine, request).instructions.count(each => each is :merge(_, _)) == 3
+  expect planned(machine, unsplit(request)).instructions == planned(machine, request).instructions
 }

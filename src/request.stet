@@ -28,6 +28,7 @@ pub data Request {
   direction: Direction,
   pointer: Pointer,
   fields: OrderedFields,
+  is_unsplit: Bool = false,  // Whether each field has to be moved by a single access.
 
   // For each offset near a store's fields, the pointer's distances at which that byte may be
   // another thread's. A store touches no other offsets, so a byte that was never looked at is safe

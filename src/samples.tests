@@ -58,6 +58,8 @@ pub fn request_for(
   Request { direction, pointer, fields, suspected }
 }
 
+pub fn unsplit(request: Request) -> Request { Request { ..request, is_unsplit: true } }
+
 // The offsets that a store may touch at every index.
 pub fn always_cleared(request: Request) -> Set<Int> {
   Set.of(request.suspected.keys().filter(offset => request.suspected[offset] == nowhere))
