@@ -2,7 +2,7 @@
 // written by one store. Any other bits that the store covers are loaded first, and written back.
 //
 // The search is a dynamic program over where the runs begin. Fields that share a byte are in the
-// same run there.
+// same run there, and in an unsplit request so are all of a field's bytes.
 import ./machine { Access, Machine, Mask, Register, Sequence, bit_run }
 import ./moves { Move, Recipe }
 import ./pieces { Piece, longest_piece }
@@ -16,32 +16,37 @@ data Choice { store: Access, count: Int, cost: Int }
 // How a store keeps its other bits: load them, mask off the rest, and shift them into place.
 data Rescue { load: Access, mask: Mask?, left: Int, cost: Int }
 
-pub fn cheapest(machine: Machine, request: Request, known: Known) -> Sequence {
+// Returns none if the request is unsplit, and no store can write one of its fields.
+pub fn cheapest(machine: Machine, request: Request, known: Known) -> Sequence? {
   site = Site(request, known)
-  emit(machine, request.fields, site, search(machine, request, site))
+  best = search(machine, request, site)
+  if best[0] is none { return none }
+
+  emit(machine, request.fields, site, best)
 }
 
-// Returns the best choice at each wanted byte.
-fn search(machine: Machine, request: Request, site: Site) -> List<Choice> {
-  var best = List.filled(site.bytes.size + 1, no_store(cost: 0))
+// Returns the best choice at each wanted byte, or none if no runs can go from there to the end.
+fn search(machine: Machine, request: Request, site: Site) -> List<Choice?> {
+  var best = List<Choice?>()
+  best.grow_by(site.bytes.size, none)
+  best.push(Choice { store: Access { offset: 0, width: 1 }, count: 0, cost: 0 })
   for at in reverse 0..site.bytes.size {
-    if is_between_bytes(site, at) { best[at] = choose(machine, request, site, at, best) }
+    if may_begin_run(request, site, at) { best[at] = choose(machine, request, site, at, best) }
   }
 
   best
 }
 
-fn is_between_bytes(site: Site, at: Size) -> Bool {
-  at == 0 or at == site.bytes.size or site.bytes[at - 1].offset < site.bytes[at].offset
-}
+fn may_begin_run(request: Request, site: Site, at: Size) -> Bool {
+  previous = site.bytes.get(at - 1) else return true
+  if request.is_unsplit and previous.field == site.bytes[at].field { return false }
 
-fn no_store(cost: Int) -> Choice {
-  Choice { store: Access { offset: 0, width: 1 }, count: 0, cost }
+  previous.offset < site.bytes[at].offset
 }
 
 // `best` has to be known for the bytes after `at`.
-fn choose(machine: Machine, request: Request, site: Site, at: Size, best: [Choice]) -> Choice {
-  var choice = no_store(cost: Int.max_value())
+fn choose(machine: Machine, request: Request, site: Site, at: Size, best: [Choice?]) -> Choice? {
+  var choice: Choice? = none
   for width in widths {
     store_cost = machine.stores.of(width) else continue
     store = site.access_covering(site.bytes[at].offset, width) else continue
@@ -49,15 +54,16 @@ fn choose(machine: Machine, request: Request, site: Site, at: Size, best: [Choic
 
     for count in 1..=site.bytes.size - at {
       if site.bytes[at + count - 1].offset >= store.end() { break }
-      if not is_between_bytes(site, at + count) { continue }
 
-      least = store_cost + best[at + count].cost
-      if least >= choice.cost { continue }
+      rest = best[at + count] else continue
+      least = store_cost + rest.cost
+      if choice is some(other) and other.cost <= least { continue }
 
       assembly = assembly_cost(machine, request.fields, site, store, site.bytes[at..at + count])
         else continue
       cost = least + assembly
-      if cost < choice.cost { choice = Choice { store, count, cost } }
+      if choice is some(other) and other.cost <= cost { continue }
+      choice = Choice { store, count, cost }
     }
   }
 
@@ -154,10 +160,10 @@ fn Rescue.emit(self, edit sequence: Sequence) -> Register {
   value
 }
 
-fn emit(machine: Machine, fields: [Field], site: Site, best: [Choice]) -> Sequence {
+fn emit(machine: Machine, fields: [Field], site: Site, best: [Choice?]) -> Sequence {
   var sequence = Sequence(), inputs = List<Register>(), at = 0
   while at < site.bytes.size {
-    Choice { store, count, .. } = best[at]
+    Choice { store, count, .. } = best[at] else panic("the search went on from here")
     run = site.bytes[at..at + count]
     var value: Register? = none
     (_, kept) = insertions(machine, fields, store, run)

@@ -1,7 +1,9 @@
-import ./machine { AccessCosts }
+import random
+import ./machine { AccessCosts, ByteOrder }
 import ./safety
 import ./samples {
   AnyMachine, AnyRequest, accesses_in, aligned, bits_at, field_at, request_for, typical_machine,
+  unsplit,
 }
 import ./symbolic
 
@@ -12,7 +14,8 @@ const slow_stores = Machine {
 }
 
 fn accesses_for(request: Request, machine: Machine = slow_stores) -> Text {
-  accesses_in(cheapest(machine, request, Known { alignment: aligned }))
+  sequence = cheapest(machine, request, Known { alignment: aligned }) else return "no sequence"
+  accesses_in(sequence)
 }
 
 test "adjacent fields share a store" {
@@ -45,6 +48,7 @@ test "stores are safe and right" (any_machine: AnyMachine, any_request: AnyReque
   machine = any_machine.machine()
   request = any_request.request(:store)
   sequence = cheapest(machine, request, Known { alignment: any_request.alignment() })
+    else panic("bytes can always be stored")
   expect safety.is_safe(request, any_request.alignment(), sequence.instructions)
   expect symbolic.fulfills(machine, request, sequence.instructions)
 }
@@ -57,5 +61,78 @@ test "the search's costs are those of the instructions" (
   request = any_request.request(:store)
   site = Site(request, Known { alignment: any_request.alignment() })
   best = search(machine, request, site)
-  expect emit(machine, request.fields, site, best).cost(machine) == best[0].cost
+  expect emit(machine, request.fields, site, best).cost(machine) == best[0]?.cost
+}
+
+test "an unsplit field takes one store, even if that needs a load" {
+  machine = Machine { ..typical_machine, loads: AccessCosts { byte: 9, wider: [9, 9, 9] } }
+  request = request_for(:store, [field_at(1, 3), field_at(6, 1)])
+  expect accesses_for(request, machine) == "store 1..2, store 2..4, store 6..7"
+  expect accesses_for(unsplit(request), machine) == "load 0..1, store 0..4, store 6..7"
+}
+
+test "an unsplit field has no sequence if its store is forbidden, or can't keep its other bits" {
+  fields = [field_at(1, 2)]
+  expect accesses_for(unsplit(request_for(:store, fields))) == "load 0..4, store 0..4"
+  expect accesses_for(unsplit(request_for(:store, fields, foreign: [3]))) == "no sequence"
+  expect accesses_for(unsplit(request_for(:store, fields, record_size: 3))) == "no sequence"
+
+  byte_loads = Machine { ..slow_stores, loads: AccessCosts { byte: 3, wider: [none, none, none] } }
+  expect accesses_for(unsplit(request_for(:store, fields)), byte_loads) == "no sequence"
+  expect accesses_for(unsplit(request_for(:store, fields + [field_at(3, 1)])), byte_loads)
+    == "load 0..1, store 0..4"
+}
+
+test "a wider store may keep, by a load, an unsplit field that another store writes" {
+  loads = AccessCosts { byte: 9, wider: [1, 1, 9] }
+  machine = Machine { ..typical_machine, loads, shift: 9 }
+  request = request_for(:store, [field_at(0, 3), field_at(3, 1)])
+  expect accesses_for(unsplit(request), machine) == "load 0..4, store 0..4, store 3..4"
+}
+
+// Tries every way to give whole fields to stores, in an aligned record of 12 bytes.
+fn plain_unsplit_cost(machine: Machine, request: Request, first: Int) -> Int? {
+  fields = request.fields
+  if first == fields.size { return 0 }
+
+  site = Site(request, Known { alignment: aligned })
+  var costs = List<Int>()
+  for last in first..fields.size {
+    if fields.get(last + 1) is some(next) and next.offset < fields[last].end() { continue }
+
+    rest = plain_unsplit_cost(machine, request, last + 1) else continue
+    run = site.bytes.filter(byte => first <= byte.field <= last)
+    for width in widths {
+      store = Access { offset: fields[first].offset / width * width, width }
+      store_cost = machine.stores.of(width) else continue
+      if store.end() > 12 or store.end() < fields[last].end() { continue }
+
+      assembly = assembly_cost(machine, fields, site, store, run) else continue
+      costs.push(store_cost + assembly + rest)
+    }
+  }
+
+  costs.min()
+}
+
+test "no other choice of a store for each unsplit field is cheaper" (
+  any_machine: AnyMachine,
+  seed: u64,
+  order: ByteOrder,
+) {
+  machine = any_machine.machine()
+  var rng = random.new(seed), fields = List<Field>()
+  var first: Int = rng.below(16)
+  for _ in 0..4 {
+    bits = if rng.chance(0.5) { 1 + rng.below(17) } else { 16 - first % 8 }
+    fields.push(bits_at(first, bits, order: order))
+    first += bits + rng.below(3)
+  }
+
+  request = unsplit(request_for(:store, fields, record_size: 12))
+  sequence = cheapest(machine, request, Known { alignment: aligned })
+  expect sequence?.cost(machine) == plain_unsplit_cost(machine, request, 0)
+  if sequence is some(found) {
+    expect symbolic.fulfills(machine, request, found.instructions)
+  }
 }
