@@ -24,21 +24,26 @@ pub data Advice { total: i128, bytewise_total: i128, suggestions: List<Suggestio
 
 // What these requests' plans cost in all.
 pub spec fn total_price(machine: Machine, entries: [Entry]) -> Int {
-  entries.sum(entry => price(machine, entry.request) * entry.times)
+  entries.sum(entry => (price(machine, entry.request) else 0) * entry.times)
 }
 
 // What a request's plans would save if its record were declared to start with this alignment.
 pub spec fn saving_for(machine: Machine, entry: Entry, alignment: Alignment) -> Int {
   moved = entry.request.starting_at(alignment.remainders())
-  (price(machine, entry.request) - price(machine, moved)) * entry.times
+  ((price(machine, entry.request) else 0) - (price(machine, moved) else 0)) * entry.times
 }
 
+// Whether none of the record's requests is refused at this alignment, and they save just this much.
 pub spec fn Suggestion.is_true_of(self, machine: Machine, entries: [Entry]) -> Bool {
-  @saving == entries.sum(entry => if entry.root == @root {
-    saving_for(machine, entry, @alignment)
-  } else {
-    0
+  (every entry in entries {
+    entry.root != @root
+      or price(machine, entry.request.starting_at(@alignment.remainders())) is not none
   })
+    and @saving == entries.sum(entry => if entry.root == @root {
+      saving_for(machine, entry, @alignment)
+    } else {
+      0
+    })
 }
 
 pub fn advise(job: Job) -> Advice {
@@ -84,7 +89,8 @@ spec fn are_true_of(priced: [Suggestion], root: Text, machine: Machine, entries:
   }
 }
 
-// Adds what each candidate would save on one more request, and returns what that costs now.
+// Adds what each candidate would save on one more request, and returns what that costs now. Drops
+// the candidates at which the request would be refused.
 fn add_gains(
   edit priced: List<Suggestion>,
   machine: Machine,
@@ -96,17 +102,18 @@ fn add_gains(
   claim result == price(machine, entry.request)
 
   var search = BranchSearch(machine, entry.request)
-  cost = search.tree_from(entry.request.pointer.start).cost
-  for at, edit candidate in priced {
-    // The candidates that are done count this request too.
-    invariant are_true_of(priced[..at], entry.root, machine, earlier + [entry])
+  tree = search.tree_from(entry.request.pointer.start) catch _ { panic("the request was accepted") }
+  for candidate in replace(edit priced, []) {
+    invariant are_true_of(priced, entry.root, machine, earlier + [entry])
 
-    moved_cost = search.tree_from(candidate.alignment.remainders()).cost
-    saving = i128(cost - moved_cost) * entry.times
-    candidate.add_gain(Gain { line: entry.line, saving })
+    moved = search.tree_from(candidate.alignment.remainders()) catch _ { continue }
+    saving = i128(tree.cost - moved.cost) * entry.times
+    var gained = candidate
+    gained.add_gain(Gain { line: entry.line, saving })
+    priced.push(gained)
   }
 
-  cost
+  tree.cost
 }
 
 // Every alignment that the machine can tell apart, from the easiest to provide to the hardest:

@@ -1,6 +1,7 @@
 // Decides which bits of the pointer are worth testing. Plans and advice both get their costs here.
 import ./loads
 import ./machine { Machine, Sequence }
+import ./planner
 import ./pointer { Pointer, distances_taking }
 import ./remainders { Alignment, Remainders, any_address, anywhere }
 import ./request { Request }
@@ -10,41 +11,51 @@ import ./stores
 // The remainders that a record may start at, and those that the pointer may then have.
 pub data Addresses { start: Remainders, pointer: Remainders }
 
-// What the request's plan costs.
-pub spec fn price(machine: Machine, request: Request) -> Int {
+// Why an unsplit request has no plan. Any other can be planned a byte at a time.
+pub type Refusal = split | too_dear(cost: Int, bytewise_cost: Int)
+
+pub fn Refusal.message(self) -> Text {
+  match self {
+    :split => "this request can't be planned without splitting a field"
+    :too_dear(cost, bytewise_cost) =>
+      "an unsplit plan would cost {cost}, which is more than one byte at a time ({bytewise_cost})"
+  }
+}
+
+// What the request's plan costs, or none if it's refused.
+pub spec fn price(machine: Machine, request: Request) -> Int? {
   addresses = Addresses { start: request.pointer.start, pointer: request.pointer.remainders() }
-  price_when(machine, request.starting_at(anywhere), addresses, any_address, 0)
+  cost = try price_when(machine, request.starting_at(anywhere), addresses, any_address, 0)
+  if cost <= try cost_limit(machine, request.starting_at(anywhere)) { cost } else { none }
 }
 
 // The worst cost for the pointers that are aligned as `when`, with the branches that lead there.
+// It's none if some of them would have a field split.
 pub spec fn price_when(
   machine: Machine,
   request: Request,
   addresses: Addresses,
   when: Alignment,
   branches: Int,
-) -> Int {
+) -> Int? {
   decreases 3 - branches
 
-  exact = known_when(addresses, when) else return 0
+  exact = try known_when(addresses, when)
   known = exact.widened(site.obstacles(request, exact.alignment))
-  unbranched = branches * (machine.branch else 0) + straight_price(machine, request, known)
+  unbranched = Leaf { when, known, branches }.price(machine, request)
   if branches >= 3 { return unbranched }
 
   (clear, set) = next_test(machine, known.alignment) else return unbranched
-  min(
-    unbranched,
-    max(
-      price_when(machine, request, addresses, clear, branches + 1),
-      price_when(machine, request, addresses, set, branches + 1),
-    ),
-  )
+  if_clear = price_when(machine, request, addresses, clear, branches + 1) else return unbranched
+  if_set = price_when(machine, request, addresses, set, branches + 1) else return unbranched
+  branched = max(if_clear, if_set)
+  if unbranched is some(cost) { min(cost, branched) } else { branched }
 }
 
-pub spec fn straight_price(machine: Machine, request: Request, known: Known) -> Int {
+pub spec fn straight_price(machine: Machine, request: Request, known: Known) -> Int? {
   opaque
 
-  sequence = straight_line(machine, request, known) else return 0
+  sequence = try straight_line(machine, request, known)
   sequence.price(machine)
 }
 
@@ -53,10 +64,12 @@ pub spec fn straight_price(machine: Machine, request: Request, known: Known) -> 
 pub type BranchSearch {
   pub readonly machine: Machine,
   pub readonly request: Request,
+  limit: Int,
   obstacles: Map<Alignment, List<Remainders>>,
-  costs: Map<Known, Int>,
+  costs: Map<Known, Int?>,
 }
   claim @request.pointer.start == anywhere
+  claim cost_limit(@machine, @request) == @limit
   claim every alignment, found in @obstacles { site.obstacles(@request, alignment) == found }
   claim every known, cost in @costs { straight_price(@machine, @request, known) == cost }
 
@@ -65,54 +78,65 @@ pub data Leaf { when: Alignment, known: Known, branches: Int }
 
 pub data Tree { leaves: List<Leaf>, cost: Int }
 
-pub spec fn Leaf.price(self, machine: Machine, request: Request) -> Int {
-  @branches * (machine.branch else 0) + straight_price(machine, request, @known)
+pub spec fn Leaf.price(self, machine: Machine, request: Request) -> Int? {
+  @branches * (machine.branch else 0) + try straight_price(machine, request, @known)
 }
 
 pub fn BranchSearch.new(machine: Machine, request: Request) -> BranchSearch {
-  BranchSearch { machine, request: request.starting_at(anywhere), obstacles: Map(), costs: Map() }
+  movable = request.starting_at(anywhere)
+  limit = cost_limit(machine, movable) else panic("every request has a limit")
+  BranchSearch { machine, request: movable, limit, obstacles: Map(), costs: Map() }
 }
 
 // The tree for the request's plan, if its record started at these remainders.
 pub fn BranchSearch.tree_from(edit self, start: Remainders) -> Tree {
   claim @machine == old @machine and identical(@request, old @request)
-  claim result.cost == price(@machine, @request.starting_at(start))
-  claim result.is_priced(@machine, @request)
+  claim fails == (price(@machine, @request.starting_at(start)) is none)
+  claim if succeeds {
+    result.cost == price(@machine, @request.starting_at(start))
+      and result.is_priced(@machine, @request)
+  }
 
   addresses = Addresses { start, pointer: Pointer { ..@request.pointer, start }.remainders() }
-  @cheapest(addresses, any_address, branches: 0)
+  tree = @cheapest(addresses, any_address, branches: 0) else fail Refusal.split
+  if tree.cost > @limit { fail Refusal.too_dear(tree.cost, @limit) }
+  tree
 }
 
 // Whether the tree costs as much as its worst leaf.
 pub spec fn Tree.is_priced(self, machine: Machine, request: Request) -> Bool {
-  (every leaf in @leaves { leaf.price(machine, request) <= @cost })
+  (every leaf in @leaves { leaf.price(machine, request) is some(cost) and cost <= @cost })
     and any leaf in @leaves { leaf.price(machine, request) == @cost }
 }
 
 // The best tree for the pointers that are aligned as `when`. Only the lowest unknown
 // bit is worth a test, as higher ones don't help to align anything until it's known.
-fn BranchSearch.cheapest(edit self, addresses: Addresses, when: Alignment, branches: Int) -> Tree {
+fn BranchSearch.cheapest(edit self, addresses: Addresses, when: Alignment, branches: Int) -> Tree? {
   claim @machine == old @machine and identical(@request, old @request)
-  claim result.cost == price_when(@machine, @request, addresses, when, branches)
-  claim result.is_priced(@machine, @request)
+  claim result?.cost == price_when(@machine, @request, addresses, when, branches)
+  claim if result is some(tree) { tree.is_priced(@machine, @request) }
 
   known = @widened(known_when(addresses, when) else panic("each half has a remainder"))
-  cost = @straight_cost(known)
-  unbranched = Tree {
+  unbranched = @straight_cost(known).map(cost => Tree {
     leaves: [Leaf { when, known, branches }],
     cost: branches * (@machine.branch else 0) + cost,
-  }
+  })
 
   if branches >= 3 { return unbranched }
   (clear, set) = next_test(@machine, known.alignment) else return unbranched
 
-  if_clear = @cheapest(addresses, clear, branches + 1)
-  if if_clear.cost >= unbranched.cost { return unbranched }
+  if_clear = @cheapest(addresses, clear, branches + 1) else return unbranched
+  if not if_clear.beats(unbranched) { return unbranched }
 
-  if_set = @cheapest(addresses, set, branches + 1)
+  if_set = @cheapest(addresses, set, branches + 1) else return unbranched
   branched = Tree { leaves: if_clear.leaves + if_set.leaves, cost: max(if_clear.cost, if_set.cost) }
 
-  if branched.cost < unbranched.cost { branched } else { unbranched }
+  if branched.beats(unbranched) { branched } else { unbranched }
+}
+
+fn Tree.beats(self, other: Tree?) -> Bool {
+  rival = other else return true
+  @cost < rival.cost
 }
 
 // The halves that a branch would tell apart, or none if there's to be no branch.
@@ -133,12 +157,12 @@ fn BranchSearch.widened(edit self, exact: Known) -> Known {
   known
 }
 
-fn BranchSearch.straight_cost(edit self, known: Known) -> Int {
+fn BranchSearch.straight_cost(edit self, known: Known) -> Int? {
   claim @machine == old @machine and identical(@request, old @request)
   claim result == straight_price(@machine, @request, known)
 
   if @costs.get(known) is some(cost) { return cost }
-  cost = sequence_for(@machine, @request, known).cost(@machine)
+  cost = straight_line(@machine, @request, known)?.cost(@machine)
   @costs[known] = cost
   cost
 }
@@ -146,14 +170,19 @@ fn BranchSearch.straight_cost(edit self, known: Known) -> Int {
 pub fn sequence_for(machine: Machine, request: Request, known: Known) -> Sequence {
   claim result.price(machine) == straight_price(machine, request, known)
 
-  straight_line(machine, request, known) else panic("the searches always give a sequence")
+  straight_line(machine, request, known) else panic("a leaf has a sequence")
 }
 
-// This and `straight_line` are optional so that `price` can call them. To a proof, an optional is
-// none where the call would panic.
+// This and `cost_limit` are optional so that `price` can call them. To a proof, an optional is none
+// where the call would panic.
 fn known_when(addresses: Addresses, when: Alignment) -> Known? {
   taking = Remainders.matching(each => addresses.pointer.has(each) and when.has(each))
   Known { alignment: taking.alignment(), distances: distances_taking(when, addresses.start) }
+}
+
+// No plan may cost more than working one byte at a time, even to keep its fields unsplit.
+fn cost_limit(machine: Machine, request: Request) -> Int? {
+  planner.bytewise_cost(machine, request)
 }
 
 fn straight_line(machine: Machine, request: Request, known: Known) -> Sequence? {

@@ -4,7 +4,8 @@ import ./job
 import ./planner
 import ./random_jobs { RandomJob }
 import ./request { Field }
-import ./samples { request_for }
+import ./machine { AccessCosts }
+import ./samples { field_at, request_for, typical_machine, unsplit }
 
 // A permitted start, and how far some indexes move the pointer from it.
 data Visit { start: Int, moved: Int }
@@ -102,4 +103,37 @@ test "each case reaches just as far as the starts and indexes that take it allow
   set_time_limit(120s)
   var rng = random.new(seed)
   for _ in 0..10 { check_random_job(edit rng) }
+}
+
+// The branches that each case of the request's plan takes, and the plan's cost.
+fn shape_of(machine: Machine, request: Request) -> (List<Int>, Int) {
+  var search = BranchSearch(machine, request)
+  tree = search.tree_from(request.pointer.start)
+  (tree.leaves.map(leaf => leaf.branches), tree.cost)
+}
+
+const even = Alignment { modulus: 2, remainder: 0 }
+
+const only_words = Machine {
+  ..typical_machine,
+  loads: AccessCosts { byte: 3, wider: [none, 3, none] },
+}
+
+test "a plan branches to keep a field unsplit, and is refused if the machine can't" {
+  request = request_for(:load, [field_at(2, 2)], start: even)
+  dear_branches = Machine { ..only_words, branch: 4 }
+  expect shape_of(dear_branches, request) == ([0], 8)
+  expect shape_of(dear_branches, unsplit(request)) == ([1, 1], 8)
+  expect shape_of(only_words, unsplit(request)) fails Refusal.split
+}
+
+test "one remainder that splits a field is enough to refuse it" {
+  request = request_for(:load, [field_at(8, 2)], record_size: 24, start: any_address)
+  expect shape_of(Machine { ..typical_machine, branch: 0 }, unsplit(request)) fails Refusal.split
+}
+
+test "an unsplit plan may cost as much as one byte at a time, and no more" {
+  request = unsplit(request_for(:load, [field_at(2, 2)], start: even))
+  expect shape_of(Machine { ..only_words, branch: 4 }, request) == ([1, 1], 8)
+  expect shape_of(Machine { ..only_words, branch: 5 }, request) fails Refusal.too_dear(9, 8)
 }

@@ -42,6 +42,7 @@ pub fn Plan.cost(self, machine: Machine) -> Int {
   @cases.map(case => case.cost(machine)).max() else panic("a plan has a case")
 }
 
+// The request has to be one that isn't refused.
 pub fn plan(machine: Machine, request: Request) -> Plan {
   // Wherever the record starts, and whatever the indexes are, the plan has a case to run.
   claim every start: Int, values: [Int] {
@@ -109,10 +110,10 @@ fn have_every_remainder(cases: [Case], remainders: Remainders) -> Bool {
 }
 
 fn propose(machine: Machine, request: Request) -> Plan {
-  claim result.has_worst_case(machine, price(machine, request))
+  claim price(machine, request) is some(cost) and result.has_worst_case(machine, cost)
 
   var search = BranchSearch(machine, request)
-  tree = search.tree_from(request.pointer.start)
+  tree = search.tree_from(request.pointer.start) catch _ { panic("the request was accepted") }
   var cases = List<Case>()
   for at, leaf in tree.leaves {
     invariant cases.size == at and every done in 0..at {
