@@ -33,6 +33,30 @@ test "there may be nothing to gain" {
     == ["no other starting alignment would cost less"]
 }
 
+test "advice leaves out an alignment that would split a field, even for a request that never runs" {
+  busy = "record R \{ tag: u8, word: u32, rest: u8, count: u16 }\nstart r: R align 4\nload r.word"
+  expect advice_for("{busy}\nload r.count times 0")[2..]
+    == ["r at 3 mod 4 saves 6 (6 on line 4)", "r at 1 mod 2 saves 1 (1 on line 4)"]
+
+  // This one no longer has to beat those two.
+  expect advice_for("{busy}\nload r.count unsplit times 0")[2..]
+    == ["r at 2 mod 4 saves 1 (1 on line 4)"]
+}
+
+// At 0 mod 4, `busy` takes a load16, and `count` takes a load32, a shift and a mask.
+fn advised_with_load32_at(cost: Int) -> List<Alignment> {
+  machine = "machine \{ registers: 32 endian: little load8: 3 load16: 3 load32: {cost} store8: 3"
+  start = "record R \{ tag: u8, count: u16, pad: u8, busy: u16 } start r: R at 3 mod 4"
+  requests = "load r.count unsplit load r.busy times 10"
+  parsed = job.parse("{machine} shift: 1 and: 1 or: 1 } {start} {requests}")
+  advise(parsed).suggestions.map(suggestion => suggestion.alignment)
+}
+
+test "advice leaves out an alignment at which an unsplit plan would be too dear" {
+  expect advised_with_load32_at(6) == [Alignment { modulus: 4, remainder: 0 }]
+  expect advised_with_load32_at(7) == []
+}
+
 fn planned_cost(model: RandomJob, known: Str) -> Int {
   parsed = job.parse(model.text(known))
   planner.plan(parsed.machine, parsed.entries[0].request).cost(parsed.machine)

@@ -2,6 +2,7 @@
 // syntax. A name has to be declared before it's used, so no record can contain itself.
 import scan { Scanner }
 import ./access_path { AccessPath }
+import ./branch_search { BranchSearch }
 import ./layout { BitInByte, Layouts, Number, NumberBits, Record, TypeId }
 import ./machine { ByteOrder, Machine }
 import ./machine_syntax { parse_machine }
@@ -160,7 +161,7 @@ spec fn Scope.has(self, path: AccessPath) -> Bool {
   @starts.get(path.root)?.type_id == path.root_type and path.follows(@layouts)
 }
 
-// path, path.{rest, rest} times 100
+// path, path.{rest, rest} unsplit times 100
 fn Scope.parse_entry(
   self,
   edit input: Scanner,
@@ -176,6 +177,7 @@ fn Scope.parse_entry(
     paths.append(@parse_paths(edit input, machine))
   }
 
+  is_unsplit = eat_keyword(edit input, "unsplit")
   times = if eat_keyword(edit input, "times") {
     parse_number(edit input, most: u32.max_value())
   } else {
@@ -183,8 +185,15 @@ fn Scope.parse_entry(
   }
 
   root = paths[0].root
-  request = Request(@layouts, direction, @starts[root].remainders, paths) catch e {
+  start = @starts[root].remainders
+  request = Request(@layouts, direction, start, paths, is_unsplit) catch e {
     fail input.error_at(at, e.message())
+  }
+
+  // A refusal has to be found now, since a job with a mistake prints no plans.
+  if is_unsplit {
+    var search = BranchSearch(machine, request)
+    _ = search.tree_from(start) catch e { fail input.error_at(at, e.message()) }
   }
 
   Entry { request, root, times: u32(times), line }

@@ -29,6 +29,19 @@ test "a request is read, with its paths in braces or written out" {
     ).entries[0]
 }
 
+test "unsplit comes after the paths and before times, and is still a name" {
+  entries = with_line("start unsplit: u8 load unsplit store unsplit unsplit times 3").entries
+  expect entries.map(entry => (entry.request.is_unsplit, entry.times)) == [(false, 1), (true, 3)]
+  expect with_line("load sheet.cells[unsplit][0].\{tag} unsplit").entries[0].request.is_unsplit
+  expect complaint("start x: u8 load x {each("times 2", "unsplit")} unsplit")
+    == "28: expected record, start, load or store"
+}
+
+test "a request that has to be split is a mistake, which comes before any later one" {
+  expect complaint("{each("load ", "store")} sheet.cells[0][0].level unsplit load nothing")
+    == "7: this request can't be planned without splitting a field"
+}
+
 fn start_remainders(known: Str) -> List<Int> {
   with_line("start x: u8 {known} load x").entries[0].request.pointer.start
     .list(8)

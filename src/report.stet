@@ -11,6 +11,7 @@ pub fn plan_text(machine: Machine, entry: Entry, plan: Plan) -> Text {
   request = entry.request
   var out =
     "line {entry.line}: {request.direction.name} {request.fields.size.with_noun("field", "fields")}"
+  if request.is_unsplit { out.add(", unsplit") }
   out.add(if entry.times == 1 { "\n" } else { ", {entry.times} times\n" })
   add_pointer(edit out, entry.root, request.pointer, machine.widest_access())
   out.add(

@@ -137,6 +137,7 @@ pub fn Request.new(
   direction: Direction,
   start: Remainders,
   take paths: List<AccessPath>,
+  is_unsplit: Bool = false,
 ) -> Request {
   require paths.size >= 1, every path in paths { path.number(layouts) is not none }
   proved require every path in paths {
@@ -144,7 +145,9 @@ pub fn Request.new(
   }
 
   claim if succeeds {
-    result.direction == direction and result.pointer.start == start
+    result.direction == direction
+      and result.pointer.start == start
+      and result.is_unsplit == is_unsplit
   }
 
   claim if succeeds {
@@ -209,7 +212,7 @@ pub fn Request.new(
     Map<Int, Remainders>()
   }
 
-  Request { direction, pointer, fields, suspected }
+  Request { direction, pointer, fields, is_unsplit, suspected }
 }
 
 fn number_of(layouts: Layouts, path: AccessPath) -> Number {
