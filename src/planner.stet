@@ -90,6 +90,11 @@ pub fn plan(machine: Machine, request: Request) -> Plan {
     panic("a plan costs too much")
   }
 
+  if request.is_unsplit
+      and not cases.all(case => symbolic.is_unsplit(machine, request, case.sequence.instructions)) {
+    panic("a plan splits a field")
+  }
+
   Plan { cases }
 }
 

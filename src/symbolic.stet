@@ -1,12 +1,14 @@
 // Checks what a sequence computes, by running it on the names of bits in place of their values.
 // Instructions only move, clear and merge bits, so one such run stands for all contents of memory.
+part tearing
+
 import ./bit_lemmas
 import ./execution {
   Scene, Spot, State, byte_of, computed, field_holds, is_in_a_field, spot_of, has_output,
   loads_exactly, low_bits, number_at, run, stored, stores_exactly,
 }
 import ./machine { Access, ByteOrder, Instruction, Machine, Operation }
-import ./request { Field, Request }
+import ./request { Field, OrderedFields, Request }
 
 type Bit =
   | zero

@@ -1,5 +1,8 @@
+import ./branch_search { sequence_for }
 import ./machine { Mask, Sequence }
+import ./remainders { Alignment, Width }
 import ./samples { bits_at, field_at, request_for, typical_machine }
+import ./site { Known }
 
 // Whether a load of the first four bytes, and then these operations, give the field.
 fn extracts(field: Field, operations: [Operation], machine: Machine = typical_machine) -> Bool {
@@ -104,4 +107,51 @@ test "a store or an output leaves no register to read" {
 
   _ = sequence.combine(byte, nothing)
   expect not fulfills(typical_machine, request, sequence.instructions)
+}
+
+// Whether a right sequence loads a u16 unsplit, if it takes each byte from a load of both.
+fn joins_unsplit(is_same_load: Bool) -> Bool {
+  pair = Access { offset: 0, width: 2 }
+  var sequence = Sequence()
+  first = sequence.emit(:load(pair))
+  second = if is_same_load { first } else { sequence.emit(:load(pair)) }
+  low = sequence.emit(:apply(:mask(0x00ff), first))
+  high = sequence.emit(:apply(:mask(0xff00), second))
+  both = sequence.combine(low, high)
+  _ = sequence.emit(:output(0, both))
+  request = request_for(:load, [field_at(0, 2)])
+  expect fulfills(typical_machine, request, sequence.instructions)
+  is_unsplit(typical_machine, request, sequence.instructions)
+}
+
+test "two loads split a field, even if each of them covers it" {
+  expect joins_unsplit(is_same_load: true)
+  expect not joins_unsplit(is_same_load: false)
+}
+
+// Whether these stores of its value's low bytes leave a u16 unsplit. They end with all of it.
+fn overwrites_unsplit(stored_widths: [Width]) -> Bool {
+  var sequence = Sequence()
+  input = sequence.emit(:input(0))
+  for width in stored_widths {
+    _ = sequence.emit(:store(Access { offset: 0, width }, input))
+  }
+
+  request = request_for(:store, [field_at(0, 2)])
+  expect fulfills(typical_machine, request, sequence.instructions)
+  is_unsplit(typical_machine, request, sequence.instructions)
+}
+
+test "a store of part of a field splits it, even if a later one writes it all" {
+  expect overwrites_unsplit([2])
+  expect not overwrites_unsplit([1, 2])
+}
+
+test "the check finds one split field among whole ones" {
+  split = each(0..3)
+  fields = List.filled_by(3, at => field_at(4 * at + Int(at == split), 2))
+  request = request_for(each(:load, :store), fields, record_size: 12)
+  known = Known { alignment: Alignment { modulus: 2, remainder: 0 } }
+  sequence = sequence_for(typical_machine, request, known)
+  expect not is_unsplit(typical_machine, request, sequence.instructions)
 }
