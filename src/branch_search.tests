@@ -28,9 +28,9 @@ type Reach = own_indexes | every_index
 data Walk { model: RandomJob, machine: Machine, request: Request, reach: Reach }
 
 // Plans the fields without an index, in a record of the bytes that all of the visits can reach.
-fn Walk.straight_cost(self, visits: [Visit]) -> Int {
+fn Walk.straight_cost(self, visits: [Visit]) -> Int? {
   if @reach is :every_index {
-    return sequence_for(@machine, @request, Known { alignment: shared_by(visits) }).cost(@machine)
+    return straight_line(@machine, @request, Known { alignment: shared_by(visits) })?.cost(@machine)
   }
 
   moves = Set.of(visits.map(visit => visit.moved)).keys().sorted()
@@ -40,21 +40,34 @@ fn Walk.straight_cost(self, visits: [Visit]) -> Int {
   })
 
   fields = @request.fields.map(field => Field { ..field, offset: field.offset + moves[0] })
-  plain = request_for(@request.direction, fields, size, foreign: foreign)
+  var plain = request_for(@request.direction, fields, size, foreign: foreign)
+  plain.is_unsplit = @model.is_unsplit
   alignment = shared_by(visits.map(visit => Visit { ..visit, moved: visit.moved - moves[0] }))
-  sequence_for(@machine, plain, Known { alignment }).cost(@machine)
+  straight_line(@machine, plain, Known { alignment })?.cost(@machine)
 }
 
-fn Walk.cost(self, visits: [Visit]) -> Int {
+fn Walk.cost(self, visits: [Visit]) -> Int? {
   straight = @straight_cost(visits)
   branch = @machine.branch else return straight
   shared = shared_by(visits)
   if shared.modulus >= @machine.widest_access() { return straight }
 
   clear = Alignment { ..shared, modulus: 2 * shared.modulus }
-  if_clear = @cost(visits.filter(visit => visit.is_at(clear)))
-  if_set = @cost(visits.filter(visit => not visit.is_at(clear)))
-  min(straight, branch + max(if_clear, if_set))
+  if_clear = @cost(visits.filter(visit => visit.is_at(clear))) else return straight
+  if_set = @cost(visits.filter(visit => not visit.is_at(clear))) else return straight
+  min(straight else refused, branch + max(if_clear, if_set))
+}
+
+// What a request with no plan is taken to cost.
+const refused = Int.max_value()
+
+fn Walk.planned_cost(self, visits: [Visit]) -> Int {
+  cost = @cost(visits) else return refused
+  if @model.is_unsplit and cost > planner.bytewise_cost(@machine, @request) {
+    refused
+  } else {
+    cost
+  }
 }
 
 fn has_index_in_several_subscripts(model: RandomJob) -> Bool {
@@ -76,13 +89,13 @@ fn job_for(edit rng: Rng) -> RandomJob {
   model
 }
 
-fn check_random_job(edit rng: Rng) {
-  model = job_for(edit rng)
+fn check_random_job(edit rng: Rng, model: RandomJob) {
   modulus = [2, 4, 8, 8, 12][rng.below(5)]
   listed = List.filled_by(1 + rng.below(2), _ => rng.below(modulus))
-  parsed = job.parse(model.text("at {listed.map(each => "{each}").join(", ")} mod {modulus}"))
+  known = "at {listed.map(each => "{each}").join(", ")} mod {modulus}"
+  parsed = job.parse(RandomJob { ..model, is_unsplit: false }.text(known))
   machine = parsed.machine
-  request = parsed.entries[0].request
+  request = Request { ..parsed.entries[0].request, is_unsplit: model.is_unsplit }
 
   offsets = model.index_choices().filter_map(indexes => model.locate(model.fields[0], indexes))
   var visits = List<Visit>()
@@ -91,18 +104,39 @@ fn check_random_job(edit rng: Rng) {
     for offset in offsets { visits.push(Visit { start, moved: offset - offsets[0] }) }
   }
 
-  cost = planner.plan(machine, request).cost(machine)
-  exact = Walk { model, machine, request, reach: :own_indexes }.cost(visits)
-  cautious = Walk { model, machine, request, reach: :every_index }.cost(visits)
+  cost = cost_of_job(model.text(known))
+  exact = Walk { model, machine, request, reach: :own_indexes }.planned_cost(visits)
+  cautious = Walk { model, machine, request, reach: :every_index }.planned_cost(visits)
   expect exact <= cost <= cautious
   if not (model.is_store and has_index_in_several_subscripts(model)) { expect cost == exact }
   if machine.branch is none or offsets.size == 1 { expect cost == cautious }
 }
 
+fn cost_of_job(text: Str) -> Int {
+  parsed = job.parse(text) catch e {
+    expect e.message.contains("split")
+    return refused
+  }
+
+  planner.plan(parsed.machine, parsed.entries[0].request).cost(parsed.machine)
+}
+
 test "each case reaches just as far as the starts and indexes that take it allow" (seed: u64) {
   set_time_limit(120s)
   var rng = random.new(seed)
-  for _ in 0..10 { check_random_job(edit rng) }
+  for _ in 0..10 {
+    model = job_for(edit rng)
+    check_random_job(edit rng, model)
+  }
+}
+
+test "an unsplit request reaches as far, and is refused only if it has no plan" (seed: u64) {
+  set_time_limit(120s)
+  var rng = random.new(seed)
+  for _ in 0..10 {
+    model = job_for(edit rng).made_unsplit(edit rng)
+    check_random_job(edit rng, model)
+  }
 }
 
 // The branches that each case of the request's plan takes, and the plan's cost.

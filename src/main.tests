@@ -77,6 +77,34 @@ fn MixedJob.new(edit rng: Rng) -> MixedJob {
   mixed
 }
 
+// Adds a few unsplit requests for single fields, leaving out any that are refused.
+fn MixedJob.with_unsplit(self, edit rng: Rng) -> MixedJob {
+  var mixed = self
+  for _ in 0..4 {
+    field = @model.fields[rng.below(@model.fields.size)]
+    is_store = rng.chance(0.5) and not field.is_foreign
+    request = @model.request(["a", "b"][rng.below(2)], is_store, [field])
+    mixed.requests.push("{request} unsplit times {rng.below(5)}\n")
+    if mixed.is_refused() { _ = mixed.requests.pop() }
+  }
+
+  mixed
+}
+
+fn MixedJob.text(self) -> Text {
+  starts = @starts.map((root, known) => @model.start(root, known))
+  "{@model.declarations()}\n{starts.join("\n")}\n{@requests.join("")}"
+}
+
+fn MixedJob.is_refused(self) -> Bool {
+  _ = job.parse(@text()) catch e {
+    expect e.message.contains("split")
+    return true
+  }
+
+  false
+}
+
 // What a report says. `costs` has the cost of each job line's plans, for all of their runs.
 data Printed { costs: Map<Int, Int> = Map(), total: Int = 0, advice: List<PrintedAdvice> = [] }
 
@@ -84,10 +112,8 @@ data PrintedAdvice { root: Text, known: Text, saving: Int, line: Int, line_savin
 
 // Reads the job's report, whose totals have to be the sums of the plans that it prints.
 fn MixedJob.printed(self) -> Printed {
-  starts = @starts.map((root, known) => @model.start(root, known))
-  text = "{@model.declarations()}\n{starts.join("\n")}\n{@requests.join("")}"
   var output = List<u8>()
-  print_report(job.parse(text), bytes => output.extend(bytes))
+  print_report(job.parse(@text()), bytes => output.extend(bytes))
 
   var printed = Printed {}, line = 0, times = 1, plan_count = 0, bytewise_total = 0
   for row in output.utf8_lossy().lines() {
@@ -95,7 +121,7 @@ fn MixedJob.printed(self) -> Printed {
     match words[..] {
       ["line", number, ..] => {
         line = number_in(number)
-        times = if words.size > 5 { number_in(words[5]) } else { 1 }
+        times = if words.last() == "times" { number_in(words[words.size - 2]) } else { 1 }
       }
       ["cost", cost, ..] => {
         plan_count += 1
@@ -132,6 +158,27 @@ test "the total is that of the printed plans, and pasted advice saves what it sa
   set_time_limit(120s)
   var rng = random.new(seed)
   mixed = MixedJob(edit rng)
+  best_saving = check_advice(mixed)
+  expect mixed.saving_at(rng.below(8)) <= best_saving
+}
+
+test "with unsplit requests, pasted advice is never refused, and saves what it says" (seed: u64) {
+  set_time_limit(120s)
+  var rng = random.new(seed)
+  mixed = MixedJob(edit rng).with_unsplit(edit rng)
+  best_saving = check_advice(mixed)
+  remainder = rng.below(8)
+  if not mixed.with_start("a", "at {remainder} mod 8").is_refused() {
+    expect mixed.saving_at(remainder) <= best_saving
+  }
+}
+
+fn MixedJob.saving_at(self, remainder: Int) -> Int {
+  @printed().total - @with_start("a", "at {remainder} mod 8").printed().total
+}
+
+// Pastes each piece of advice into the job. Returns the largest saving that's advised for `a`.
+fn check_advice(mixed: MixedJob) -> Int {
   before = mixed.printed()
   expect before.advice.map(each => -each.saving).is_sorted()
   for advice in before.advice {
@@ -141,9 +188,7 @@ test "the total is that of the printed plans, and pasted advice saves what it sa
     expect before.costs.all((line, cost) => cost - after.costs[line] <= advice.line_saving)
   }
 
-  best_saving = before.advice.first_where(each => each.root == "a")?.saving else 0
-  expect before.total - mixed.with_start("a", "at {rng.below(8)} mod 8").printed().total
-    <= best_saving
+  before.advice.first_where(each => each.root == "a")?.saving else 0
 }
 
 // Bytes are dear here, and there's no access of 16 bits.

@@ -22,6 +22,7 @@ pub data RandomJob {
   is_big_endian: Bool,
   is_record_big: Bool = false,  // The order of the innermost record, which has the fields.
   is_store: Bool,
+  is_unsplit: Bool = false,
   prices: Map<Text, Int> = Map(),
   records: List<Text> = [],  // The declarations, from the innermost record out.
   nestings: List<Nesting> = [],
@@ -54,6 +55,14 @@ pub fn RandomJob.new(edit rng: Rng) -> RandomJob {
   job.records.push("record R0 {order} \{ {members} }")
   for _ in 0..rng.below(4) { job.nest(edit rng) }
   job
+}
+
+// An unsplit job. Most random requests would be refused, so it keeps only a few narrow fields.
+pub fn RandomJob.made_unsplit(self, edit rng: Rng) -> RandomJob {
+  var fields = @fields.filter(field => field.size <= 4)
+  if fields.is_empty() { fields = @fields }
+  kept = fields[rng.below(fields.size)..].first_items(1 + rng.below(3))
+  RandomJob { ..self, is_unsplit: true, fields: kept }
 }
 
 fn any_order(edit rng: Rng) -> Text { ["", "big", "little"][rng.below(3)] }
@@ -186,7 +195,8 @@ pub fn RandomJob.start(self, root: Str, known: Str) -> Text {
 
 pub fn RandomJob.request(self, root: Str, is_store: Bool, fields: [ModelField]) -> Text {
   verb = if is_store { "store" } else { "load" }
-  "{verb} {fields.map(field => "{root}.{field.path}").join(", ")}"
+  paths = fields.map(field => "{root}.{field.path}").join(", ")
+  if @is_unsplit { "{verb} {paths} unsplit" } else { "{verb} {paths}" }
 }
 
 // Where a field is in the outermost record, or none if a subscript is out of bounds.

@@ -8,6 +8,12 @@ test "printed plans keep every rule, at every permitted start and every index" (
   for _ in 0..10 { check_random_job(edit rng) }
 }
 
+test "printed unsplit plans keep those rules, and move each field by one access" (seed: u64) {
+  set_time_limit(120s)
+  var rng = random.new(seed)
+  for _ in 0..20 { check_unsplit_job(edit rng) }
+}
+
 test "the cost of one byte at a time is what a machine with only bytes spends" (seed: u64) {
   var rng = random.new(seed)
   var model = RandomJob(edit rng)
@@ -46,9 +52,58 @@ fn check_random_job(edit rng: Rng) {
   other = if rng.chance(0.5) { one } else { rng.below(modulus) }
 
   printed = printed_plan(model, "at {one}, {other} mod {modulus}")
+  check_runs(edit rng, model, printed, [one, other], modulus)
+}
+
+fn check_unsplit_job(edit rng: Rng) {
+  model = RandomJob(edit rng).made_unsplit(edit rng)
+  modulus = [2, 4, 8, 8][rng.below(4)]
+  remainder = rng.below(modulus)
+  known = "at {remainder} mod {modulus}"
+  ordinary = printed_plan(RandomJob { ..model, is_unsplit: false }, known)
+  printed = printed_plan(model, known) catch e {
+    expect e.message.contains("split") and splits_a_field(ordinary)
+    return
+  }
+
+  expect not splits_a_field(printed)
+  check_runs(edit rng, model, printed, [remainder], modulus)
+
+  // Ties go the same way, so the word changes no plan that was unsplit already.
+  if not splits_a_field(ordinary) { expect printed.replace(", unsplit", "") == ordinary }
+}
+
+// Whether, in some case, a field is made from two loads or its new value goes into two stores.
+fn splits_a_field(printed: Str) -> Bool {
+  // For each register, the registers that were loaded or given to make it.
+  var sources = Map<Text, Set<Text>>(), inputs = Set<Text>(), stored = Set<Text>()
+  for line in printed.lines() {
+    words = line.words().map(word => "{word.trim_suffix(",")}")
+    match words.map(word => word[..])[..] {
+      ["when", ..] => (inputs, stored) = (Set(), Set())
+      [target, "=", "or", left, right] => sources[target] = sources[left].union(sources[right])
+      [target, "=", "shl" | "shr" | "sar" | "and", source, _] => sources[target] = sources[source]
+      [target, "=", origin, _] => {
+        sources[target] = Set.of(["{target}"])
+        if origin == "new" { inputs.add(target) }
+      }
+      [source, "is", _] => if sources[source].size > 1 { return true }
+      ["store8" | "store16" | "store32" | "store64", _, source] => {
+        written = sources[source].intersection(inputs)
+        if stored.has_any(written) { return true }
+        stored.add_all(written)
+      }
+      else => {}
+    }
+  }
+
+  false
+}
+
+fn check_runs(edit rng: Rng, model: RandomJob, printed: Str, remainders: [Int], modulus: Int) {
   contents = rng.bytes(model.is_foreign.size)
   for start in 1000..1024 {
-    if start % modulus != one and start % modulus != other { continue }
+    if not remainders.has(start % modulus) { continue }
     for indexes in model.index_choices() {
       _ = check_run(edit rng, model, printed, contents, start, indexes)
     }
