@@ -2,7 +2,7 @@
 // so this shares nothing with the searches or with the symbolic check. Only claims use it.
 import ./layout { Number }
 import ./machine { ByteOrder, Instruction, Machine, Operation, Register }
-import ./request { Field }
+import ./request { Field, Request }
 
 // What a sequence starts with: the record's bytes, the pointer's offset in them, and a value to
 // store in each field.
@@ -175,6 +175,85 @@ pub spec fn stores_exactly(
           or is_in_a_field(fields, Spot { offset: at - scene.pointer, bit })
       }
     }
+}
+
+// The scene as an instruction finds it, while other threads write. `records` has what the record
+// holds at each instruction.
+pub spec fn Scene.at(self, records: [List<u8>], moment: Int) -> Scene {
+  Scene { ..self, record: records.get(moment) else @record }
+}
+
+// A run in which other threads may change any of the record before each instruction.
+pub spec fn run_shared(
+  machine: Machine,
+  scene: Scene,
+  records: [List<u8>],
+  instructions: [Instruction],
+) -> State {
+  last = instructions.last() else return State { record: scene.record, registers: [] }
+  moment = instructions.size - 1
+  before = run_shared(machine, scene, records, instructions[..moment])
+  State { ..before, record: scene.at(records, moment).record }.after(machine, scene, last)
+}
+
+// Whether each output is the value that its field had at one of the loads.
+pub spec fn loads_unsplit(
+  machine: Machine,
+  scene: Scene,
+  records: [List<u8>],
+  fields: [Field],
+  instructions: [Instruction],
+) -> Bool {
+  end = run_shared(machine, scene, records, instructions)
+  every instruction in instructions {
+    if instruction is :output(field, source) {
+      field < fields.size and any moment in 0..instructions.size {
+        instructions[moment] is :load(_)
+          and scene.at(records, moment).is_value_of(machine, fields[field], end.register(source))
+      }
+    }
+  }
+}
+
+// Whether a thread that looks after any instruction finds each field all old or all new.
+pub spec fn stores_unsplit(
+  machine: Machine,
+  scene: Scene,
+  fields: [Field],
+  instructions: [Instruction],
+) -> Bool {
+  every done in 0..=instructions.size {
+    scene.has_whole(fields, run(machine, scene, instructions[..done]).record)
+  }
+}
+
+pub spec fn Scene.has_whole(self, fields: [Field], record: [u8]) -> Bool {
+  every position, field in fields {
+    @has_old(field, record) or field_holds(record, @pointer, field, @input(position))
+  }
+}
+
+pub spec fn Scene.has_old(self, field: Field, record: [u8]) -> Bool {
+  every bit in 0..field.number.bits {
+    is_set(record, @pointer, spot_of(field, bit)) == is_set(@record, @pointer, spot_of(field, bit))
+  }
+}
+
+// Whether no field is torn, whatever records of the same size the other threads leave.
+pub spec fn moves_unsplit(
+  machine: Machine,
+  scene: Scene,
+  request: Request,
+  instructions: [Instruction],
+) -> Bool {
+  match request.direction {
+    :load => every records: [List<u8>] {
+      if every record in records { record.size == scene.record.size } {
+        loads_unsplit(machine, scene, records, request.fields, instructions)
+      }
+    }
+    :store => stores_unsplit(machine, scene, request.fields, instructions)
+  }
 }
 
 pub spec fn has_output(instructions: [Instruction], position: Int) -> Bool {

@@ -1,7 +1,7 @@
 // The rules that a user relies on, in terms of the job's own layouts and paths. They join the
 // claims on `Request.new` to those on `planner.plan`, so a gap between the two would show here.
 import ./access_path { AccessPath }
-import ./execution { Scene, loads_exactly, stores_exactly }
+import ./execution { Scene, loads_exactly, moves_unsplit, stores_exactly }
 import ./indexing { listed_values }
 import ./layout { Layouts, TypeId }
 import ./machine { Machine }
@@ -72,11 +72,12 @@ pub proof fn plans_are_safe(
   direction: Direction,
   start: Remainders,
   paths: List<AccessPath>,
+  is_unsplit: Bool,
   at: Situation,
 ) {
   require paths.size >= 1, at.suits(start, paths)
   require every path in paths { path.number(at.layouts) is not none }
-  claim if Request(at.layouts, direction, start, paths) returns request
+  claim if Request(at.layouts, direction, start, paths, is_unsplit) returns request
       and planner.plan(machine, request) returns plan {
     p = at.pointer(request)
     (every path in paths {
@@ -93,7 +94,7 @@ pub proof fn plans_are_safe(
       }
   }
 
-  if Request(at.layouts, direction, start, paths) returns request
+  if Request(at.layouts, direction, start, paths, is_unsplit) returns request
       and planner.plan(machine, request) returns plan {
     spec listed = listed_values(request.pointer.indexes, at.values)
     spec p = at.pointer(request)
@@ -124,19 +125,21 @@ pub proof fn plans_are_safe(
 }
 
 // Whatever the record holds, the case that runs is made of the machine's instructions. It loads
-// exactly the fields' values, or stores exactly the inputs in them, and changes no other bit.
+// exactly the fields' values, or stores exactly the inputs in them, and changes no other bit. If
+// the request is unsplit, no thread sees one of its fields half old and half new.
 pub proof fn plans_are_right(
   machine: Machine,
   direction: Direction,
   start: Remainders,
   paths: List<AccessPath>,
+  is_unsplit: Bool,
   at: Situation,
   scene: Scene,
 ) {
   require paths.size >= 1, at.suits(start, paths)
   require every path in paths { path.number(at.layouts) is not none }
   require scene.record.size == at.layouts.size_of(at.root)
-  claim if Request(at.layouts, direction, start, paths) returns request
+  claim if Request(at.layouts, direction, start, paths, is_unsplit) returns request
       and planner.plan(machine, request) returns plan {
     p = at.pointer(request)
     every case in plan.cases {
@@ -149,7 +152,19 @@ pub proof fn plans_are_right(
     }
   }
 
-  plans_are_safe(machine, direction, start, paths, at)
+  claim if Request(at.layouts, direction, start, paths, is_unsplit) returns request
+      and planner.plan(machine, request) returns plan {
+    p = at.pointer(request)
+    every case in plan.cases {
+      if is_unsplit
+          and p % case.when.modulus == case.when.remainder
+          and scene.pointer == p - at.address {
+        moves_unsplit(machine, scene, request, case.sequence.instructions)
+      }
+    }
+  }
+
+  plans_are_safe(machine, direction, start, paths, is_unsplit, at)
   prove every path in paths {
     if path.place(at.layouts, at.values) is some(place) {
       0 <= place.offset and place.offset + at.layouts.size_of(place.type_id) <= scene.record.size
@@ -158,7 +173,7 @@ pub proof fn plans_are_right(
     places.place_is_inside(at.layouts, at.root, path.steps, at.values)
   }
 
-  if Request(at.layouts, direction, start, paths) returns request
+  if Request(at.layouts, direction, start, paths, is_unsplit) returns request
       and planner.plan(machine, request) returns plan
       and scene.pointer == at.pointer(request) - at.address {
     prove every field in request.fields { scene.has_bytes(field.offset, field.size()) }

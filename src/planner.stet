@@ -1,6 +1,7 @@
 // Makes a request's plan. The searches only propose, and no plan leaves here without being checked.
 import ./branch_search { BranchSearch, price, sequence_for }
 import ./branching { Tests }
+import ./execution { Scene, moves_unsplit }
 import ./layout { Number }
 import ./machine { Machine, Sequence }
 import ./remainders { Alignment, Remainders }
@@ -66,6 +67,15 @@ pub fn plan(machine: Machine, request: Request) -> Plan {
   claim every case in result.cases {
     symbolic.fulfills(machine, request, case.sequence.instructions)
       and case.cost(machine) <= bytewise_cost(machine, request)
+  }
+
+  // No case of an unsplit request's plan lets any thread see a field half old and half new.
+  claim every scene: Scene {
+    every case in result.cases {
+      if request.is_unsplit and scene.has_room_for_all(request.fields, case.sequence.instructions) {
+        moves_unsplit(machine, scene, request, case.sequence.instructions)
+      }
+    }
   }
 
   // The advice is worked out from prices.

@@ -5,7 +5,8 @@ part tearing
 import ./bit_lemmas
 import ./execution {
   Scene, Spot, State, byte_of, computed, field_holds, is_in_a_field, spot_of, has_output,
-  loads_exactly, low_bits, number_at, run, stored, stores_exactly,
+  loads_exactly, loads_unsplit, low_bits, moves_unsplit, number_at, run, run_shared, stored,
+  stores_exactly, stores_unsplit,
 }
 import ./machine { Access, ByteOrder, Instruction, Machine, Operation }
 import ./request { Field, OrderedFields, Request }
