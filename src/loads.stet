@@ -31,10 +31,10 @@ pub fn cheapest(machine: Machine, request: Request, known: Known) -> Sequence? {
   var best = List.filled(site.bytes.size + 1, no_piece(carried: 0, cost: 0))
   for at in reverse 0..site.bytes.size {
     field = request.fields[site.bytes[at].field]
-    best[at] = if request.is_unsplit {
-      try choose_whole(machine, field, site, at, best)
+    if request.is_unsplit {
+      best[at] = try choose_whole(machine, field, site, at, best)
     } else {
-      choose(machine, field, site, at, best)
+      best[at] = choose(machine, field, site, at, best)
     }
   }
 
