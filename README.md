@@ -46,7 +46,7 @@ The machine comes first, and a name is declared before it's used. `#` begins a c
 - **`load`** and **`store`** ask for one plan for all the fields listed, as in `load a.x, a.y` or
   `load a.{x, y}`. The fields have to lie at fixed distances from each other. A subscript is like `3`,
   `i` or `2*i+1`, and an index takes every value from 0 that keeps its subscripts in bounds. `times`
-  weights the request in the advice.
+  weights the request in the advice. `unsplit` may come before it (see "Unsplit fields").
 
 ## The output
 
@@ -180,6 +180,62 @@ no other starting alignment would cost less
   the cheapest shifts and mask, and an `or` after the first byte. A store takes the cheapest shifts and
   mask and a `store8`, plus a `load8`, an `and` and an `or` where the field doesn't fill the byte.
 
+## Unsplit fields
+
+A field that another thread updates can be read half old and half new if it takes two loads, and two
+stores do the same to a reader. Write `unsplit` after a request's paths, and before any `times`, to
+have each of its fields moved by a single access.
+
+```
+# A queue that two threads share, on a 32-bit little-endian processor.
+machine {
+  registers: 32, endian: little
+  load8: 3, load16: 5, load32: 10
+  store8: 8, store16: 8, store32: 8
+  shift: 1, and: 1, or: 1
+}
+
+record Queue { kind: u8, head: foreign u24, flags: u8, tail: u24 }
+
+start q: Queue align 4
+
+load q.head unsplit times 50
+store q.tail unsplit
+```
+
+```
+line 13: load 1 field, unsplit, 50 times
+  p = q   at 0 mod 4
+  cost 11 (one byte at a time: 13)
+    r1 = load32 [p+0]
+    r2 = shr r1, 8
+    r2 is q.head
+
+line 14: store 1 field, unsplit
+  p = q   at 0 mod 4
+  cost 13 (one byte at a time: 26)
+    r1 = load8 [p+4]
+    r2 = new q.tail
+    r3 = shl r2, 8
+    r4 = or r1, r3
+    store32 [p+4], r4
+
+total cost 563 (one byte at a time: 676)
+no other starting alignment would cost less
+```
+
+- In a load, all of a field's bits come from one load. In a store, one store writes all of its new bits.
+- **`unsplit` doesn't make a store's load and write one indivisible step.** Above, `q.flags` is loaded
+  and written back, so a change that another thread made to it in between would be lost. Mark such a
+  neighbor `foreign`.
+- It applies to each listed field by itself, including bit fields, in either order. Fields may share an
+  access or use different ones, so two fields needn't be from the same moment. A wider store may also
+  keep, by a load, a listed field that another store writes.
+- The plan is the cheapest such plan that the search can make, and may branch to be one.
+- It's a mistake in the job if the search has no such plan, or if the cheapest costs more than one byte
+  at a time. That figure is the same with or without the word.
+- Advice leaves out any alignment at which one of the record's requests would be such a mistake.
+
 ## How sure it is
 
 The searches only propose plans. Each plan is checked before it's printed, and the program stops if a
@@ -187,12 +243,15 @@ check fails. What's proved is that those checks are enough, and not that a searc
 
 **Checked on every plan, by checks that are proved.** These hold at every permitted start, for all
 indexes that keep the paths in bounds, and whatever memory and the values to store hold.
-src/guarantees.stet states the first three in terms of the job's layouts and paths.
+src/guarantees.stet states the first four in terms of the job's layouts and paths.
 - There's a case to run, and each of its accesses is aligned and inside the record.
 - A plan that stores neither writes nor reads a byte in which the layouts mark any bit as `foreign`.
 - A load gives exactly each field's value, and a store puts exactly the value in each field, in either
   order and on either kind of machine. No other bit ends up changed, even in a field's own bytes.
   src/execution.stet says what that takes the instructions to do, and where each order keeps a field's bits.
+- An unsplit load gives a value that its field had at one of the loads, whatever other threads write in
+  between. After each instruction of an unsplit store, each field is all old or all new, if no other
+  thread writes the bytes that the plan touches.
 - No pointer has two cases, and tests of one bit at a time can reach each case in just the branches
   that it pays for.
 
@@ -204,7 +263,7 @@ src/guarantees.stet states the first three in terms of the job's layouts and pat
 - A plan's cost is that of its worst case, and the total is the sum of the plans' costs, each counted
   as many times as it runs.
 - Each saving in the advice is what that total would fall by, if the same requests were planned with
-  the record at that alignment.
+  the record at that alignment. None of them would be refused there.
 
 **Checked on every plan**
 - It costs no more than the figure for one byte at a time. That figure's formula is only tested, against
@@ -212,11 +271,14 @@ src/guarantees.stet states the first three in terms of the job's layouts and pat
 
 **Only tested**
 - Reading a job's text into a machine, layouts, starts and paths, and refusing only jobs with mistakes.
-  That includes giving each number its record's order. The proofs begin with what was read.
+  That includes giving each number its record's order, and marking a request as unsplit. The proofs
+  begin with what was read.
 - Writing plans and advice as text, and looking up each instruction's cost. The printed plans for
   random jobs are run on a separate emulator, at every permitted remainder and every index.
 - That the search always finds a plan that passes, and how cheap it is. Shifts, masks and loads are
-  compared with exhaustive searches on small cases.
+  compared with exhaustive searches on small cases, and so are unsplit stores.
+- That the search misses no unsplit plan of the kinds that it tries, and that the word changes no plan
+  that was unsplit already.
 - That a case uses all of its reach, and that no plan is dearer for it. Random jobs' costs are compared
   with a model that walks every start and index.
 - Which alignments the advice lists, their order, the line that it names for each, and the total for
