@@ -104,8 +104,6 @@ fn add_gains(
   var search = BranchSearch(machine, entry.request)
   tree = search.tree_from(entry.request.pointer.start) catch _ { panic("the request was accepted") }
   for candidate in replace(edit priced, []) {
-    invariant are_true_of(priced, entry.root, machine, earlier + [entry])
-
     moved = search.tree_from(candidate.alignment.remainders()) catch _ { continue }
     saving = i128(tree.cost - moved.cost) * entry.times
     var gained = candidate

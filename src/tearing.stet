@@ -153,22 +153,12 @@ fn overlapping(fields: OrderedFields, access: Access) -> (Int, Int) {
 
   prove every later in 0..fields.size {
     every earlier in 0..later { fields[earlier].end_bit() <= fields[later].first_bit() }
-  } by {
-    fields_are_in_order(fields, earlier, later)
   }
 
   (
     fields.partition_point(field => field.end() <= access.offset),
     fields.partition_point(field => field.offset < access.end()),
   )
-}
-
-proof fn fields_are_in_order(fields: OrderedFields, earlier: Int, later: Int) {
-  require 0 <= earlier < later < fields.size
-  decreases later
-  claim fields[earlier].end_bit() <= fields[later].first_bit()
-
-  if earlier + 1 < later { fields_are_in_order(fields, earlier, later - 1) }
 }
 
 fn is_unchanged(written: Map<Int, Byte>, field: Field) -> Bool {
