@@ -238,32 +238,36 @@ no other starting alignment would cost less
 
 ## How sure it is
 
-The searches only propose plans. Each plan is checked before it's printed, and the program stops if a
-check fails. What's proved is that those checks are enough, and not that a search always passes them.
+The search for a plan isn't proved. Each plan is checked before it's printed, and the program stops if a
+check fails. The proofs begin with the job as it was read, and end before the plan is written as text.
 
 **Checked on every plan, by checks that are proved.** These hold at every permitted start, for all
 indexes that keep the paths in bounds, and whatever memory and the values to store hold.
-src/guarantees.stet states the first four in terms of the job's layouts and paths.
-- There's a case to run, and each of its accesses is aligned and inside the record.
-- A plan that stores neither writes nor reads a byte in which the layouts mark any bit as `foreign`.
+- Exactly one case applies, and each of its accesses is aligned and inside the record.
+- A plan that stores neither writes nor reads a byte that has a `foreign` bit.
 - A load gives exactly each field's value, and a store puts exactly the value in each field, in either
   order and on either kind of machine. No other bit ends up changed, even in a field's own bytes.
-  src/execution.stet says what that takes the instructions to do, and where each order keeps a field's bits.
-- An unsplit load gives a value that its field had at one of the loads, whatever other threads write in
-  between. After each instruction of an unsplit store, each field is all old or all new, if no other
-  thread writes the bytes that the plan touches.
-- No pointer has two cases, and tests of one bit at a time can reach each case in just the branches
-  that it pays for.
+- After each instruction of an unsplit store, each field is all old or all new.
+- An unsplit load gives a value that its field had at one of the loads, whatever other threads write.
+- Testing one bit of `p` at a time can reach each case in just the branches that it pays for.
+
+The rules about values, apart from the unsplit load's, suppose that **no other thread writes the bytes
+that the plan touches while it runs.** If one does, a load can give a field half old and half new, and a
+store can undo a change to a neighbor that isn't marked `foreign`.
+
+src/guarantees.stet states most of these in terms of the job's layouts and paths, and
+src/execution.stet says what each instruction is taken to do.
 
 **Proved**
 - Records and arrays are packed bit by bit, and only a number can begin or end inside a byte.
-- A request's offsets and strides are where its paths lead in the layouts, and its indexes
-  take just the values that keep every path in bounds.
-- Tracking remainders through indexes never misses one.
+- A plan's fields are where the request's paths lead, and its indexes take just the values that keep
+  every path in bounds.
+- The remainders that are worked out for `p` include every one that it can have.
 - A plan's cost is that of its worst case, and the total is the sum of the plans' costs, each counted
   as many times as it runs.
-- Each saving in the advice is what that total would fall by, if the same requests were planned with
-  the record at that alignment. None of them would be refused there.
+- If the advice says `packet align 4 saves 250`, giving that start that alignment lowers the total by
+  just that much, and gets none of its requests refused. The new plans are checked only when you run the
+  changed job.
 
 **Checked on every plan**
 - It costs no more than the figure for one byte at a time. That figure's formula is only tested, against
@@ -271,16 +275,16 @@ src/guarantees.stet states the first four in terms of the job's layouts and path
 
 **Only tested**
 - Reading a job's text into a machine, layouts, starts and paths, and refusing only jobs with mistakes.
-  That includes giving each number its record's order, and marking a request as unsplit. The proofs
-  begin with what was read.
+  That includes each number's order, and the words `foreign` and `unsplit`.
 - Writing plans and advice as text, and looking up each instruction's cost. The printed plans for
   random jobs are run on a separate emulator, at every permitted remainder and every index.
 - That the search always finds a plan that passes, and how cheap it is. Shifts, masks and loads are
   compared with exhaustive searches on small cases, and so are unsplit stores.
 - That the search misses no unsplit plan of the kinds that it tries, and that the word changes no plan
-  that was unsplit already.
-- That a case uses all of its reach, and that no plan is dearer for it. Random jobs' costs are compared
-  with a model that walks every start and index.
-- Which alignments the advice lists, their order, the line that it names for each, and the total for
-  one byte at a time. Printed advice is pasted into random jobs of several requests, which are then
-  planned again.
+  that was unsplit already. So a "split" refusal doesn't prove that the machine has no such plan.
+- That a case reaches as far as is safe, and that no plan is dearer for it. Random jobs' costs are
+  compared with a model that walks every start and index.
+- The rest of the advice: which alignments it lists and in what order, the line and amount in
+  `(250 on line 19)`, and "no other starting alignment would cost less". Printed advice is pasted into
+  random jobs of several requests, which are then planned again.
+- The total for one byte at a time.
