@@ -57,3 +57,53 @@ machine could move the field safely by one access.
    `start counts: u16[4] align 4  store counts[i] unsplit` loads the neighboring counter and writes it back,
    which loses an update that another thread makes in between. README.md says to mark such a neighbor
    `foreign`, but that marks the whole array, and then no element can be stored.
+
+## 2027-01-08, at 0326b81
+
+I found no unsafe plan, no wrong value and no panic. The one bug is rare: a stronger alignment can make
+a store dearer, or get it refused. The first review's bug and questions are still open.
+
+### What I tried
+The first review held each plan to a model, so I mostly compared the answers to related jobs.
+- 81,000 random jobs, each again with a stronger and a weaker start, a better machine, its paths shuffled,
+  its fields one by one, no `foreign` and no `unsplit`. No cost moved the wrong way.
+- 80,000 stores beside a lock with an index in several subscripts, each at every alignment (the bug).
+- About 60,000 jobs without `unsplit`, against the build from before that ticket. All printed the same.
+- 100,000 stores of two or three bit fields, against storing each alone. Two cost more together, by 1 and 2.
+- A load and a store of every width, first bit, sign and order, on 800 machines. None cost more than one
+  byte at a time, and each cost just that on a machine with only byte accesses.
+- 70 odd or nearly right jobs, such as `times 1,000`, `a[i-1]` and a misplaced `foreign`, for what they
+  meant and where their mistakes were reported. Also bad command lines, and closed input and output.
+- 18 large shapes at two sizes, for time and memory. Both grew in step with the job, apart from deeply
+  nested neighbors and a very long name on many fields. The most memory was 445 MB, for 20,000 fields.
+
+### Bugs
+1. **Minor: a stronger alignment can make a store dearer or get it refused, and the advice is then to
+   weaken it.** I saw it only where an index is in several subscripts and a `foreign` field is near.
+
+       machine { registers: 64 endian: little load8: 1 load16: 1 load32: 1 load64: 1 store8: 8 store16: 8 store32: 8 shift: 1 and: 1 or: 1 branch: 2 }
+       record Row { a: u24[4], lock: foreign u8 }  start m: Row[2] align 8  store m[i].a[i]
+
+   | Start | As above | With `unsplit` |
+   |-|-|-|
+   | `align 8` | cost 17, and "m align 4 saves 3" | refused: "can't be planned without splitting a field" |
+   | `align 4` | cost 14 | cost 14 |
+
+   Every address that `align 8` permits is one that `align 4` permits. So it should be accepted and cost
+   at most 14, and SPEC.md asks for advice on a *stronger* alignment, not one that the record has already.
+   The `align 4` plan is odd too. It pays 2 to branch between two cases that have the same instructions,
+   which would cost 12 with no branch. NOTES.md says that each branch has to lower the worst cost.
+
+   NOTES.md lets such a store "cost more than it has to", and the first review's question 3 asks about
+   its refusals. Neither covers a program that finds the plan only when it's told less.
+
+### For the owner to decide
+5. **Should an unsplit request keep its fields in the order that they're listed?** They go in the order
+   of their addresses. README.md says that two fields "needn't be from the same moment", but neither it
+   nor NOTES.md mentions order.
+
+       machine { registers: 32 endian: little load8: 3 load32: 3 store8: 8 store32: 8 shift: 1 and: 1 or: 1 }
+       record Slot { ready: u32, value: u32 }  start s: Slot align 4  store s.value, s.ready unsplit
+
+   This stores `ready` first, so another thread can see the flag set beside the old value. Loads are
+   reordered in the same way. A sentence in README.md that says to use two requests may be enough.
