@@ -1132,3 +1132,115 @@ test "an unsplit plan that's dearer than one byte at a time is a mistake" with s
       }
   })
 }
+
+// Stores are dear here, and there's none of 64 bits.
+const cheap_loads_machine = "machine \{ registers: 64, endian: little, load8: 1, load16: 1,"
+  + " load32: 1, load64: 1, store8: 8, store16: 8, store32: 8, shift: 1, and: 1, or: 1, branch: 2 }"
+
+test "a store on a diagonal avoids no lock that it can't meet" {
+  rest = `
+    record Row { a: u24[4], lock: foreign u8 }
+    start m: Row[2] align 8
+    store m[i].a[i]
+    store m[i].a[i] unsplit
+    `
+
+  expect report_for(cheap_loads_machine, rest) == `
+    line 4: store 1 field
+      p = m             at 0 mod 8
+        + 16*i, i < 2   at 0 mod 8
+      cost 12 (one byte at a time: 26)
+        r1 = load8 [p+3]
+        r2 = shl r1, 24
+        r3 = new m[i].a[i]
+        r4 = and r3, 0xffffff
+        r5 = or r2, r4
+        store32 [p+0], r5
+
+    line 5: store 1 field, unsplit
+      p = m             at 0 mod 8
+        + 16*i, i < 2   at 0 mod 8
+      cost 12 (one byte at a time: 26)
+        r1 = load8 [p+3]
+        r2 = shl r1, 24
+        r3 = new m[i].a[i]
+        r4 = and r3, 0xffffff
+        r5 = or r2, r4
+        store32 [p+0], r5
+
+    total cost 24 (one byte at a time: 52)
+    no other starting alignment would cost less
+    `
+}
+
+test "a weaker alignment gets that store the same plan, with no branch" {
+  rest = `
+    record Row { a: u24[4], lock: foreign u8 }
+    start m: Row[2] align 4
+    store m[i].a[i]
+    `
+
+  expect report_for(cheap_loads_machine, rest) == `
+    line 4: store 1 field
+      p = m             at 0, 4 mod 8
+        + 16*i, i < 2   at 0, 4 mod 8
+      cost 12 (one byte at a time: 26)
+        r1 = load8 [p+3]
+        r2 = shl r1, 24
+        r3 = new m[i].a[i]
+        r4 = and r3, 0xffffff
+        r5 = or r2, r4
+        store32 [p+0], r5
+
+    total cost 12 (one byte at a time: 26)
+    no other starting alignment would cost less
+    `
+}
+
+test "an unsplit store on a diagonal that ends before the lock is planned" {
+  rest = `
+    record Row { a: u16[5], lock: foreign u16 }
+    start m: Row[2] align 4
+    store m[i].a[i] unsplit
+    `
+
+  expect report_for(word_machine, rest) == `
+    line 4: store 1 field, unsplit
+      p = m             at 0 mod 4
+        + 14*i, i < 2   at 0, 2 mod 4
+      cost 10 (one byte at a time: 21)
+      when p is 0 mod 4: cost 10, with 1 branch
+        r1 = load32 [p+0]
+        r2 = and r1, 0xffff0000
+        r3 = new m[i].a[i]
+        r4 = and r3, 0xffff
+        r5 = or r2, r4
+        store32 [p+0], r5
+      when p is 2 mod 4: cost 10, with 1 branch
+        r1 = load32 [p-2]
+        r2 = and r1, 0xffff
+        r3 = new m[i].a[i]
+        r4 = shl r3, 16
+        r5 = or r2, r4
+        store32 [p-2], r5
+
+    total cost 10 (one byte at a time: 21)
+    no other starting alignment would cost less
+    `
+}
+
+test "an unsplit store on a diagonal that ends beside the lock is a mistake" with scenarios {
+  rest = `
+    record Row { a: u16[5], lock: foreign u16 }
+    start m: Row[5] align 4
+    store m[i].a[i] unsplit
+    `
+
+  with_tool(() => {
+    expect run_command("", input: "{word_machine}\n{rest}") == CommandResult {
+      exit_code: 1,
+      stderr: "alignplan: line 4, column 7:"
+        + " this request can't be planned without splitting a field\n",
+    }
+  })
+}
