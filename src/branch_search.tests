@@ -70,12 +70,6 @@ fn Walk.planned_cost(self, visits: [Visit]) -> Int {
   }
 }
 
-fn has_index_in_several_subscripts(model: RandomJob) -> Bool {
-  path = model.fields[0].path
-  ["i", "j"].any(index => path.count("[{index}") + path.count("*{index}") > 1)
-    or model.fields.any(field => field.firsts != model.fields[0].firsts)
-}
-
 // Reach matters most where branches are cheap and bytes are dear.
 fn job_for(edit rng: Rng) -> RandomJob {
   var model = RandomJob(edit rng)
@@ -97,19 +91,18 @@ fn check_random_job(edit rng: Rng, model: RandomJob) {
   machine = parsed.machine
   request = Request { ..parsed.entries[0].request, is_unsplit: model.is_unsplit }
 
-  offsets = model.index_choices().filter_map(indexes => model.locate(model.fields[0], indexes))
+  distances = model.distances()
   var visits = List<Visit>()
   for start in 0..24 {
     if not listed.has(start % modulus) { continue }
-    for offset in offsets { visits.push(Visit { start, moved: offset - offsets[0] }) }
+    for moved in distances { visits.push(Visit { start, moved }) }
   }
 
   cost = cost_of_job(model.text(known))
   exact = Walk { model, machine, request, reach: :own_indexes }.planned_cost(visits)
   cautious = Walk { model, machine, request, reach: :every_index }.planned_cost(visits)
-  expect exact <= cost <= cautious
-  if not (model.is_store and has_index_in_several_subscripts(model)) { expect cost == exact }
-  if machine.branch is none or offsets.size == 1 { expect cost == cautious }
+  expect cost == exact and cost <= cautious
+  if machine.branch is none or distances.size == 1 { expect cost == cautious }
 }
 
 fn cost_of_job(text: Str) -> Int {
@@ -137,6 +130,43 @@ test "an unsplit request reaches as far, and is refused only if it has no plan" 
     model = job_for(edit rng).made_unsplit(edit rng)
     check_random_job(edit rng, model)
   }
+}
+
+fn crowded_job(edit rng: Rng) -> RandomJob {
+  model = RandomJob.crowded(edit rng)
+  if rng.chance(0.5) { model.made_unsplit(edit rng) } else { model }
+}
+
+test "a store among other threads' bytes avoids only those that it can meet" (seed: u64) {
+  set_time_limit(120s)
+  var rng = random.new(seed)
+  for _ in 0..10 {
+    model = crowded_job(edit rng)
+    check_random_job(edit rng, model)
+  }
+}
+
+// Tries every start that a job can give. Bit n of `permitted` stands for a remainder of n by 8.
+fn check_narrowing(model: RandomJob) {
+  parsed = job.parse(RandomJob { ..model, is_unsplit: false }.text(""))
+  request = Request { ..parsed.entries[0].request, is_unsplit: model.is_unsplit }
+  var search = BranchSearch(parsed.machine, request), costs = Map<Int, Int>()
+  for permitted in 1..256 {
+    start = Remainders.matching(remainder => (permitted >> remainder) & 1 == 1)
+    costs[permitted] = search.tree_from(start).cost catch _ { refused }
+    for dropped in 0..8 {
+      narrower = permitted & ~(1 << dropped)
+      if narrower != 0 { expect costs[narrower] <= costs[permitted] }
+    }
+  }
+}
+
+test "narrowing a start never makes a plan dearer, or gets it refused" (seed: u64) {
+  set_time_limit(120s)
+  var rng = random.new(seed)
+  check_narrowing(job_for(edit rng))
+  check_narrowing(job_for(edit rng).made_unsplit(edit rng))
+  for _ in 0..10 { check_narrowing(crowded_job(edit rng)) }
 }
 
 // The branches that each case of the request's plan takes, and the plan's cost.

@@ -19,6 +19,7 @@ pub data ModelField {
 
 pub data RandomJob {
   bits: Int,
+  field_bits: Int,  // The most that a field may have.
   is_big_endian: Bool,
   is_record_big: Bool = false,  // The order of the innermost record, which has the fields.
   is_store: Bool,
@@ -31,8 +32,10 @@ pub data RandomJob {
 }
 
 pub fn RandomJob.new(edit rng: Rng) -> RandomJob {
+  bits = [8, 16, 32, 32, 64, 64, 64][rng.below(7)]
   var job = RandomJob {
-    bits: [8, 16, 32, 32, 64, 64, 64][rng.below(7)],
+    bits,
+    field_bits: bits,
     is_big_endian: rng.chance(0.5),
     is_store: rng.chance(0.5),
   }
@@ -54,6 +57,27 @@ pub fn RandomJob.new(edit rng: Rng) -> RandomJob {
   job.is_record_big = if order == "" { job.is_big_endian } else { order == "big" }
   job.records.push("record R0 {order} \{ {members} }")
   for _ in 0..rng.below(4) { job.nest(edit rng) }
+  job
+}
+
+// A store to a small record in nested arrays. Other threads' bytes are then seldom far away, and an
+// index is often in several subscripts.
+pub fn RandomJob.crowded(edit rng: Rng) -> RandomJob {
+  is_big_endian = rng.chance(0.5)
+  var job = RandomJob {
+    bits: [32, 64][rng.below(2)],
+    field_bits: [8, 16, 24][rng.below(3)],
+    is_big_endian,
+    is_record_big: is_big_endian,
+    is_store: true,
+  }
+
+  job.choose_prices(edit rng)
+
+  var members = ""
+  job.fields = [job.add_group(edit rng, edit members, "f", has_foreign: false)[0]]
+  job.records.push("record R0 \{ {members} }")
+  for _ in 0..2 + rng.below(3) { job.nest(edit rng) }
   job
 }
 
@@ -82,11 +106,13 @@ fn RandomJob.choose_prices(edit self, edit rng: Rng) {
 
 // The widths of one field of whole bytes, or of several that fill whole bytes between them.
 fn RandomJob.any_widths(self, edit rng: Rng) -> List<Int> {
-  if rng.chance(0.6) { return [8 + 8 * rng.below(@bits / 8)] }
+  if rng.chance(0.6) { return [8 + 8 * rng.below(@field_bits / 8)] }
 
   var widths = List<Int>()
   for _ in 0..1 + rng.below(3) {
-    widths.push(if rng.chance(0.1) { @bits } else { 1 + rng.below([4, 8, @bits][rng.below(3)]) })
+    widths.push(
+      if rng.chance(0.1) { @field_bits } else { 1 + rng.below([4, 8, @field_bits][rng.below(3)]) }
+    )
   }
 
   if widths.sum() % 8 > 0 { widths.push(8 - widths.sum() % 8) }
@@ -223,6 +249,12 @@ pub fn RandomJob.index_choices(self) -> List<Map<Text, Int>> {
   }
 
   choices
+}
+
+// How far each of those choices moves the fields. The first is 0.
+pub fn RandomJob.distances(self) -> List<Int> {
+  offsets = @index_choices().filter_map(indexes => @locate(@fields[0], indexes))
+  offsets.map(offset => offset - offsets[0])
 }
 
 fn RandomJob.values_to_try(self, index: Str) -> Int {

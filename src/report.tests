@@ -5,7 +5,13 @@ import ./random_jobs { ModelField, RandomJob }
 test "printed plans keep every rule, at every permitted start and every index" (seed: u64) {
   set_time_limit(120s)
   var rng = random.new(seed)
-  for _ in 0..10 { check_random_job(edit rng) }
+  for _ in 0..10 { check_random_job(edit rng, RandomJob(edit rng)) }
+}
+
+test "printed stores keep those rules among other threads' bytes" (seed: u64) {
+  set_time_limit(120s)
+  var rng = random.new(seed)
+  for _ in 0..5 { check_random_job(edit rng, RandomJob.crowded(edit rng)) }
 }
 
 test "printed unsplit plans keep those rules, and move each field by one access" (seed: u64) {
@@ -45,8 +51,7 @@ fn first_run(edit rng: Rng, model: RandomJob) -> (Int, Int) {
   check_run(edit rng, model, printed_plan(model, ""), contents, 1000, model.index_choices()[0])
 }
 
-fn check_random_job(edit rng: Rng) {
-  model = RandomJob(edit rng)
+fn check_random_job(edit rng: Rng, model: RandomJob) {
   modulus = [1, 2, 4, 6, 8, 8, 12, 16][rng.below(8)]
   one = rng.below(modulus)
   other = if rng.chance(0.5) { one } else { rng.below(modulus) }

@@ -1,5 +1,8 @@
+import random
+import ./job
 import ./places { Subscript, Term }
 import ./layout { Number, Record }
+import ./random_jobs { RandomJob }
 import ./samples { always_cleared }
 
 // A request for cells of: record { cells: u8[3][5], lock: foreign u8 }
@@ -43,6 +46,19 @@ test "an index that's used twice moves by both strides" {
 test "a store knows of a lock that only its last index comes near" {
   cleared = always_cleared(for_cells(:store, [(varying("i"), Subscript { first: 0 })]))
   expect cleared == Set.of([-7, -6, -5, -4, -3, -2, -1, 0, 1, 2, 3, 4, 6, 7])
+}
+
+test "a store suspects a byte at just the distances where it's another thread's" (seed: u64) {
+  set_time_limit(120s)
+  var rng = random.new(seed)
+  for _ in 0..10 {
+    model = RandomJob.crowded(edit rng)
+    distances = model.distances()
+    for offset, suspected in job.parse(model.text("")).entries[0].request.suspected {
+      meeting = distances.filter(moved => model.is_foreign.get(moved + offset) == true)
+      expect suspected == Remainders.matching(each => meeting.any(moved => moved % 8 == each))
+    }
+  }
 }
 
 test "paths have to be distinct, and move together" {
