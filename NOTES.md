@@ -20,6 +20,7 @@
    that I was shown.
 9. No plan costs more than it would if each case reached only as far as is safe at every index.
 10. If I say `unsplit`, every case of my plan moves each of my fields by a single access.
+11. If I narrow a start's permitted addresses, no plan gets dearer, and no request gets refused.
 
 ## Other rules
 - A permitted start, with indexes that keep the request's paths in bounds, takes a case when its `p`
@@ -54,8 +55,8 @@
 - A request to store a field with a bit in another thread's byte is refused, and so is one that lists a
   field twice.
 - An index that can only be 0 moves no field, so a request's paths needn't agree on it.
-- If an index is in several subscripts, a store may also avoid bytes that would be another thread's if
-  each subscript ranged over its whole array. That's safe, but may cost more than it has to.
+- An index has one value in all of a request's subscripts. A store's case avoids a byte as another
+  thread's only if it is one for some permitted start and index values that take that case.
 - Advice may move a record to a remainder that it doesn't have now. An alignment is listed only if it
   saves more than every easier one, and a plain `align` counts as easier than an `at`.
 - Advice never names an alignment at which one of the record's requests would be refused, and such an

@@ -103,7 +103,8 @@ thread's lock. `packet.length` has a harmless neighbor, so with `align 4` it wou
 Each case reaches as far as is safe for the starts and indexes that take it. On a machine with `load32`
 and no `load16`, an element of a `u16[100]` at `align 4` is read by `load32 [p+0]` when `p` is 0 mod 4,
 and by `load32 [p-2]` when it's 2 mod 4. One start and index is enough to forbid an access, so neither
-a `u16[101]` nor `align 2` gets that plan.
+a `u16[101]` nor `align 2` gets that plan. An index has one value in all of its subscripts, so
+`store m[i].a[i]` keeps away only from the `foreign` bytes that it can meet on that diagonal.
 
 Plans are cheap, but not always the cheapest possible. Each piece of a field is moved by its own shifts
 and masks, and each store writes one run of the wanted bytes. The search doesn't try shifts by amounts
@@ -284,6 +285,8 @@ src/execution.stet says what each instruction is taken to do.
   that was unsplit already. So a "split" refusal doesn't prove that the machine has no such plan.
 - That a case reaches as far as is safe, and that no plan is dearer for it. Random jobs' costs are
   compared with a model that walks every start and index.
+- That narrowing a start never makes a plan dearer, or gets it refused. Random jobs are priced at every
+  set of starting remainders.
 - The rest of the advice: which alignments it lists and in what order, the line and amount in
   `(250 on line 19)`, and "no other starting alignment would cost less". Printed advice is pasted into
   random jobs of several requests, which are then planned again.

@@ -1,8 +1,10 @@
 // An access path, such as log.frames[i].samples[2*j+1].level, followed through the layouts.
+import ./indexing { listed_values }
 import ./layout { Layouts, Member, Number, TypeId }
 import ./places { IndexValues, Place, Step, Subscript, locate, value_of }
-import ./remainders { Remainders }
-import ./surroundings { Level, are_nested, max_reach, may_be_foreign, may_lie_at }
+import ./pointer { Index, are_in_range }
+import ./remainders { Remainders, nowhere }
+import ./surroundings { Level, are_nested, max_reach, shows_foreign }
 
 // One subscript's use of an index: the bytes that a step moves, and how many values stay in bounds.
 pub data IndexUse { index: Text, stride: Size, count: Size }
@@ -50,15 +52,13 @@ pub spec fn AccessPath.follows(self, layouts: Layouts) -> Bool {
     and every values: IndexValues { @sees_surroundings_at(layouts, values) }
 }
 
-// Whether the levels show where each byte near the path's place lies, and each foreign one among
-// them, unless that place is in a foreign byte itself.
+// Whether the levels show each foreign byte near the path's place, unless that place is in one.
 spec fn AccessPath.sees_surroundings_at(self, layouts: Layouts, values: IndexValues) -> Bool {
   place = @place(layouts, values) else return true
   @ownership is not :own or every distance in -max_reach..layouts.size_of(@type_id) + max_reach {
-    may_lie_at(@levels, distance, place.offset + distance)
-      and if layouts.marks_foreign(@root_type, place.offset + distance) {
-        may_be_foreign(layouts, @levels, @type_id, distance, place.offset + distance)
-      }
+    if layouts.marks_foreign(@root_type, place.offset + distance) {
+      shows_foreign(layouts, @levels, @type_id, distance, values)
+    }
   }
 }
 
@@ -97,7 +97,7 @@ pub fn AccessPath.enter_member(edit self, layouts: Layouts, name: Str) {
   prove every values: IndexValues {
     if (old self).follows(layouts) { @sees_surroundings_at(layouts, values) }
   } by {
-    still_sees_surroundings(layouts, old self, self, values, 0)
+    still_sees_surroundings(layouts, old self, self, values)
   }
 }
 
@@ -125,6 +125,7 @@ pub fn AccessPath.enter_element(edit self, layouts: Layouts, subscript: Subscrip
   element_size = layouts.types[element].size
   var level = Level { container: @type_id, first: subscript.first * element_size }
   if subscript.term is some(term) {
+    level.index = term.index
     level.stride = Size.of(i128(term.scale) * element_size) else fail PathError.stride_too_large
     level.count = (length - subscript.first).ceil_div(term.scale)
     @index_uses.push(IndexUse { index: term.index, stride: level.stride, count: level.count })
@@ -144,12 +145,12 @@ pub fn AccessPath.enter_element(edit self, layouts: Layouts, subscript: Subscrip
   prove every values: IndexValues {
     if (old self).follows(layouts) { @sees_surroundings_at(layouts, values) }
   } by {
-    spec step = if subscript.term is some(term) { value_of(values, term.index) } else { 0 }
+    spec step = level.step_at(values)
     spec position = subscript.first + subscript.variable_part(values)
     if @place(layouts, values) is not none {
       prove step < level.count and level.offset_at(step, 0) == position * element_size
       layout.element_bytes(layouts, old @type_id, position)
-      still_sees_surroundings(layouts, old self, self, values, step)
+      still_sees_surroundings(layouts, old self, self, values)
     }
   }
 
@@ -158,17 +159,17 @@ pub fn AccessPath.enter_element(edit self, layouts: Layouts, subscript: Subscrip
   }
 }
 
-// `after` is `before` with one more level, and at these values it goes on at that level's `step`.
+// `after` is `before` with one more level.
 proof fn still_sees_surroundings(
   layouts: Layouts,
   before: AccessPath,
   after: AccessPath,
   values: IndexValues,
-  step: Int,
 ) {
   require after.levels.size >= 1
 
   spec level = after.levels[after.levels.size - 1]
+  spec step = level.step_at(values)
   spec size = layouts.size_of(after.type_id)
 
   require after.levels == before.levels + [level],
@@ -202,32 +203,44 @@ pub fn AccessPath.number(self, layouts: Layouts) -> Number? {
   number
 }
 
-// Whether the byte at this distance from the field is foreign only when the indexes have moved the
-// field by an amount that leaves one of these remainders.
+// Whether the byte at this distance from the field is foreign, while these indexes are in range,
+// only when they've moved the pointer by an amount that leaves one of these remainders.
 pub spec fn AccessPath.is_foreign_only_at(
   self,
   layouts: Layouts,
+  indexes: [Index],
   distance: Int,
   remainders: Remainders,
 ) -> Bool {
   every values: IndexValues {
-    if @place(layouts, values) is some(place)
+    listed = listed_values(indexes, values)
+    if are_in_range(indexes, listed)
+        and @place(layouts, values) is some(place)
         and layouts.marks_foreign(@root_type, place.offset + distance) {
-      remainders.covers(place.offset - @offset)
+      remainders.covers(pointer.distance(indexes, listed))
     }
   }
 }
 
-// The pointer's distances at which the byte that's this far from the start of the field may be
-// another thread's. Each subscript is taken to range over its whole array, which errs on the safe
-// side when another use of the same index ties it down.
-pub fn AccessPath.foreign_distances(self, layouts: Layouts, distance: Int) -> Remainders {
+// The pointer's distances at which the byte that's this far from the start of the field is another
+// thread's. `indexes` are the whole request's, since its other paths may leave them fewer values.
+pub fn AccessPath.foreign_distances(
+  self,
+  layouts: Layouts,
+  indexes: [Index],
+  distance: Int,
+) -> Remainders {
   proved require @follows(layouts)
     and @ownership is :own
     and layouts.shape_of(@type_id) is some(:number(_))
   require -max_reach <= distance < layouts.types[@type_id].size + max_reach
 
-  claim @is_foreign_only_at(layouts, distance, result)
+  claim @is_foreign_only_at(layouts, indexes, distance, result)
 
-  surroundings.foreign_places(layouts, @levels, @type_id, distance).moved(-@offset - distance)
+  var found = nowhere
+  for region in surroundings.foreign_regions(layouts, @levels, @type_id, distance) {
+    found = found.union(region.distances(indexes))
+  }
+
+  found
 }

@@ -35,6 +35,7 @@ test "a foreign byte is found if any one index comes near it" {
         var path = fenced_bytes(edit layouts, length)
         path.enter_member(layouts, "bytes")
         path.enter_element(layouts, every_nth(scale, first))
+        indexes = indexing.shared_indexes([path])
         for distance in -7..=7 {
           var expected = List<Size>()
           for element in first..length by scale {
@@ -42,7 +43,8 @@ test "a foreign byte is found if any one index comes near it" {
             if offset == 0 or offset == length + 3 { expected.push(element - first) }
           }
 
-          expect path.foreign_distances(layouts, distance) == Remainders.modulo(8, expected)
+          expect path.foreign_distances(layouts, indexes, distance)
+            == Remainders.modulo(8, expected)
         }
       }
     }

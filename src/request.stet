@@ -30,9 +30,8 @@ pub data Request {
   fields: OrderedFields,
   is_unsplit: Bool = false,  // Whether each field has to be moved by a single access.
 
-  // For each offset near a store's fields, the pointer's distances at which that byte may be
-  // another thread's. A store touches no other offsets, so a byte that was never looked at is safe
-  // from it.
+  // For each offset near a store's fields, the pointer's distances at which that byte is another
+  // thread's. A store touches no other offsets, so a byte that was never looked at is safe from it.
   suspected: Map<Int, Remainders> = Map(),
 }
 
@@ -123,11 +122,12 @@ pub spec fn Field.is_for(self, layouts: Layouts, path: AccessPath) -> Bool {
 pub spec fn is_foreign_only_at(
   layouts: Layouts,
   paths: [AccessPath],
+  indexes: [Index],
   offset: Int,
   distances: Remainders,
 ) -> Bool {
   any path in paths {
-    path.is_foreign_only_at(layouts, offset - path.offset, distances)
+    path.is_foreign_only_at(layouts, indexes, offset - path.offset, distances)
   }
 }
 
@@ -178,7 +178,7 @@ pub fn Request.new(
   // A byte that's cleared for a store at some distance isn't another thread's there.
   claim if succeeds {
     every offset, distances in result.suspected {
-      is_foreign_only_at(layouts, old paths, offset, distances)
+      is_foreign_only_at(layouts, old paths, result.pointer.indexes, offset, distances)
     }
   }
 
@@ -207,7 +207,7 @@ pub fn Request.new(
   }
 
   suspected = if direction is :store {
-    suspected_near(layouts, paths)
+    suspected_near(layouts, paths, pointer.indexes)
   } else {
     Map<Int, Remainders>()
   }
@@ -219,26 +219,24 @@ fn number_of(layouts: Layouts, path: AccessPath) -> Number {
   path.number(layouts) else panic("a request's paths end at numbers")
 }
 
-// A path can err only by suspecting too much, so the one that suspects least decides for each byte.
-fn suspected_near(layouts: Layouts, paths: [AccessPath]) -> Map<Int, Remainders> {
+// The paths move together, so any one that's near a byte can speak for it.
+fn suspected_near(layouts: Layouts, paths: [AccessPath], indexes: [Index]) -> Map<Int, Remainders> {
   proved require every path in paths {
     path.follows(layouts)
       and path.ownership is :own
       and layouts.shape_of(path.type_id) is some(:number(_))
   }
 
-  claim every offset, distances in result { is_foreign_only_at(layouts, paths, offset, distances) }
+  claim every offset, distances in result {
+    is_foreign_only_at(layouts, paths, indexes, offset, distances)
+  }
 
   var suspected = Map<Int, Remainders>()
   for path in paths {
     for from_field in -max_reach..number_of(layouts, path).size() + max_reach {
       offset = path.offset + from_field
-      earlier = suspected.get(offset)
-      if earlier == nowhere { continue }
-
-      distances = path.foreign_distances(layouts, from_field)
-      if earlier is some(others) and others.count() <= distances.count() { continue }
-      suspected[offset] = distances
+      if suspected.has(offset) { continue }
+      suspected[offset] = path.foreign_distances(layouts, indexes, from_field)
     }
   }
 

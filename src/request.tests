@@ -48,6 +48,15 @@ test "a store knows of a lock that only its last index comes near" {
   expect cleared == Set.of([-7, -6, -5, -4, -3, -2, -1, 0, 1, 2, 3, 4, 6, 7])
 }
 
+test "a store ignores a lock that only an index which another path rules out comes near" {
+  column = (varying("i"), Subscript { first: 4 })
+  expect not always_cleared(for_cells(:store, [column])).has(5)
+
+  // The second path stops i at 1, so the lock is never beside the first.
+  pair = for_cells(:store, [column, (varying("i", plus: 1), Subscript { first: 4 })])
+  expect always_cleared(pair).has(5) and not always_cleared(pair).has(10)
+}
+
 test "a store suspects a byte at just the distances where it's another thread's" (seed: u64) {
   set_time_limit(120s)
   var rng = random.new(seed)

@@ -1,13 +1,25 @@
 // Looks for another thread's bytes near a field, through the records and arrays that it's nested
 // in.
 import ./layout { Layouts, TypeId }
-import ./remainders { Remainders, nowhere }
+import ./places { IndexValues, value_of }
+import ./regions { Limit, Region, Span }
 
 // No access that includes a byte of a field reaches farther from it than this.
 pub const max_reach = 7
 
-// A record or an array on a path. The path goes on at one of `count` offsets in it.
-pub data Level { container: TypeId, first: Size, stride: Size = 0, count: Size = 1 }
+// A record or an array on a path. The path goes on at one of `count` offsets in it, which `index`
+// chooses.
+pub data Level {
+  container: TypeId,
+  first: Size,
+  index: Text? = none,
+  stride: Size = 0,
+  count: Size = 1,
+}
+
+pub spec fn Level.step_at(self, values: IndexValues) -> Int {
+  if @index is some(name) { value_of(values, name) } else { 0 }
+}
 
 // Where a byte is in the container, given its offset from the part that the path goes on in.
 pub spec fn Level.offset_at(self, step: Int, inner_offset: Int) -> Int {
@@ -30,137 +42,151 @@ pub spec fn are_nested(layouts: Layouts, levels: [Level], inner: TypeId) -> Bool
   level.holds(layouts, inner) and are_nested(layouts, levels[..levels.size - 1], level.container)
 }
 
-// Whether some step of each level puts the byte at `offset` from the innermost part at `place` in
-// the outermost record.
-pub spec fn may_lie_at(levels: [Level], offset: Int, place: Int) -> Bool {
-  level = levels.last() else return offset == place
-  any step in 0..level.count {
-    may_lie_at(levels[..levels.size - 1], level.offset_at(step, offset), place)
-  }
-}
-
-// Whether some step of each level puts the byte at `offset` from an `inner` on a foreign byte at
-// `place`.
-pub spec fn may_be_foreign(
+// Whether the levels show a foreign byte at `offset` from an `inner`, at these values of the
+// indexes.
+pub spec fn shows_foreign(
   layouts: Layouts,
   levels: [Level],
   inner: TypeId,
   offset: Int,
-  place: Int,
+  values: IndexValues,
 ) -> Bool {
-  if is_inside(layouts, inner, offset) {
-    return layouts.marks_foreign(inner, offset) and may_lie_at(levels, offset, place)
-  }
+  if is_inside(layouts, inner, offset) { return layouts.marks_foreign(inner, offset) }
 
   level = levels.last() else return false
-  any step in 0..level.count {
-    may_be_foreign(
+  step = level.step_at(values)
+  step < level.count
+    and shows_foreign(
       layouts,
       levels[..levels.size - 1],
       level.container,
       level.offset_at(step, offset),
-      place,
+      values,
     )
-  }
 }
 
 spec fn is_inside(layouts: Layouts, inner: TypeId, offset: Int) -> Bool {
   0 <= offset < layouts.size_of(inner)
 }
 
-// Where a byte may fall, from the start of some part on a path. `foreign` has the remainders of the
-// offsets at which it's inside the part and another thread's.
-data Findings { foreign: Remainders, outside: List<Int> }
+// Throughout the region, the byte is at this offset from the start of some part on a path.
+data Sighting { offset: Int, region: Region }
 
-// Whether the findings for an `inner` show that the byte may be a foreign one at `place`.
-spec fn Findings.lead_to(
+// Where a byte is inside some part on a path and another thread's, and where it's outside the part.
+// Each sighting has the field at its own place near an end of the part, so there are at most
+// `max_reach` of them.
+data Findings { foreign: List<Region>, outside: List<Sighting> }
+
+spec fn Findings.are_foreign_at(self, values: IndexValues) -> Bool {
+  any region in @foreign { region.has(values) }
+}
+
+// Whether the findings for an `inner` allow for the byte being foreign at these values.
+spec fn Findings.allow_foreign(
   self,
   layouts: Layouts,
   levels: [Level],
   inner: TypeId,
-  place: Int,
+  values: IndexValues,
 ) -> Bool {
-  (any offset in 0..layouts.size_of(inner) {
-    @foreign.covers(offset) and may_lie_at(levels, offset, place)
-  })
-    or any offset in @outside {
-      not is_inside(layouts, inner, offset)
-        and may_be_foreign(layouts, levels, inner, offset, place)
-    }
+  @are_foreign_at(values) or any sighting in @outside {
+    sighting.region.has(values)
+      and not is_inside(layouts, inner, sighting.offset)
+      and shows_foreign(layouts, levels, inner, sighting.offset, values)
+  }
 }
 
-// Where the byte at this distance from the start of a `field` is another thread's, as the
-// remainders of its offsets in the outermost record.
-pub fn foreign_places(
+// The values of the indexes at which the byte at this distance from the start of a `field` is
+// another thread's. Any that put a subscript out of bounds mean nothing.
+pub fn foreign_regions(
   layouts: Layouts,
   levels: [Level],
   field: TypeId,
   distance: Int,
-) -> Remainders {
+) -> List<Region> {
   require -max_reach <= distance < layouts.types[field].size + max_reach
   proved require are_nested(layouts, levels, field)
-  claim every place: Int {
+  claim every values: IndexValues {
     if not is_inside(layouts, field, distance)
-        and may_be_foreign(layouts, levels, field, distance, place) {
-      result.covers(place)
+        and shows_foreign(layouts, levels, field, distance, values) {
+      any region in result { region.has(values) }
     }
   }
 
   // Work outward. Wherever the byte falls outside a container, the next one decides.
-  var findings = Findings { foreign: nowhere, outside: [distance] }
+  var findings = Findings {
+    foreign: [],
+    outside: [Sighting { offset: distance, region: Region {} }],
+  }
+
   spec var inner = field
   for at, level in reverse levels {
     invariant are_nested(layouts, levels[..at], inner)
-    invariant every place: Int {
+    invariant every values: IndexValues {
       if not is_inside(layouts, field, distance)
-          and may_be_foreign(layouts, levels, field, distance, place) {
-        findings.lead_to(layouts, levels[..at], inner, place)
+          and shows_foreign(layouts, levels, field, distance, values) {
+        findings.allow_foreign(layouts, levels[..at], inner, values)
       }
     }
 
-    findings = level.look_around(layouts, proof_only(inner), findings)
+    findings.look_around(layouts, level, proof_only(inner))
     spec inner = level.container
   }
 
   findings.foreign
 }
 
-spec fn Findings.account_for(self, layouts: Layouts, container: TypeId, offset: Int) -> Bool {
+spec fn Findings.account_for(
+  self,
+  layouts: Layouts,
+  container: TypeId,
+  offset: Int,
+  values: IndexValues,
+) -> Bool {
   if is_inside(layouts, container, offset) {
-    @foreign.covers(offset) or not layouts.marks_foreign(container, offset)
+    @are_foreign_at(values) or not layouts.marks_foreign(container, offset)
   } else {
-    @outside.has(offset)
+    any sighting in @outside { sighting.offset == offset and sighting.region.has(values) }
+  }
+}
+
+// Whether these findings for a level's container say what becomes of a sighting in it.
+spec fn Findings.follow(self, layouts: Layouts, level: Level, sighting: Sighting) -> Bool {
+  every values: IndexValues {
+    step = level.step_at(values)
+    if sighting.region.has(values) and step < level.count {
+      @account_for(layouts, level.container, level.offset_at(step, sighting.offset), values)
+    }
+  }
+}
+
+// Whether each step that isn't `left` puts the byte outside the container, where it's sighted
+// again.
+spec fn Findings.follow_outside(
+  self,
+  layouts: Layouts,
+  level: Level,
+  sighting: Sighting,
+  left: Span,
+) -> Bool {
+  every values: IndexValues {
+    step = level.step_at(values)
+    offset = level.offset_at(step, sighting.offset)
+    if sighting.region.has(values) and step < level.count and not left.has(step) {
+      not is_inside(layouts, level.container, offset)
+        and @account_for(layouts, level.container, offset, values)
+    }
   }
 }
 
 // Turns the findings for an `inner` into those for its container.
-fn Level.look_around(
-  self,
-  layouts: Layouts,
-  inner: ProofOnly<TypeId>,
-  within: Findings,
-) -> Findings {
-  proved require @holds(layouts, inner)
-  claim every offset in 0..layouts.size_of(inner) {
-    every step in 0..@count {
-      if within.foreign.covers(offset) { result.foreign.covers(@offset_at(step, offset)) }
-    }
-  }
+fn Findings.look_around(edit self, layouts: Layouts, level: Level, inner: ProofOnly<TypeId>) {
+  from level
+  proved require level.holds(layouts, inner)
+  claim every region in old @foreign { @foreign.has(region) }
+  claim every sighting in old @outside { @follow(layouts, level, sighting) }
 
-  claim every offset in within.outside {
-    every step in 0..@count {
-      result.account_for(layouts, @container, @offset_at(step, offset))
-    }
-  }
-
-  var findings = Findings { foreign: nowhere, outside: [] }
-  if within.foreign != nowhere {
-    findings.foreign = within.foreign.moved(@first).stepped(@stride, @count)
-  }
-
-  for inner_offset in within.outside { findings.add_steps(layouts, self, inner, inner_offset) }
-
-  findings
+  for sighting in replace(edit @outside, []) { @add_steps(layouts, level, inner, sighting) }
 }
 
 // Adds where one byte falls at each of a level's steps. It's within `max_reach` of an element, so
@@ -170,42 +196,57 @@ fn Findings.add_steps(
   layouts: Layouts,
   level: Level,
   inner: ProofOnly<TypeId>,
-  inner_offset: Int,
+  sighting: Sighting,
 ) {
+  from level, sighting
   proved require level.holds(layouts, inner)
-  claim every offset in old @outside { @outside.has(offset) }
-  claim every remainder in 0..8 { @foreign.has(remainder) or not (old @foreign).has(remainder) }
-  claim every step in 0..level.count {
-    @account_for(layouts, level.container, level.offset_at(step, inner_offset))
-  }
+  claim every region in old @foreign { @foreign.has(region) }
+  claim every earlier in old @outside { @outside.has(earlier) }
+  claim @follow(layouts, level, sighting)
 
   size = layouts.types[level.container].size
-  first = level.first + inner_offset
-  var low = 0, high = Int(level.count)
+  first = level.first + sighting.offset
+  steps = level.steps_in(sighting.region)
+  var low = steps.first, high = steps.end
   while low < high and first + low * level.stride < 0 {
-    @outside.push_unique(first + low * level.stride)
+    invariant @follow_outside(layouts, level, sighting, Span { first: low, end: high })
+
+    @outside.push(level.sighting_at(low, sighting))
     low += 1
   }
 
   while low < high and first + (high - 1) * level.stride >= size {
-    invariant every step in 0..level.count {
-      offset = level.offset_at(step, inner_offset)
-      low <= step < high or not is_inside(layouts, level.container, offset) and @outside.has(offset)
-    }
+    invariant @follow_outside(layouts, level, sighting, Span { first: low, end: high })
 
     high -= 1
-    @outside.push_unique(first + high * level.stride)
+    @outside.push(level.sighting_at(high, sighting))
   }
 
   // The steps that are left are whole elements apart, so the first speaks for them all.
-  if low == high { return }
-  lowest = first + low * level.stride
-  if layouts.is_foreign(level.container, lowest) {
-    places = Remainders.modulo(8, [lowest]).stepped(level.stride, high - low)
-    prove every step in low..high { places.covers(level.offset_at(step, inner_offset)) } by {
-      prove places.covers_step(lowest, step - low, level.stride)
-    }
-
-    @foreign = @foreign.union(places)
+  if low < high and layouts.is_foreign(level.container, first + low * level.stride) {
+    @foreign.push(level.narrowed(copy sighting.region, Span { first: low, end: high }))
   }
+}
+
+fn Level.steps_in(self, region: Region) -> Span {
+  if @index is some(name) { region.span_of(name, @count) } else { Span { first: 0, end: 1 } }
+}
+
+// The same byte, seen from the container at one of the level's steps.
+fn Level.sighting_at(self, step: Size, within: Sighting) -> Sighting {
+  Sighting {
+    offset: @first + step * @stride + within.offset,
+    region: @narrowed(within.region, Span { first: step, end: step + 1 }),
+  }
+}
+
+// The part of the region that takes these steps, which have to be among its own. An index with no
+// choice isn't listed, which keeps a region small however deep the path is.
+fn Level.narrowed(self, take region: Region, steps: Span) -> Region {
+  claim every values: IndexValues {
+    if (old region).has(values) and steps.has(@step_at(values)) { result.has(values) }
+  }
+
+  if @count > 1 and @index is some(name) { region.limits.push(Limit { index: name, span: steps }) }
+  region
 }
