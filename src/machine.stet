@@ -50,6 +50,11 @@ pub data Access { offset: Int, width: Width }
 
 pub fn Access.end(self) -> Int { @offset + @width }
 
+// The aligned part of this width that includes the byte at `offset`.
+pub fn Access.part_covering(self, offset: Int, width: Width) -> Access {
+  Access { offset: offset - ((offset - @offset) & (width - 1)), width }
+}
+
 pub type Mask = u64
 
 pub fn bit_run(first: Int, count: Int) -> Mask { (u64.max_value() >> (64 - count)) << first }

@@ -30,11 +30,26 @@ fn search(machine: Machine, request: Request, site: Site) -> List<Choice?> {
   var best = List<Choice?>()
   best.grow_by(site.bytes.size, none)
   best.push(Choice { store: Access { offset: 0, width: 1 }, count: 0, cost: 0 })
-  for at in reverse 0..site.bytes.size {
-    if may_begin_run(request, site, at) { best[at] = choose(machine, request, site, at, best) }
+  last = site.bytes.last() else return best
+  var reach = reach_of(request, site, last.offset)
+  for at, byte in reverse site.bytes {
+    if not may_begin_run(request, site, at) { continue }
+    if byte.offset < reach.offset { reach = reach_of(request, site, byte.offset) }
+    best[at] = choose(machine, request.fields, site, reach, at, best)
   }
 
   best
+}
+
+// The widest access that includes this wanted byte, and is aligned, inside the record and clear of
+// foreign bytes. Its aligned parts are all the others, and each of its bytes has the same reach.
+fn reach_of(request: Request, site: Site, offset: Int) -> Access {
+  for width in reverse widths {
+    access = site.access_covering(offset, width) else continue
+    if request.may_touch(access, site.known.distances) { return access }
+  }
+
+  panic("a stored field's own bytes may be touched")
 }
 
 fn may_begin_run(request: Request, site: Site, at: Size) -> Bool {
@@ -45,13 +60,19 @@ fn may_begin_run(request: Request, site: Site, at: Size) -> Bool {
 }
 
 // `best` has to be known for the bytes after `at`.
-fn choose(machine: Machine, request: Request, site: Site, at: Size, best: [Choice?]) -> Choice? {
+fn choose(
+  machine: Machine,
+  fields: [Field],
+  site: Site,
+  reach: Access,
+  at: Size,
+  best: [Choice?],
+) -> Choice? {
   var choice: Choice? = none
   for width in widths {
+    if width > reach.width { break }
     store_cost = machine.stores.of(width) else continue
-    store = site.access_covering(site.bytes[at].offset, width) else continue
-    if not request.may_touch(store, site.known.distances) { continue }
-
+    store = reach.part_covering(site.bytes[at].offset, width)
     for count in 1..=site.bytes.size - at {
       if site.bytes[at + count - 1].offset >= store.end() { break }
 
@@ -59,8 +80,8 @@ fn choose(machine: Machine, request: Request, site: Site, at: Size, best: [Choic
       least = store_cost + rest.cost
       if choice is some(other) and other.cost <= least { continue }
 
-      assembly = assembly_cost(machine, request.fields, site, store, site.bytes[at..at + count])
-        else continue
+      assembly =
+        assembly_cost(machine, fields, site, store, site.bytes[at..at + count]) else continue
       cost = least + assembly
       if choice is some(other) and other.cost <= cost { continue }
       choice = Choice { store, count, cost }
