@@ -1,9 +1,10 @@
 import random
 import ./machine { AccessCosts, ByteOrder }
+import ./plain_keeping { cheapest_way }
 import ./safety
 import ./samples {
-  AnyMachine, AnyRequest, accesses_in, aligned, bits_at, field_at, request_for, typical_machine,
-  unsplit,
+  AnyMachine, AnyRequest, accesses_in, aligned, always_cleared, bits_at, field_at, request_for,
+  typical_machine, unsplit,
 }
 import ./symbolic
 
@@ -90,7 +91,13 @@ test "a wider store may keep, by a load, an unsplit field that another store wri
   expect accesses_for(unsplit(request), machine) == "load 0..4, store 0..4, store 3..4"
 }
 
-// Tries every way to give whole fields to stores, in an aligned record of 12 bytes.
+fn is_allowed(request: Request, access: Access) -> Bool {
+  cleared = always_cleared(request)
+  every offset in access.offset..access.end() { cleared.has(offset) }
+}
+
+// Tries every way to give whole fields to stores, and to keep their other bits, in an aligned
+// record.
 fn plain_unsplit_cost(machine: Machine, request: Request, first: Int) -> Int? {
   fields = request.fields
   if first == fields.size { return 0 }
@@ -105,17 +112,22 @@ fn plain_unsplit_cost(machine: Machine, request: Request, first: Int) -> Int? {
     for width in widths {
       store = Access { offset: fields[first].offset / width * width, width }
       store_cost = machine.stores.of(width) else continue
-      if store.end() > 12 or store.end() < fields[last].end() { continue }
+      if not is_allowed(request, store) or store.end() < fields[last].end() { continue }
 
-      assembly = assembly_cost(machine, fields, site, store, run) else continue
-      costs.push(store_cost + assembly + rest)
+      (inserting, kept) = insertions(machine, fields, store, run)
+      if kept == 0 {
+        costs.push(store_cost + inserting + rest)
+      } else {
+        keeping = cheapest_way(machine, store, kept, load => is_allowed(request, load))
+        costs.push(store_cost + inserting + keeping.cost + machine.merge + rest)
+      }
     }
   }
 
   costs.min()
 }
 
-test "no other choice of a store for each unsplit field is cheaper" (
+test "no other choice of a store for each unsplit field, or of its loads, is cheaper" (
   any_machine: AnyMachine,
   seed: u64,
   order: ByteOrder,
@@ -123,16 +135,19 @@ test "no other choice of a store for each unsplit field is cheaper" (
   machine = any_machine.machine()
   var rng = random.new(seed), fields = List<Field>()
   var first: Int = rng.below(16)
-  for _ in 0..4 {
+  for _ in 0..[1, 2, 4, 4][rng.below(4)] {
     bits = if rng.chance(0.5) { 1 + rng.below(17) } else { 16 - first % 8 }
     fields.push(bits_at(first, bits, order: order))
     first += bits + rng.below(3)
   }
 
-  request = unsplit(request_for(:store, fields, record_size: 12))
+  end = fields[fields.size - 1].end()
+  foreign = List.filled_by(rng.below(2), _ => end + rng.below(4))
+  request = unsplit(request_for(:store, fields, record_size: end + rng.below(8), foreign: foreign))
   sequence = cheapest(machine, request, Known { alignment: aligned })
   expect sequence?.cost(machine) == plain_unsplit_cost(machine, request, 0)
   if sequence is some(found) {
+    expect safety.is_safe(request, aligned, found.instructions)
     expect symbolic.fulfills(machine, request, found.instructions)
   }
 }
