@@ -46,6 +46,11 @@
   that it divides.
 - Where a field's order isn't the machine's, each of its bytes is moved by its own shifts and mask.
 - One store writes all of a request's bits in a byte.
+- A store keeps its other bits by the cheapest of: one load no wider than it, one wider load, or several
+  narrower loads within its bytes, in address order, each joined by an `or` to what came before. Ties go
+  to the earlier of those, and then to the narrower single load. Among several loads, the bits in each
+  aligned half are kept by the same rule.
+- Each such load is masked to just its kept bits, unless it holds no others, and then shifted into place.
 - A wider store may keep, by a load, listed bytes that another store writes, even in an unsplit request.
 - An unsplit request is a mistake in the job if some permitted start and indexes leave it no unsplit plan,
   or if its cheapest costs more than one byte at a time. It's reported at the request's first path.

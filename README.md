@@ -106,6 +106,10 @@ and by `load32 [p-2]` when it's 2 mod 4. One start and index is enough to forbid
 a `u16[101]` nor `align 2` gets that plan. An index has one value in all of its subscripts, so
 `store m[i].a[i]` keeps away only from the `foreign` bytes that it can meet on that diagonal.
 
+A store that covers other bits loads them first, in the cheapest of three ways: by one load no wider
+than the store, by one wider load, or by several narrower ones. Ties go in that order, and then to the
+narrower single load. Like the store, each load is aligned, inside the record and clear of `foreign` bytes.
+
 Plans are cheap, but not always the cheapest possible. Each piece of a field is moved by its own shifts
 and masks, and each store writes one run of the wanted bytes. The search doesn't try shifts by amounts
 found at run time, or overlapping stores of unfinished values. Branches test no more of `p` than its
@@ -280,7 +284,8 @@ src/execution.stet says what each instruction is taken to do.
 - Writing plans and advice as text, and looking up each instruction's cost. The printed plans for
   random jobs are run on a separate emulator, at every permitted remainder and every index.
 - That the search always finds a plan that passes, and how cheap it is. Shifts, masks and loads are
-  compared with exhaustive searches on small cases, and so are unsplit stores.
+  compared with exhaustive searches on small cases, and so are unsplit stores and the loads that keep a
+  store's other bits.
 - That the search misses no unsplit plan of the kinds that it tries, and that the word changes no plan
   that was unsplit already. So a "split" refusal doesn't prove that the machine has no such plan.
 - That a case reaches as far as is safe, and that no plan is dearer for it. Random jobs' costs are

@@ -3,6 +3,7 @@
 //
 // The search is a dynamic program over where the runs begin. Fields that share a byte are in the
 // same run there, and in an unsplit request so are all of a field's bytes.
+import ./keeping { Kept }
 import ./machine { Access, Machine, Mask, Register, Sequence, bit_run }
 import ./moves { Move, Recipe }
 import ./pieces { Piece, longest_piece }
@@ -10,11 +11,9 @@ import ./remainders { widths }
 import ./request { Field, Request }
 import ./site { Known, Site, WantedByte }
 
-// The next store, how many wanted bytes it writes, and the cost of it and of all that follow.
-data Choice { store: Access, count: Int, cost: Int }
-
-// How a store keeps its other bits: load them, mask off the rest, and shift them into place.
-data Rescue { load: Access, mask: Mask?, left: Int, cost: Int }
+// The next store and its reach, how many wanted bytes it writes, and the cost of it and of all that
+// follow.
+data Choice { store: Access, reach: Access, count: Int, cost: Int }
 
 // Returns none if the request is unsplit, and no store can write one of its fields.
 pub fn cheapest(machine: Machine, request: Request, known: Known) -> Sequence? {
@@ -29,7 +28,8 @@ pub fn cheapest(machine: Machine, request: Request, known: Known) -> Sequence? {
 fn search(machine: Machine, request: Request, site: Site) -> List<Choice?> {
   var best = List<Choice?>()
   best.grow_by(site.bytes.size, none)
-  best.push(Choice { store: Access { offset: 0, width: 1 }, count: 0, cost: 0 })
+  unused = Access { offset: 0, width: 1 }
+  best.push(Choice { store: unused, reach: unused, count: 0, cost: 0 })
   last = site.bytes.last() else return best
   var reach = reach_of(request, site, last.offset)
   for at, byte in reverse site.bytes {
@@ -77,34 +77,27 @@ fn choose(
       if site.bytes[at + count - 1].offset >= store.end() { break }
 
       rest = best[at + count] else continue
-      least = store_cost + rest.cost
-      if choice is some(other) and other.cost <= least { continue }
+      var cost = store_cost + rest.cost
+      if not beats(cost, choice) { continue }
 
-      assembly =
-        assembly_cost(machine, fields, site, store, site.bytes[at..at + count]) else continue
-      cost = least + assembly
-      if choice is some(other) and other.cost <= cost { continue }
-      choice = Choice { store, count, cost }
+      (inserting, kept) = insertions(machine, fields, store, site.bytes[at..at + count])
+      cost += inserting
+      if kept != 0 {
+        cost += machine.merge
+        if not beats(cost, choice) { continue }
+        cost += Kept { store, bits: kept, reach }.cost(machine)
+      }
+
+      if beats(cost, choice) { choice = Choice { store, reach, count, cost } }
     }
   }
 
   choice
 }
 
-// The cost of making the value to store. Returns none if its other bits can't be loaded.
-fn assembly_cost(
-  machine: Machine,
-  fields: [Field],
-  site: Site,
-  store: Access,
-  run: [WantedByte],
-) -> Int? {
-  (cost, kept) = insertions(machine, fields, store, run)
-  if kept == 0 {
-    cost
-  } else {
-    cost + (try rescue(machine, site, store, kept)).cost + machine.merge
-  }
+fn beats(cost: Int, choice: Choice?) -> Bool {
+  rival = choice else return true
+  cost < rival.cost
 }
 
 // The cost of moving and merging the run's pieces, and the bits of the store that they don't fill.
@@ -149,48 +142,15 @@ fn each_insertion(
   }
 }
 
-// The cheapest single load of the store's kept bits. A narrower load than the store may need no
-// mask.
-fn rescue(machine: Machine, site: Site, store: Access, kept: Mask) -> Rescue? {
-  require kept != 0
-
-  // A byte order maps lanes to offsets just as it maps offsets to lanes.
-  kept_offset = store.offset + machine.byte_order.lane(kept.trailing_zeros() / 8, 1, store.width)
-  var best: Rescue? = none
-  for width in widths {
-    if width > store.width { break }
-    load_cost = machine.loads.of(width) else continue
-    load = site.access_covering(kept_offset, width) else panic("it's part of the store")
-    left = 8 * machine.byte_order.lane(load.offset - store.offset, width, store.width)
-    loaded = bit_run(left, 8 * width)
-    if kept & ~loaded != 0 { continue }
-
-    mask: Mask? = if kept == loaded { none } else { kept >> left }
-    cost = load_cost + Int(mask is not none) * machine.mask + Int(left > 0) * machine.shift
-    if best is some(other) and other.cost <= cost { continue }
-    best = Rescue { load, mask, left, cost }
-  }
-
-  best
-}
-
-fn Rescue.emit(self, edit sequence: Sequence) -> Register {
-  var value = sequence.emit(:load(@load))
-  if @mask is some(kept) { value = sequence.emit(:apply(:mask(kept), value)) }
-  if @left > 0 { value = sequence.emit(:apply(:shift_left(@left), value)) }
-  value
-}
-
 fn emit(machine: Machine, fields: [Field], site: Site, best: [Choice?]) -> Sequence {
   var sequence = Sequence(), inputs = List<Register>(), at = 0
   while at < site.bytes.size {
-    Choice { store, count, .. } = best[at] else panic("the search went on from here")
+    Choice { store, reach, count, .. } = best[at] else panic("the search went on from here")
     run = site.bytes[at..at + count]
     var value: Register? = none
     (_, kept) = insertions(machine, fields, store, run)
     if kept != 0 {
-      others = rescue(machine, site, store, kept) else panic("the search found its cost")
-      value = others.emit(edit sequence)
+      value = Kept { store, bits: kept, reach }.emit(machine, edit sequence)
     }
 
     each_insertion(machine, fields, store, run, (field, move) => {

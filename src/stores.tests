@@ -1,6 +1,7 @@
 import random
 import ./machine { AccessCosts, ByteOrder }
 import ./plain_keeping { cheapest_way }
+import ./remainders { Alignment }
 import ./safety
 import ./samples {
   AnyMachine, AnyRequest, accesses_in, aligned, always_cleared, bits_at, field_at, request_for,
@@ -72,16 +73,34 @@ test "an unsplit field takes one store, even if that needs a load" {
   expect accesses_for(unsplit(request), machine) == "load 0..1, store 0..4, store 6..7"
 }
 
-test "an unsplit field has no sequence if its store is forbidden, or can't keep its other bits" {
+test "an unsplit field has no sequence if its store is forbidden" {
   fields = [field_at(1, 2)]
   expect accesses_for(unsplit(request_for(:store, fields))) == "load 0..4, store 0..4"
   expect accesses_for(unsplit(request_for(:store, fields, foreign: [3]))) == "no sequence"
   expect accesses_for(unsplit(request_for(:store, fields, record_size: 3))) == "no sequence"
+}
 
+test "byte loads are enough to keep any store's other bits" {
+  fields = [field_at(1, 2)]
   byte_loads = Machine { ..slow_stores, loads: AccessCosts { byte: 3, wider: [none, none, none] } }
-  expect accesses_for(unsplit(request_for(:store, fields)), byte_loads) == "no sequence"
+  expect accesses_for(unsplit(request_for(:store, fields)), byte_loads)
+    == "load 0..1, load 3..4, store 0..4"
   expect accesses_for(unsplit(request_for(:store, fields + [field_at(3, 1)])), byte_loads)
     == "load 0..1, store 0..4"
+}
+
+test "a wider load has to be aligned, inside the record and clear of foreign bytes" {
+  machine = Machine { ..slow_stores, loads: AccessCosts { byte: 3, wider: [none, 3, none] } }
+  fields = [bits_at(2, 12)]
+  bytes = "load 0..1, load 1..2, store 0..2"
+  expect accesses_for(request_for(:store, fields), machine) == "load 0..4, store 0..2"
+  expect accesses_for(request_for(:store, fields, foreign: [3]), machine) == bytes
+  expect accesses_for(request_for(:store, fields, record_size: 3), machine) == bytes
+
+  even = Alignment { modulus: 2, remainder: 0 }
+  sequence =
+    try cheapest(machine, request_for(:store, fields, start: even), Known { alignment: even })
+  expect accesses_in(sequence) == bytes
 }
 
 test "a wider store may keep, by a load, an unsplit field that another store writes" {
