@@ -29,6 +29,7 @@
   of those. Advice prices each alignment by this rule.
 - Branches test no more of `p` than its remainder by the machine's widest access.
 - Planning time doesn't grow with an array's length.
+- A load or store promises no order among its fields, even if it's unsplit, and plans contain no barriers.
 - A plan that loads may read and discard another thread's bytes. A plan that stores may not.
 - The record that an access has to stay inside is the outermost one.
 - A machine without byte loads or byte stores is refused.

@@ -47,6 +47,10 @@ The machine comes first, and a name is declared before it's used. `#` begins a c
   `load a.{x, y}`. The fields have to lie at fixed distances from each other. A subscript is like `3`,
   `i` or `2*i+1`, and an index takes every value from 0 that keeps its subscripts in bounds. `times`
   weights the request in the advice. `unsplit` may come before it (see "Unsplit fields").
+- **A load or store promises no order among its fields,** with or without `unsplit`. `store s.value, s.ready`
+  writes `ready` first if it lies first, so another thread can see the flag beside the old value. Where
+  order matters, use separate requests, and run their plans in that order. **Plans contain no barriers,**
+  so add any that your processor or compiler needs between them.
 
 ## The output
 
@@ -233,9 +237,14 @@ no other starting alignment would cost less
 - **`unsplit` doesn't make a store's load and write one indivisible step.** Above, `q.flags` is loaded
   and written back, so a change that another thread made to it in between would be lost. Mark such a
   neighbor `foreign`.
+- **That doesn't work for the elements of one array.** With `start counts: u16[4] align 4`,
+  `store counts[i] unsplit` may write back a neighboring counter, and lose another thread's update to it.
+  `foreign` marks a whole array, and then no element can be stored. Instead, make one element a start of
+  its own, such as `start count: u16 align 2`, and run the plan for `store count unsplit` with `p` at the
+  element. No access leaves a start. Give it only the alignment that every element has.
 - It applies to each listed field by itself, including bit fields, in either order. Fields may share an
-  access or use different ones, so two fields needn't be from the same moment. A wider store may also
-  keep, by a load, a listed field that another store writes.
+  access or use different ones, so two fields needn't be from the same moment, or move in the order that
+  they're listed. A wider store may also keep, by a load, a listed field that another store writes.
 - The plan is the cheapest such plan that the search can make, and may branch to be one.
 - It's a mistake in the job if the search has no such plan, or if the cheapest costs more than one byte
   at a time. That figure is the same with or without the word.

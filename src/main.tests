@@ -1356,3 +1356,48 @@ test "a store keeps its other bits on a big-endian machine, and advice prices th
       r align 4 saves 5 (5 on line 6)
     `
 }
+
+test "fields aren't stored in their listed order, and a start of one element is never left" {
+  machine = "machine \{ registers: 32, endian: little, load8: 3, load32: 3,"
+    + " store8: 8, store16: 8, store32: 8, shift: 1, and: 1, or: 1 }"
+  rest = `
+    record Slot { ready: u32, value: u32 }
+    start s: Slot align 4
+    start count: u16 align 2
+    store s.value, s.ready unsplit
+    store s.value unsplit
+    store s.ready unsplit
+    store count unsplit
+    `
+
+  expect report_for(machine, rest) == `
+    line 5: store 2 fields, unsplit
+      p = s   at 0 mod 4
+      cost 16 (one byte at a time: 70)
+        r1 = new s.ready
+        store32 [p+0], r1
+        r2 = new s.value
+        store32 [p+4], r2
+
+    line 6: store 1 field, unsplit
+      p = s   at 0 mod 4
+      cost 8 (one byte at a time: 35)
+        r1 = new s.value
+        store32 [p+4], r1
+
+    line 7: store 1 field, unsplit
+      p = s   at 0 mod 4
+      cost 8 (one byte at a time: 35)
+        r1 = new s.ready
+        store32 [p+0], r1
+
+    line 8: store 1 field, unsplit
+      p = count   at 0, 2 mod 4
+      cost 8 (one byte at a time: 17)
+        r1 = new count
+        store16 [p+0], r1
+
+    total cost 40 (one byte at a time: 157)
+    no other starting alignment would cost less
+    `
+}
