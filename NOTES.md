@@ -1,9 +1,7 @@
 # Notes
 
 ## Open questions
-- An unsplit plan can cost more than working one byte at a time, as when `load32` is very dear or the plan
-  has to branch. The ticket asks for the cheapest unsplit plan, but doesn't lift rule 6. So such a request
-  is refused, with both costs in the message. Should `unsplit` be an exception to rule 6 instead?
+None.
 
 ## Rules that must always hold
 1. No access is misaligned, at any starting address that I permitted and any index.
@@ -14,7 +12,7 @@
    memory and my values hold.
 5. A store never touches another thread's byte, even to read it or write it back. A byte is another
    thread's if I marked any of its bits `foreign`.
-6. A plan never costs more than working one byte at a time.
+6. A plan never costs more than working one byte at a time, even if I say `unsplit`.
 7. If I align a record as advised, I save what the advice said.
 8. A case's cost counts every branch that it takes to get there, and the total is the sum of the plans
    that I was shown.
