@@ -119,9 +119,19 @@ and masks, and each store writes one run of the wanted bytes. The search doesn't
 found at run time, or overlapping stores of unfinished values. Branches test no more of `p` than its
 remainder by the machine's widest access.
 
-Time grows in step with the job, and not with an array's length: 100,000 requests of three fields, on a
-machine that branches, take up to about 20 seconds. A store also takes longer the more deeply its
-neighbors are nested, which shows only at hundreds of levels.
+Time grows in step with the job, and not with an array's length. It depends on the fields' widths, and on
+how many alignments the plans and the advice have to try. These times are for 100,000 requests for
+`c[i].{a, b, c}`, with `start c: C[1000]`, on a little-endian machine that branches and has every access:
+
+| Record `C` | `load` | `store` |
+|-|-:|-:|
+| `{ a: u8, b: u16, c: u32 }` | 9 s | 13 s |
+| `{ a: u64, b: u64, c: u64, d: u8 }` | 33 s | 45 s |
+| `big { w: u3, a: u64, x: u64, b: u64, y: u64, c: u64, z: u5 }` | 47 s | 90 s |
+
+They're measurements from one computer, and another may well take twice as long.
+`PROGRAM=tmp/alignplan slow/times.sh` measures them on yours. A store also takes longer the more deeply
+its neighbors are nested, which shows only at hundreds of levels.
 
 ## Bit fields and order
 
