@@ -49,6 +49,22 @@ awk 'BEGIN {
   for (r = 0; r < 20000; r++) print (r % 2 ? "load" : "store") " cells[i][j].{a, b, c}"
 }' | expect_lines 20000 '^  cost '
 
+echo "20,000 stores on the diagonal of 100,000,000 rows, which stops short of their locks"
+awk 'BEGIN {
+  print "record Row { a: u24[200000001], lock: foreign u8 } start m: Row[100000000] align 4"
+  for (r = 0; r < 20000; r++) print "store m[4*i].a[4*i+" 4 * (r % 1000) "] unsplit"
+}' | expect_lines 20000 '^  cost 15 '
+
+echo "records nested 20,000 deep, with the same index in each array that has a choice"
+awk 'BEGIN {
+  n = 20000
+  print "record R0 { x: u24, spare: u8 } record R1 { inner: R0[2], lock: foreign u32 }"
+  for (r = 2; r <= n; r++) print "record R" r " { inner: R" r - 1 "[" (r % 400 ? 1 : 2) "] }"
+  print "start deep: R" n " align 8 store deep"
+  for (r = n; r >= 1; r--) print ".inner[" (r % 400 && r > 1 ? "0" : "i") "]"
+  print ".x"
+}' | expect_lines 1 '^total cost 15 '
+
 echo "the highest costs"
 most=4294967295
 machine="machine { registers: 64 endian: big load8: $most store8: $most shift: $most and: $most or: $most }"
