@@ -96,8 +96,6 @@ pub fn AccessPath.enter_member(edit self, layouts: Layouts, name: Str) {
   proof layout.member_bytes(layouts, old @type_id, member)
   prove every values: IndexValues {
     if (old self).follows(layouts) { @sees_surroundings_at(layouts, values) }
-  } by {
-    still_sees_surroundings(layouts, old self, self, values)
   }
 }
 

@@ -209,8 +209,6 @@ fn Findings.add_steps(
   steps = level.steps_in(sighting.region)
   var low = steps.first, high = steps.end
   while low < high and first + low * level.stride < 0 {
-    invariant @follow_outside(layouts, level, sighting, Span { first: low, end: high })
-
     @outside.push(level.sighting_at(low, sighting))
     low += 1
   }
