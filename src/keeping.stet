@@ -3,7 +3,7 @@
 // They come from one load of any width, or from several. Aligned loads are nested or apart, so if
 // there are several, none crosses the middle of the narrowest access that has all of the bits.
 import ./machine { Access, Machine, Mask, Register, Sequence, bit_run }
-import ./remainders { Width, widths }
+import ./remainders { widths }
 
 // Some `bits` of a store's value that have to be loaded, by aligned parts of `reach`.
 pub data Kept { store: Access, bits: Mask, reach: Access } where bits != 0

@@ -1,5 +1,6 @@
 import random
 import ./plain_keeping { cheapest_way }
+import ./remainders { Width }
 import ./samples { AnyMachine }
 
 // Each byte is kept whole, in part or not at all.

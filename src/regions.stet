@@ -10,6 +10,7 @@ pub data Span { first: Size, end: Size }
 
 pub spec fn Span.has(self, value: Int) -> Bool { @first <= value < @end }
 
+// What one subscript asks of its index.
 pub data Limit { index: Str, span: Span }
 
 // The values that are within all of the limits.

@@ -58,8 +58,6 @@ pub spec fn Remainders.covers(self, address: Int) -> Bool {
   address >= 0 and @possible[address % 8]
 }
 
-pub fn Remainders.count(self) -> Int { @possible.count(is_possible => is_possible) }
-
 pub fn Remainders.overlaps(self, other: Remainders) -> Bool {
   claim every address: Int {
     if @covers(address) and other.covers(address) { result }
