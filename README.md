@@ -113,6 +113,7 @@ a `u16[101]` nor `align 2` gets that plan. An index has one value in all of its 
 A store that covers other bits loads them first, in the cheapest of three ways: by one load no wider
 than the store, by one wider load, or by several narrower ones. Ties go in that order, and then to the
 narrower single load. Like the store, each load is aligned, inside the record and clear of `foreign` bytes.
+The bits that are kept may include those of a listed field that another store writes.
 
 Plans are cheap, but not always the cheapest possible. Each piece of a field is moved by its own shifts
 and masks, and each store writes one run of the wanted bytes. The search doesn't try shifts by amounts
