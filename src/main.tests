@@ -3,11 +3,19 @@ import random { Rng }
 import server/scenarios { CommandResult, run_command, write_file }
 import ./emulator { number_in }
 import ./random_jobs { RandomJob }
+import ./rules/jobs { Processor, expect_mistake, graded_machine, report_for, word_machine }
 
 const example: [u8] = embed "../examples/log.job"
 const example_report: Str = embed "../examples/log.out"
 
-fn with_tool(scene: fn()) { scenarios.run(main, autostart: false, scene) }
+pub fn with_tool(scene: fn()) { scenarios.run(main, autostart: false, scene) }
+
+// What main prints for a job that has no mistake. This is quicker than running a command.
+pub fn output_for(text: Str) -> Text {
+  var output = List<u8>()
+  print_report(job.parse(text), bytes => output.extend(bytes))
+  output.utf8_lossy()
+}
 
 test "the example, from a file or from standard input" with scenarios {
   with_tool(() => {
@@ -112,11 +120,8 @@ data PrintedAdvice { root: Text, known: Text, saving: Int, line: Int, line_savin
 
 // Reads the job's report, whose totals have to be the sums of the plans that it prints.
 fn MixedJob.printed(self) -> Printed {
-  var output = List<u8>()
-  print_report(job.parse(@text()), bytes => output.extend(bytes))
-
   var printed = Printed {}, line = 0, times = 1, plan_count = 0, bytewise_total = 0
-  for row in output.utf8_lossy().lines() {
+  for row in output_for(@text()).lines() {
     words = row.words().list()
     match words[..] {
       ["line", number, ..] => {
@@ -189,18 +194,6 @@ fn check_advice(mixed: MixedJob) -> Int {
   }
 
   before.advice.first_where(each => each.root == "a")?.saving else 0
-}
-
-// Bytes are dear here, and there's no access of 16 bits.
-const word_machine = "machine \{ registers: 32, endian: little, load8: 10, load32: 3,"
-  + " store8: 10, store32: 3, shift: 1, and: 1, or: 1, branch: 1 }"
-
-// What's printed for a job, without its last line end.
-fn report_for(machine: Str, rest: Str) -> Text {
-  var output = List<u8>()
-  print_report(job.parse("{machine}\n{rest}"), bytes => output.extend(bytes))
-  expect output.pop() == '\n'
-  output.utf8_lossy()
 }
 
 test "an element is reached through the word that holds it, which may begin before p" {
@@ -317,8 +310,19 @@ test "one permitted start can forbid a word, and advice prices the reach at anot
 }
 
 test "fields that share loads reach as far as their case allows" {
-  machine = "machine \{ registers: 64, endian: little, load8: 6, load32: 6, load64: 6,"
-    + " store8: 6, store32: 6, store64: 6, shift: 1, and: 1, or: 1, branch: 1 }"
+  machine = Processor {
+    registers: 64,
+    load8: 6,
+    load16: none,
+    load32: 6,
+    load64: 6,
+    store8: 6,
+    store16: none,
+    store32: 6,
+    store64: 6,
+    branch: 1,
+  }
+
   rest = `
     record Frame { left: i24, right: i24 }
     record Sound { frames: Frame[64] }
@@ -366,7 +370,7 @@ test "without a branch, an access has to fit at every index" {
     load t.a[i]
     `
 
-  expect report_for(word_machine.replace(", branch: 1", ""), rest) == `
+  expect report_for(Processor { ..word_machine, branch: none }, rest) == `
     line 4: load 1 field
       p = t              at 0 mod 4
         + 2*i, i < 100   at 0, 2 mod 4
@@ -467,7 +471,7 @@ test "each case has its own reach in nested arrays" {
     store image.rows[i].pixels[j]
     `
 
-  expect report_for(word_machine.replace("little", "big"), rest) == `
+  expect report_for(Processor { ..word_machine, endian: :big }, rest) == `
     line 5: load 1 field
       p = image           at 0 mod 4
         + 124*i, i < 30   at 0 mod 4
@@ -549,9 +553,6 @@ test "each case has its own reach in nested arrays" {
     `
 }
 
-const graded_machine = "machine \{ registers: 32, endian: little, load8: 3, load16: 4, load32: 5,"
-  + " store8: 8, store16: 9, store32: 10, shift: 1, and: 1, or: 1 }"
-
 test "bit fields share a byte's load, and need none to fill its store" {
   rest = `
     record Ipv4 { version: u4, ihl: u4, dscp: u6, ecn: u2, length: u16, id: u16, flags: u3, offset: u13 }
@@ -562,7 +563,7 @@ test "bit fields share a byte's load, and need none to fill its store" {
     store h.version, h.ihl
     `
 
-  expect report_for(graded_machine.replace("little", "big"), rest) == `
+  expect report_for(Processor { ..graded_machine, endian: :big }, rest) == `
     line 4: load 2 fields
       p = h   at 0 mod 4
       cost 5 (one byte at a time: 8)
@@ -667,7 +668,7 @@ test "each byte is a piece where a record's order isn't the machine's" {
     store h.offset
     `
 
-  expect report_for(graded_machine.replace("load8: 3", "load8: 5"), rest) == `
+  expect report_for(Processor { ..graded_machine, load8: 5 }, rest) == `
     line 4: load 1 field
       p = h   at 0, 2 mod 4
       cost 8 (one byte at a time: 12)
@@ -710,8 +711,7 @@ test "each byte is a piece where a record's order isn't the machine's" {
 }
 
 test "signed samples of 12 bits get branches and advice" {
-  machine = "machine \{ registers: 32, endian: little, load8: 4, load16: 5,"
-    + " store8: 8, store16: 9, shift: 1, and: 1, or: 1, branch: 1 }"
+  machine = Processor { load8: 4, load16: 5, load32: none, store16: 9, store32: none, branch: 1 }
   rest = `
     record Pair { left: i12, right: i12 }
     record Track { pairs: Pair[100] }
@@ -765,8 +765,7 @@ test "signed samples of 12 bits get branches and advice" {
 }
 
 test "a word may touch five bytes, and a nested record has its own order" {
-  machine =
-    "machine \{ registers: 32, endian: little, load8: 3," + " store8: 8, shift: 1, and: 1, or: 1 }"
+  machine = Processor { load16: none, load32: none, store16: none, store32: none }
   rest = `
     record Inner { low: u4, high: u4 }
     record Outer big { tag: u4, stamp: u32, spare: u4, inner: Inner, words: u16[2] }
@@ -858,13 +857,11 @@ test "storing a field in another thread's byte is a mistake" with scenarios {
     store q.state
     `
 
-  with_tool(() => {
-    expect run_command("", input: "{graded_machine}\n{rest}") == CommandResult {
-      exit_code: 1,
-      stderr: "alignplan: line 5, column 7:"
-        + " q.state shares a byte with another thread's field, so it can't be stored\n",
-    }
-  })
+  expect_mistake(
+    graded_machine,
+    rest,
+    "line 5, column 7: q.state shares a byte with another thread's field, so it can't be stored",
+  )
 }
 
 test "a record that ends inside a byte is a mistake" with scenarios {
@@ -874,17 +871,15 @@ test "a record that ends inside a byte is a mistake" with scenarios {
     load f.mode
     `
 
-  with_tool(() => {
-    expect run_command("", input: "{graded_machine}\n{rest}") == CommandResult {
-      exit_code: 1,
-      stderr: "alignplan: line 2, column 8: a record has to be a whole number of bytes\n",
-    }
-  })
+  expect_mistake(
+    graded_machine,
+    rest,
+    "line 2, column 8: a record has to be a whole number of bytes",
+  )
 }
 
 test "an unsplit load takes one access, where two would be cheaper" {
-  machine = "machine \{ registers: 32, endian: little, load8: 3, load16: 5, load32: 10,"
-    + " store8: 8, store16: 8, store32: 8, shift: 1, and: 1, or: 1 }"
+  machine = Processor { load16: 5, load32: 10 }
   rest = `
     record Queue { kind: u8, head: foreign u24, size: u32 }
     start q: Queue align 4
@@ -922,8 +917,7 @@ test "an unsplit load takes one access, where two would be cheaper" {
 }
 
 test "an unsplit store may need a load" {
-  machine = "machine \{ registers: 32, endian: little, load8: 8, load16: 9, load32: 10,"
-    + " store8: 8, store16: 8, store32: 8, shift: 1, and: 1, or: 1 }"
+  machine = Processor { load8: 8, load16: 9, load32: 10 }
   rest = `
     record Queue { kind: u8, tail: u24, size: u32 }
     start q: Queue align 4
@@ -962,8 +956,7 @@ test "an unsplit store may need a load" {
 }
 
 test "a plan branches to load an element unsplit" {
-  machine = "machine \{ registers: 32, endian: little, load8: 3, load32: 4,"
-    + " store8: 8, store32: 8, shift: 1, and: 1, or: 1, branch: 3 }"
+  machine = Processor { load16: none, load32: 4, store16: none, branch: 3 }
   rest = `
     record Table { counts: u16[100] }
     start t: Table align 4
@@ -1001,8 +994,7 @@ test "a plan branches to load an element unsplit" {
 }
 
 test "each listed field is unsplit by itself, in either order" {
-  machine = "machine \{ registers: 32, endian: little, load8: 3, load16: 3, load32: 8,"
-    + " store8: 8, store16: 8, store32: 8, shift: 1, and: 1, or: 1 }"
+  machine = Processor { load32: 8 }
   rest = `
     record Status big { state: u4, level: i20, code: u8, low: u16, high: u16 }
     start s: Status align 4
@@ -1056,8 +1048,7 @@ test "each listed field is unsplit by itself, in either order" {
 }
 
 test "unsplit is still a name, and advice prices unsplit plans" {
-  machine = "machine \{ registers: 32, endian: big, load8: 3, load32: 4,"
-    + " store8: 8, store32: 8, shift: 1, and: 1, or: 1, branch: 2 }"
+  machine = Processor { endian: :big, load16: none, load32: 4, store16: none, branch: 2 }
   rest = `
     record Pair { tag: u16, unsplit: u16, rest: u16 }
     start unsplit: Pair align 2
@@ -1084,8 +1075,7 @@ test "unsplit is still a name, and advice prices unsplit plans" {
 }
 
 test "one index that splits a field is a mistake" with scenarios {
-  machine = "machine \{ registers: 32, endian: little, load8: 3, load16: 3, load32: 3,"
-    + " store8: 8, store16: 8, store32: 8, shift: 1, and: 1, or: 1, branch: 1 }"
+  machine = Processor { branch: 1 }
   rest = `
     record Table { counts: u24[8] }
     start t: Table align 4
@@ -1093,18 +1083,15 @@ test "one index that splits a field is a mistake" with scenarios {
     load t.counts[i] unsplit
     `
 
-  with_tool(() => {
-    expect run_command("", input: "{machine}\n{rest}") == CommandResult {
-      exit_code: 1,
-      stderr: "alignplan: line 5, column 6:"
-        + " this request can't be planned without splitting a field\n",
-    }
-  })
+  expect_mistake(
+    machine,
+    rest,
+    "line 5, column 6: this request can't be planned without splitting a field",
+  )
 }
 
 test "a field that's wider than every store can't be stored unsplit" with scenarios {
-  machine = "machine \{ registers: 32, endian: little, load8: 3, load16: 3, load32: 3,"
-    + " store8: 8, store16: 8, shift: 1, and: 1, or: 1 }"
+  machine = Processor { store32: none }
   rest = `
     record Clock { ticks: u32 }
     start c: Clock align 4
@@ -1112,30 +1099,37 @@ test "a field that's wider than every store can't be stored unsplit" with scenar
     store c.ticks unsplit
     `
 
-  with_tool(() => {
-    expect run_command("", input: "{machine}\n{rest}") == CommandResult {
-      exit_code: 1,
-      stderr: "alignplan: line 5, column 7:"
-        + " this request can't be planned without splitting a field\n",
-    }
-  })
+  expect_mistake(
+    machine,
+    rest,
+    "line 5, column 7: this request can't be planned without splitting a field",
+  )
 }
 
 test "an unsplit plan that's dearer than one byte at a time is a mistake" with scenarios {
-  machine = graded_machine.replace("load32: 5", "load32: 19")
-  with_tool(() => {
-    expect run_command("", input: "{machine}\nstart x: u32 align 4\nload x\nload x unsplit")
-      == CommandResult {
-        exit_code: 1,
-        stderr: "alignplan: line 4, column 6:"
-          + " an unsplit plan would cost 19, which is more than one byte at a time (18)\n",
-      }
-  })
+  machine = Processor { ..graded_machine, load32: 19 }
+  rest = `
+    start x: u32 align 4
+    load x
+    load x unsplit
+    `
+
+  expect_mistake(
+    machine,
+    rest,
+    "line 4, column 6: an unsplit plan would cost 19, which is more than one byte at a time (18)",
+  )
 }
 
 // Stores are dear here, and there's none of 64 bits.
-const cheap_loads_machine = "machine \{ registers: 64, endian: little, load8: 1, load16: 1,"
-  + " load32: 1, load64: 1, store8: 8, store16: 8, store32: 8, shift: 1, and: 1, or: 1, branch: 2 }"
+const cheap_loads_machine = Processor {
+  registers: 64,
+  load8: 1,
+  load16: 1,
+  load32: 1,
+  load64: 1,
+  branch: 2,
+}
 
 test "a store on a diagonal avoids no lock that it can't meet" {
   rest = `
@@ -1236,18 +1230,15 @@ test "an unsplit store on a diagonal that ends beside the lock is a mistake" wit
     store m[i].a[i] unsplit
     `
 
-  with_tool(() => {
-    expect run_command("", input: "{word_machine}\n{rest}") == CommandResult {
-      exit_code: 1,
-      stderr: "alignplan: line 4, column 7:"
-        + " this request can't be planned without splitting a field\n",
-    }
-  })
+  expect_mistake(
+    word_machine,
+    rest,
+    "line 4, column 7: this request can't be planned without splitting a field",
+  )
 }
 
 // It has a store of 16 bits, and no load of that width.
-const no_load16_machine = "machine \{ registers: 32, endian: little, load8: 3, load32: 3,"
-  + " store8: 8, store16: 8, shift: 1, and: 1, or: 1 }"
+const no_load16_machine = Processor { load16: none, store32: none }
 
 test "a store keeps its other bits by a wider load, unsplit or not" {
   rest = `
@@ -1314,7 +1305,7 @@ test "a store keeps its other bits by two loads, if a wider one would read a for
 }
 
 test "a store keeps its other bits on a big-endian machine, and advice prices that" {
-  machine = no_load16_machine.replace("little", "big")
+  machine = Processor { ..no_load16_machine, endian: :big }
   rest = `
     record Q { a: u2, x: u12, b: u2, c: u16 }
     start q: Q align 4
@@ -1358,8 +1349,7 @@ test "a store keeps its other bits on a big-endian machine, and advice prices th
 }
 
 test "fields aren't stored in their listed order, and a start of one element is never left" {
-  machine = "machine \{ registers: 32, endian: little, load8: 3, load32: 3,"
-    + " store8: 8, store16: 8, store32: 8, shift: 1, and: 1, or: 1 }"
+  machine = Processor { load16: none }
   rest = `
     record Slot { ready: u32, value: u32 }
     start s: Slot align 4
