@@ -52,12 +52,50 @@ test "a job may begin with a byte-order mark" with scenarios {
   })
 }
 
+test "a file with a byte-order mark, CR LF and a comment is planned as any other" with scenarios {
+  text = `
+    machine { registers: 32, endian: little, load8: 3, load16: 3, load32: 3, store8: 8, store16: 8, store32: 8, shift: 1, and: 1, or: 1 }
+    record Part { status: u8, first: u24, kind: u8, last: u24, lba: u32, sectors: u32 }
+    record Mbr { code: u8[446], parts: Part[4], magic: u16 }
+    start mbr: Mbr align 512  # load mbr.magic
+    load mbr.parts[i].{sectors, lba} times 4
+    `
+
+  expected = `
+    line 5: load 2 fields, 4 times
+      p = mbr           at 0 mod 4
+        + 16*i, i < 4   at 0 mod 4
+      cost 14 (one byte at a time: 36)
+        r1 = load16 [p+454]
+        r2 = load32 [p+456]
+        r3 = shl r2, 16
+        r4 = or r1, r3
+        r4 is mbr.parts[i].lba
+        r5 = shr r2, 16
+        r6 = load16 [p+460]
+        r7 = shl r6, 16
+        r8 = or r5, r7
+        r8 is mbr.parts[i].sectors
+
+    total cost 56 (one byte at a time: 144)
+    where starting alignment would help most:
+      mbr at 2 mod 4 saves 32 (32 on line 5)
+    `
+
+  with_tool(() => {
+    write_file("mbr.job", "\u{feff}{text}\n".replace("\n", "\r\n"))
+    expect run_command("mbr.job") == CommandResult { stdout: "{expected}\n" }
+  })
+}
+
 test "input that can't be read" with scenarios {
   with_tool(() => {
     write_file("binary", [0xff])
     expect run_command("binary")
       == CommandResult { exit_code: 1, stderr: "alignplan: the job isn't UTF-8 text\n" }
-    expect run_command("x")
-      == CommandResult { exit_code: 2, stderr: "alignplan: \"x\": no such file or folder\n" }
+
+    name = each("x", "missing.job")
+    expect run_command("{name}")
+      == CommandResult { exit_code: 2, stderr: "alignplan: \"{name}\": no such file or folder\n" }
   })
 }

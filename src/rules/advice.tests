@@ -4,6 +4,7 @@ import ../emulator { number_in }
 import ../job
 import ../main { output_for }
 import ../random_jobs { RandomJob }
+import ./jobs { Processor, report_for }
 
 // A job with several requests, of records that start as `starts` says. Some share a line.
 data MixedJob { model: RandomJob, starts: Map<Text, Text>, requests: List<Text> }
@@ -134,4 +135,98 @@ fn check_advice(mixed: MixedJob) -> Int {
   }
 
   before.advice.first_where(each => each.root == "a")?.saving else 0
+}
+
+test "advice weights each request by its times, even if that's 0" {
+  rest = `
+    start rare: u32
+    start busy: u32 align 2
+    load rare
+    load busy times 10
+    store busy times 3
+    store rare times 0
+    `
+
+  expect report_for(Processor {}, rest) == `
+    line 4: load 1 field
+      p = rare   at 0, 1, 2, 3 mod 4
+      cost 18 (one byte at a time: 18)
+        r1 = load8 [p+0]
+        r2 = load8 [p+1]
+        r3 = shl r2, 8
+        r4 = or r1, r3
+        r5 = load8 [p+2]
+        r6 = shl r5, 16
+        r7 = or r4, r6
+        r8 = load8 [p+3]
+        r9 = shl r8, 24
+        r10 = or r7, r9
+        r10 is rare
+
+    line 5: load 1 field, 10 times
+      p = busy   at 0, 2 mod 4
+      cost 8 (one byte at a time: 18)
+        r1 = load16 [p+0]
+        r2 = load16 [p+2]
+        r3 = shl r2, 16
+        r4 = or r1, r3
+        r4 is busy
+
+    line 6: store 1 field, 3 times
+      p = busy   at 0, 2 mod 4
+      cost 17 (one byte at a time: 35)
+        r1 = new busy
+        store16 [p+0], r1
+        r2 = shr r1, 16
+        store16 [p+2], r2
+
+    line 7: store 1 field, 0 times
+      p = rare   at 0, 1, 2, 3 mod 4
+      cost 35 (one byte at a time: 35)
+        r1 = new rare
+        store8 [p+0], r1
+        r2 = shr r1, 8
+        store8 [p+1], r2
+        r3 = shr r1, 16
+        store8 [p+2], r3
+        r4 = shr r1, 24
+        store8 [p+3], r4
+
+    total cost 149 (one byte at a time: 303)
+    where starting alignment would help most:
+      busy align 4 saves 77 (50 on line 5)
+      rare align 4 saves 15 (15 on line 4)
+      rare align 2 saves 10 (10 on line 4)
+    `
+}
+
+test "advice passes over an alignment that would split an unsplit field" {
+  rest = `
+    record R { tag: u8, word: u32, rest: u8, count: u16 }
+    start r: R align 4
+    load r.word times 10
+    load r.count unsplit
+    `
+
+  expect report_for(Processor {}, rest) == `
+    line 4: load 1 field, 10 times
+      p = r   at 0 mod 4
+      cost 9 (one byte at a time: 18)
+        r1 = load32 [p+0]
+        r2 = shr r1, 8
+        r3 = load8 [p+4]
+        r4 = shl r3, 24
+        r5 = or r2, r4
+        r5 is r.word
+
+    line 5: load 1 field, unsplit
+      p = r   at 0 mod 4
+      cost 3 (one byte at a time: 8)
+        r1 = load16 [p+6]
+        r1 is r.count
+
+    total cost 93 (one byte at a time: 188)
+    where starting alignment would help most:
+      r at 2 mod 4 saves 10 (10 on line 4)
+    `
 }

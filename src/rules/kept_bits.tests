@@ -111,3 +111,40 @@ test "a store keeps its other bits on a big-endian machine, and advice prices th
       r align 4 saves 5 (5 on line 6)
     `
 }
+
+test "among several loads, each aligned half is kept by the same rule, ties too" {
+  machine = Processor {
+    registers: 64,
+    load8: 1,
+    load16: 4,
+    load32: none,
+    store8: 30,
+    store16: none,
+    store32: none,
+    store64: 8,
+  }
+
+  rest = `
+    record R { head: u16, x: u40, tail: u8 }
+    start r: R align 8
+    store r.x
+    `
+
+  expect report_for(machine, rest) == `
+    line 4: store 1 field
+      p = r   at 0 mod 8
+      cost 18 (one byte at a time: 154)
+        r1 = load16 [p+0]
+        r2 = load8 [p+7]
+        r3 = shl r2, 56
+        r4 = or r1, r3
+        r5 = new r.x
+        r6 = shl r5, 16
+        r7 = and r6, 0xffffffffff0000
+        r8 = or r4, r7
+        store64 [p+0], r8
+
+    total cost 18 (one byte at a time: 154)
+    no other starting alignment would cost less
+    `
+}

@@ -244,3 +244,18 @@ test "an unsplit plan that's dearer than one byte at a time is a mistake" with s
     "line 4, column 6: an unsplit plan would cost 19, which is more than one byte at a time (18)",
   )
 }
+
+test "the other order alone can make an unsplit plan too dear" with scenarios {
+  machine = Processor { load8: 1, load16: 1, load32: 1, store8: 1, store16: 1, store32: 1 }
+  rest = `
+    record Q big { x: u16 }
+    start q: Q align 4
+    load q.x unsplit
+    `
+
+  expect_mistake(
+    machine,
+    rest,
+    "line 4, column 6: an unsplit plan would cost 5, which is more than one byte at a time (4)",
+  )
+}
