@@ -23,6 +23,16 @@ awk 'BEGIN {
   print "store wide.{"; for (f = 0; f < n; f++) print "f" f; print "}"
 }' | expect_lines 2 '^line .* 20,000 fields'
 
+echo "a load and a store of 20,000 fields of every width, in the other order"
+awk 'BEGIN {
+  n = 20000
+  print "record Wide big {"
+  for (f = 0; f < n; f++) print "f" f ": i" 1 + f % 64
+  print "} start wide: Wide"
+  print "load wide.{"; for (f = 0; f < n; f++) print "f" f; print "}"
+  print "store wide.{"; for (f = 0; f < n; f++) print "f" f; print "}"
+}' | expect_lines 2 '^line .* 20,000 fields'
+
 echo "20,000 requests"
 awk 'BEGIN {
   print "record Cell { a: u8, b: i24, c: u64, lock: foreign u16 } start cells: Cell[1000][1000]"
@@ -42,6 +52,10 @@ awk 'BEGIN {
 echo "the largest record, and the most runs"
 echo 'start all: u64[9007199254740992] align 8 store all[i] times 4294967295' |
   expect_lines 1 '^total cost 38654705655 '
+
+echo "the last bit of the largest record"
+echo 'record All { bytes: u8[72057594037927935], rest: u7, last: u1 } start all: All store all.last' |
+  expect_lines 1 'store8 \[p+72057594037927935]'
 
 echo "20,000 requests that reach to the ends of a trillion elements"
 awk 'BEGIN {
@@ -64,6 +78,33 @@ awk 'BEGIN {
   for (r = n; r >= 1; r--) print ".inner[" (r % 400 && r > 1 ? "0" : "i") "]"
   print ".x"
 }' | expect_lines 1 '^total cost 15 '
+
+# The unsplit jobs have a cheaper branch.
+machine=$(echo "$machine" | sed 's/branch: 2/branch: 1/')
+
+echo "a load and a store of 20,000 unsplit fields, in the other order"
+awk 'BEGIN {
+  n = 20000
+  print "record Wide big {"
+  for (f = 0; f < n; f++) print "f" f ": i" (f % 2 ? 64 - (f - 1) % 62 - 1 : f % 62 + 1)
+  print "} start wide: Wide align 8"
+  print "load wide.{"; for (f = 0; f < n; f++) print "f" f; print "} unsplit"
+  print "store wide.{"; for (f = 0; f < n; f++) print "f" f; print "} unsplit"
+}' | expect_lines 2 '^line .* 20,000 fields, unsplit$'
+
+echo "20,000 unsplit requests of a trillion elements"
+awk 'BEGIN {
+  print "record Cell { a: u3, b: i13 } start cells: Cell[1000000][1000000] align 8"
+  for (r = 0; r < 20000; r++) print (r % 2 ? "load" : "store") " cells[i][j].{a, b} unsplit"
+}' | expect_lines 20000 '^line .* 2 fields, unsplit$'
+
+echo "the same, with a last request that has to be split"
+echo 'start odd: u16 load odd unsplit' >> job
+code=0
+"$PROGRAM" job > out 2> err || code=$?
+[ "$code" = 1 ]
+[ ! -s out ]
+grep -q 'line 20004, column 21: .*split' err
 
 echo "the highest costs"
 most=4294967295

@@ -1,11 +1,15 @@
 #!/bin/sh
-# Runs the built program, $PROGRAM, on the example and on a missing file.
+# Runs the built program, $PROGRAM, on each example and on a missing file.
 set -eu
 examples="$(dirname "$0")/../examples"
 
-cp "$examples/log.job" .
-"$PROGRAM" log.job > out
-diff "$examples/log.out" out
+for example in "$examples"/*.job; do
+  cp "$example" job
+  "$PROGRAM" job > out
+  diff "${example%.job}.out" out
+  "$PROGRAM" < job > out
+  diff "${example%.job}.out" out
+done
 
 code=0
 "$PROGRAM" missing 2> err || code=$?
