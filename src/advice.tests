@@ -1,4 +1,5 @@
 import random
+import ./planned_jobs { PlannedJob }
 import ./random_jobs { RandomJob }
 import ./report
 
@@ -57,24 +58,20 @@ test "advice leaves out an alignment at which an unsplit plan would be too dear"
   expect advised_with_load32_at(7) == []
 }
 
-fn planned_cost(model: RandomJob, known: Str) -> Int {
-  parsed = job.parse(model.text(known))
-  planner.plan(parsed.machine, parsed.entries[0].request).cost(parsed.machine)
-}
-
 test "following advice saves what it says, and no alignment saves more than the first" (seed: u64) {
   var rng = random.new(seed)
   model = RandomJob(edit rng)
   known = ["", "align 2", "align 8", "at 1, 2 mod 4", "at 3 mod 4"][rng.below(5)]
   advice = advise(job.parse(model.text(known)))
-  expect advice.total == planned_cost(model, known)
+  expect advice.total == PlannedJob(model, known).cost()
   for suggestion in advice.suggestions {
     Alignment { modulus, remainder } = suggestion.alignment
-    expect planned_cost(model, "at {remainder} mod {modulus}") == advice.total - suggestion.saving
+    expect PlannedJob(model, "at {remainder} mod {modulus}").cost()
+      == advice.total - suggestion.saving
   }
 
   best_saving = advice.suggestions.first()?.saving else 0
   for remainder in 0..8 {
-    expect planned_cost(model, "at {remainder} mod 8") >= advice.total - best_saving
+    expect PlannedJob(model, "at {remainder} mod 8").cost() >= advice.total - best_saving
   }
 }

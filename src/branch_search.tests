@@ -2,6 +2,7 @@
 import random { Rng }
 import ./job
 import ./planner
+import ./planned_jobs { PlannedJob }
 import ./random_jobs { RandomJob }
 import ./request { Field }
 import ./machine { AccessCosts }
@@ -83,7 +84,7 @@ fn job_for(edit rng: Rng) -> RandomJob {
   model
 }
 
-fn check_random_job(edit rng: Rng, model: RandomJob) {
+fn check_cost_against_walk(edit rng: Rng, model: RandomJob) {
   modulus = [2, 4, 8, 8, 12][rng.below(5)]
   listed = List.filled_by(1 + rng.below(2), _ => rng.below(modulus))
   known = "at {listed.map(each => "{each}").join(", ")} mod {modulus}"
@@ -98,20 +99,15 @@ fn check_random_job(edit rng: Rng, model: RandomJob) {
     for moved in distances { visits.push(Visit { start, moved }) }
   }
 
-  cost = cost_of_job(model.text(known))
+  cost = PlannedJob(model, known).cost() catch e {
+    expect e.message.contains("split")
+    refused
+  }
+
   exact = Walk { model, machine, request, reach: :own_indexes }.planned_cost(visits)
   cautious = Walk { model, machine, request, reach: :every_index }.planned_cost(visits)
   expect cost == exact and cost <= cautious
   if machine.branch is none or distances.size == 1 { expect cost == cautious }
-}
-
-fn cost_of_job(text: Str) -> Int {
-  parsed = job.parse(text) catch e {
-    expect e.message.contains("split")
-    return refused
-  }
-
-  planner.plan(parsed.machine, parsed.entries[0].request).cost(parsed.machine)
 }
 
 test "each case reaches just as far as the starts and indexes that take it allow" (seed: u64) {
@@ -119,7 +115,7 @@ test "each case reaches just as far as the starts and indexes that take it allow
   var rng = random.new(seed)
   for _ in 0..10 {
     model = job_for(edit rng)
-    check_random_job(edit rng, model)
+    check_cost_against_walk(edit rng, model)
   }
 }
 
@@ -128,7 +124,7 @@ test "an unsplit request reaches as far, and is refused only if it has no plan" 
   var rng = random.new(seed)
   for _ in 0..10 {
     model = job_for(edit rng).made_unsplit(edit rng)
-    check_random_job(edit rng, model)
+    check_cost_against_walk(edit rng, model)
   }
 }
 
@@ -142,7 +138,7 @@ test "a store among other threads' bytes avoids only those that it can meet" (se
   var rng = random.new(seed)
   for _ in 0..10 {
     model = crowded_job(edit rng)
-    check_random_job(edit rng, model)
+    check_cost_against_walk(edit rng, model)
   }
 }
 

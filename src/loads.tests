@@ -3,8 +3,8 @@ import ./machine { AccessCosts, ByteOrder }
 import ./remainders { Alignment }
 import ./safety
 import ./samples {
-  AnyMachine, AnyRequest, accesses_in, aligned, bits_at, field_at, request_for, typical_machine,
-  unsplit,
+  AnyMachine, AnyRequest, accesses_in, aligned, bits_at, draw_bit_fields, field_at, request_for,
+  typical_machine, unsplit,
 }
 import ./symbolic
 
@@ -82,14 +82,8 @@ test "no other choice of pieces is cheaper where fields share bytes" (
   order: ByteOrder,
 ) {
   machine = any_machine.machine()
-  var rng = random.new(seed), fields = List<Field>()
-  var first: Int = rng.below(48)
-  for _ in 0..3 {
-    bits = 1 + rng.below(11)
-    fields.push(bits_at(first, bits, rng.chance(0.5), order))
-    first += bits + rng.below(2)
-  }
-
+  var rng = random.new(seed)
+  fields = draw_bit_fields(edit rng, order, 3, latest_start: 47, most_bits: 11, widest_gap: 1)
   request = request_for(:load, fields, record_size: 12)
   sequence = planned(machine, request)
   expect sequence.cost(machine) == plain_cost(machine, fields, 0, [])
@@ -148,14 +142,8 @@ test "no other choice of a load for each unsplit field is cheaper" (
   order: ByteOrder,
 ) {
   machine = any_machine.machine()
-  var rng = random.new(seed), fields = List<Field>()
-  var first: Int = rng.below(16)
-  for _ in 0..4 {
-    bits = 1 + rng.below(17)
-    fields.push(bits_at(first, bits, rng.chance(0.5), order))
-    first += bits + rng.below(3)
-  }
-
+  var rng = random.new(seed)
+  fields = draw_bit_fields(edit rng, order, count: 4)
   request = unsplit(request_for(:load, fields, record_size: 12))
   sequence = cheapest(machine, request, Known { alignment: aligned })
   expect sequence?.cost(machine) == plain_unsplit_cost(machine, fields, [])

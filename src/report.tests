@@ -1,17 +1,18 @@
 import random { Rng }
 import ./emulator { Emulator }
+import ./planned_jobs { PlannedJob }
 import ./random_jobs { ModelField, RandomJob }
 
 test "printed plans keep every rule, at every permitted start and every index" (seed: u64) {
   set_time_limit(120s)
   var rng = random.new(seed)
-  for _ in 0..10 { check_random_job(edit rng, RandomJob(edit rng)) }
+  for _ in 0..10 { check_printed_plan(edit rng, RandomJob(edit rng)) }
 }
 
 test "printed stores keep those rules among other threads' bytes" (seed: u64) {
   set_time_limit(120s)
   var rng = random.new(seed)
-  for _ in 0..5 { check_random_job(edit rng, RandomJob.crowded(edit rng)) }
+  for _ in 0..5 { check_printed_plan(edit rng, RandomJob.crowded(edit rng)) }
 }
 
 test "printed unsplit plans keep those rules, and move each field by one access" (seed: u64) {
@@ -40,23 +41,18 @@ test "the cost of one byte at a time is what a machine with only bytes spends" (
   if not has_shared_byte { expect first_run(edit rng, model) == (stated, stated) }
 }
 
-fn printed_plan(model: RandomJob, known: Str) -> Text {
-  parsed = job.parse(model.text(known))
-  entry = parsed.entries[0]
-  plan_text(parsed.machine, entry, planner.plan(parsed.machine, entry.request))
-}
-
 fn first_run(edit rng: Rng, model: RandomJob) -> (Int, Int) {
   contents = rng.bytes(model.is_foreign.size)
-  check_run(edit rng, model, printed_plan(model, ""), contents, 1000, model.index_choices()[0])
+  printed = PlannedJob(model, "").printed()
+  check_run(edit rng, model, printed, contents, 1000, model.index_choices()[0])
 }
 
-fn check_random_job(edit rng: Rng, model: RandomJob) {
+fn check_printed_plan(edit rng: Rng, model: RandomJob) {
   modulus = [1, 2, 4, 6, 8, 8, 12, 16][rng.below(8)]
   one = rng.below(modulus)
   other = if rng.chance(0.5) { one } else { rng.below(modulus) }
 
-  printed = printed_plan(model, "at {one}, {other} mod {modulus}")
+  printed = PlannedJob(model, "at {one}, {other} mod {modulus}").printed()
   check_runs(edit rng, model, printed, [one, other], modulus)
 }
 
@@ -65,8 +61,8 @@ fn check_unsplit_job(edit rng: Rng) {
   modulus = [2, 4, 8, 8][rng.below(4)]
   remainder = rng.below(modulus)
   known = "at {remainder} mod {modulus}"
-  ordinary = printed_plan(RandomJob { ..model, is_unsplit: false }, known)
-  printed = printed_plan(model, known) catch e {
+  ordinary = PlannedJob(RandomJob { ..model, is_unsplit: false }, known).printed()
+  printed = PlannedJob(model, known).printed() catch e {
     expect e.message.contains("split") and splits_a_field(ordinary)
     return
   }

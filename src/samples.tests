@@ -1,4 +1,5 @@
 // Machines and requests for the tests of several modules.
+import random { Rng }
 import ./layout { Number, NumberBits }
 import ./machine { AccessCosts, ByteOrder, Machine, Sequence }
 import ./pointer { Pointer }
@@ -35,6 +36,28 @@ pub fn bits_at(
 ) -> Field {
   number = Number { bits, is_signed, order, skipped: first % 8 }
   Field { name: "f{first}", offset: first / 8, number }
+}
+
+// Draws bit fields that lie close together. The limits are in bits. `byte_end_chance` is how often
+// a field ends just at the end of its second byte, whatever `most_bits` is.
+pub fn draw_bit_fields(
+  edit rng: Rng,
+  order: ByteOrder,
+  count: Int,
+  latest_start: Int = 15,
+  most_bits: Int = 17,
+  widest_gap: Int = 2,
+  byte_end_chance: F64 = 0.0,
+) -> List<Field> {
+  var fields = List<Field>()
+  var first: Int = rng.below(latest_start + 1)
+  for _ in 0..count {
+    bits = if rng.chance(byte_end_chance) { 16 - first % 8 } else { 1 + rng.below(most_bits) }
+    fields.push(bits_at(first, bits, rng.chance(0.5), order))
+    first += bits + rng.below(widest_gap + 1)
+  }
+
+  fields
 }
 
 pub fn request_for(

@@ -4,8 +4,8 @@ import ./plain_keeping { cheapest_way }
 import ./remainders { Alignment }
 import ./safety
 import ./samples {
-  AnyMachine, AnyRequest, accesses_in, aligned, always_cleared, bits_at, field_at, request_for,
-  typical_machine, unsplit,
+  AnyMachine, AnyRequest, accesses_in, aligned, always_cleared, bits_at, draw_bit_fields, field_at,
+  request_for, typical_machine, unsplit,
 }
 import ./symbolic
 
@@ -152,14 +152,9 @@ test "no other choice of a store for each unsplit field, or of its loads, is che
   order: ByteOrder,
 ) {
   machine = any_machine.machine()
-  var rng = random.new(seed), fields = List<Field>()
-  var first: Int = rng.below(16)
-  for _ in 0..[1, 2, 4, 4][rng.below(4)] {
-    bits = if rng.chance(0.5) { 1 + rng.below(17) } else { 16 - first % 8 }
-    fields.push(bits_at(first, bits, order: order))
-    first += bits + rng.below(3)
-  }
-
+  var rng = random.new(seed)
+  count = [1, 2, 4, 4][rng.below(4)]
+  fields = draw_bit_fields(edit rng, order, count, byte_end_chance: 0.5)
   end = fields[fields.size - 1].end()
   foreign = List.filled_by(rng.below(2), _ => end + rng.below(4))
   request = unsplit(request_for(:store, fields, record_size: end + rng.below(8), foreign: foreign))
