@@ -155,46 +155,6 @@ test "all of a foreign record or array is foreign" {
   expect cleared.keys().filter(offset => 0 <= offset < 22).sorted() == [0, 21]
 }
 
-// Few plans would want to touch any one of these bytes, so running plans seldom shows a missed one.
-test "a store knows of each foreign byte within seven of a field, at every index" {
-  var rng = random.new(1)
-  for _ in 0..3000 {
-    model = RandomJob(edit rng)
-    if not model.is_store { continue }
-
-    cleared = always_cleared(parse(model.text("")).entries[0].request)
-    choices = model.index_choices()
-    for field in model.fields {
-      first = model.locate(field, choices[0]) else panic("the indexes are in bounds")
-      for offset in choices.filter_map(indexes => model.locate(field, indexes)) {
-        for distance in -7..field.size + 7 {
-          if model.is_foreign.get(offset + distance) == true {
-            expect not cleared.has(first + distance)
-          }
-        }
-      }
-    }
-  }
-}
-
-// The claims would let a store avoid every neighbor, which is safe but makes its plans dearer.
-test "a store avoids only foreign bytes, unless an index is in several subscripts" (seed: u64) {
-  var rng = random.new(seed)
-  var model = RandomJob(edit rng)
-  field = model.fields[rng.below(model.fields.size)]
-  model.fields = [field]
-  model.is_store = true
-  uses = ["i", "j"].map(index => field.path.count("[{index}") + field.path.count("*{index}"))
-  if field.is_foreign or uses.any(count => count > 1) { return }
-
-  cleared = always_cleared(parse(model.text("")).entries[0].request)
-  offsets = model.index_choices().filter_map(indexes => model.locate(field, indexes))
-  for distance in -7..field.size + 7 {
-    is_ever_foreign = offsets.any(offset => model.is_foreign.get(offset + distance) == true)
-    expect cleared.has(offsets[0] + distance) == not is_ever_foreign
-  }
-}
-
 // The requests that are read, or the mistake that's found and its place.
 type Reading = requests(List<Entry>) | mistake(line: Int, column: Int, message: Text)
 

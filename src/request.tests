@@ -57,16 +57,45 @@ test "a store ignores a lock that only an index which another path rules out com
   expect always_cleared(pair).has(5) and not always_cleared(pair).has(10)
 }
 
+// Expects the store to have looked at each byte within seven of a field, and to suspect it at just
+// the distances where it's another thread's. Running plans seldom shows a byte that was missed, and
+// the claims would let a store avoid every neighbor, which is safe but makes its plans dearer.
+fn check_suspects(model: RandomJob) {
+  request = job.parse(model.text("")).entries[0].request
+  first_indexes = model.index_choices()[0]
+  for field in model.fields {
+    first = model.locate(field, first_indexes) else panic("the indexes are in bounds")
+    for offset in first - 7..first + field.size + 7 { expect request.suspected.has(offset) }
+  }
+
+  distances = model.distances()
+  for offset, suspected in request.suspected {
+    meeting = distances.filter(moved => model.is_foreign.get(moved + offset) == true)
+    expect suspected == Remainders.matching(each => meeting.any(moved => moved % 8 == each))
+  }
+}
+
 test "a store suspects a byte at just the distances where it's another thread's" (seed: u64) {
   set_time_limit(120s)
   var rng = random.new(seed)
-  for _ in 0..10 {
-    model = RandomJob.crowded(edit rng)
-    distances = model.distances()
-    for offset, suspected in job.parse(model.text("")).entries[0].request.suspected {
-      meeting = distances.filter(moved => model.is_foreign.get(moved + offset) == true)
-      expect suspected == Remainders.matching(each => meeting.any(moved => moved % 8 == each))
-    }
+  for _ in 0..10 { check_suspects(RandomJob.crowded(edit rng)) }
+}
+
+test "a store of several fields suspects just the foreign bytes near each" {
+  set_time_limit(120s)
+  var rng = random.new(1)
+  for _ in 0..3000 {
+    model = RandomJob(edit rng)
+    if model.is_store { check_suspects(model) }
+  }
+}
+
+test "a store of any one field suspects just the foreign bytes near it" (seed: u64) {
+  var rng = random.new(seed)
+  model = RandomJob(edit rng)
+  field = model.fields[rng.below(model.fields.size)]
+  if not field.is_foreign {
+    check_suspects(RandomJob { ..model, is_store: true, fields: [field] })
   }
 }
 
