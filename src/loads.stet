@@ -1,9 +1,8 @@
-// Plans loads. Each field is cut into pieces, and each piece is moved into place from one load.
-// A load is paid for once, however many pieces come from it.
+// Plans loads. Each field is taken in portions, each from one load, and a portion is moved into
+// place in one or more pieces. A load is paid for once, however many portions come from it.
 //
 // The search is a dynamic program over the wanted bytes. Only one aligned load of each width covers
 // a byte, so all that matters of the earlier choices is which of those loads they've already made.
-// In an unsplit request, it chooses a load for a whole field at a time.
 import ./machine { Access, Machine, Register, Sequence }
 import ./moves { Move, Recipe }
 import ./pieces { Piece, longest_piece }
@@ -14,99 +13,112 @@ import ./site { Known, Site }
 // Which of the loads that cover a byte are in registers, as the sum of their widths.
 type Held = Int where 0 <= it < 16
 
-// How many bytes to take next, the width of their load, and the cost of them and of all that
-// follow. They're one piece, or in an unsplit request a whole field.
-data Choice { width: u8, size: u8, cost: Int }
+// Where a portion is cut into pieces: bit n is set if a piece begins at its byte n.
+type Cuts = u8
 
-// The best choice at one wanted byte, for each set of loads that may be held there. Those are the
+const one_piece: Cuts = 1
+
+// The next `size` bytes of a field, which come from the load of this width.
+data Portion { width: u8, size: u8, cuts: Cuts }
+
+// Gives the size of each piece, in order.
+fn Portion.each_piece(self, handle: fn(Int)) {
+  var first = 0
+  for end in 1..=Int(@size) {
+    if end == @size or (@cuts >> end) & 1 == 1 {
+      handle(end - first)
+      first = end
+    }
+  }
+}
+
+// What to do at one wanted byte, for each set of loads that may be held there. Those are the
 // subsets of `carried`, the loads that also cover the wanted byte before it.
-data Choices { carried: Held, by_held: [Choice; 16] }
+data Choices {
+  carried: Held,
+  portions: [Portion?; 16] = [none; 16],      // The best one to take, if any can begin here.
+  totals: [Int; 16] = [Int.max_value(); 16],  // The cost of it, of its load and of all that follow.
+}
 
-// The size of the next piece of a field that comes from one load, and the cost of it and the rest.
-data Cut { size: Int, cost: Int }
+// Past the last wanted byte, there's nothing left to take or to pay for.
+const finished = Choices { carried: 0, totals: [0; 16] }
 
 // Returns none if the request is unsplit, and no load holds one of its fields.
 pub fn cheapest(machine: Machine, request: Request, known: Known) -> Sequence? {
   site = Site(request, known)
-  var best = List.filled(site.bytes.size + 1, no_piece(carried: 0, cost: 0))
-  for at in reverse 0..site.bytes.size {
-    field = request.fields[site.bytes[at].field]
-    if request.is_unsplit {
-      best[at] = try choose_whole(machine, field, site, at, best)
-    } else {
-      best[at] = choose(machine, field, site, at, best)
-    }
+  var best = List.filled(site.bytes.size + 1, finished)
+  for at, byte in reverse site.bytes {
+    best[at] = choose(machine, request, site, at, best)
+    begins_field = byte.offset == request.fields[byte.field].offset
+    if begins_field and best[at].portions[0] is none { return none }
   }
 
-  emit(machine, request, site, best)
-}
-
-fn no_piece(carried: Held, cost: Int) -> Choices {
-  Choices { carried, by_held: [Choice { width: 1, size: 0, cost }; 16] }
+  emit(machine, request.fields, site, best)
 }
 
 // `best` has to be known for the bytes after `at`.
-fn choose(machine: Machine, field: Field, site: Site, at: Size, best: [Choices]) -> Choices {
+fn choose(machine: Machine, request: Request, site: Site, at: Size, best: [Choices]) -> Choices {
   offset = site.bytes[at].offset
-  var choices = no_piece(carried_to(site, at), cost: Int.max_value())
+  field = request.fields[site.bytes[at].field]
+  var choices = Choices { carried: carried_to(site, at) }
   for width in widths {
     load_cost = machine.loads.of(width) else continue
     load = site.access_covering(offset, width) else continue
-    var lasting: Held = 15
-    for size in 1..=min(min(field.end(), load.end()) - offset, longest_piece(machine, field)) {
-      cost = piece_cost(machine, field, load, offset, size)
+    var lasting: Held = 15  // The loads that stay held from here to `next`.
+    for size in 1..=min(field.end(), load.end()) - offset {
       next = best[at + size]
       lasting &= next.carried
-      choices.offer(Choice { width: u8(width), size: u8(size), cost }, load_cost, next, lasting)
+      (cuts, moving_cost) = as_portion(machine, request, field, load, offset, size) else continue
+      with_load = moving_cost + load_cost
+      each_subset(choices.carried, held => {
+        own_cost = if held & width == 0 { with_load } else { moving_cost }
+        total = own_cost + next.totals[(held | width) & lasting]
+        if total < choices.totals[held] {
+          choices.portions[held] = Portion { width: u8(width), size: u8(size), cuts }
+          choices.totals[held] = total
+        }
+      })
     }
   }
 
   choices
 }
 
-// The same for a field that has to come from one load. Only its first byte has a choice to make.
-fn choose_whole(machine: Machine, field: Field, site: Site, at: Size, best: [Choices]) -> Choices? {
-  var choices = no_piece(carried_to(site, at), cost: Int.max_value())
-  if site.bytes[at].offset > field.offset { return choices }
-
-  size = field.size()
-  var lasting: Held = 15
-  for later in best[at + 1..=at + size] { lasting &= later.carried }
-  for width in widths {
-    load_cost = machine.loads.of(width) else continue
-    load = site.access_covering(field.offset, width) else continue
-    if load.end() < field.end() { continue }
-
-    whole = Choice { width: u8(width), size: u8(size), cost: cuts(machine, field, load)[0].cost }
-    choices.offer(whole, load_cost, best[at + size], lasting)
+// How the field's `size` bytes at `offset` are cut, and the cost of moving those pieces, or none if
+// the bytes can't be a portion. An unsplit field is a single portion. In any other, one piece at a
+// time is enough, since the next portion may come from the same load.
+fn as_portion(
+  machine: Machine,
+  request: Request,
+  field: Field,
+  load: Access,
+  offset: Int,
+  size: Int,
+) -> (Cuts, Int)? {
+  if request.is_unsplit {
+    if size == field.size() { cheapest_cuts(machine, field, load) } else { none }
+  } else if size <= longest_piece(machine, field) {
+    (one_piece, piece_cost(machine, field, load, offset, size))
+  } else {
+    none
   }
-
-  if choices.by_held[0].size == 0 { none } else { choices }
 }
 
-// Takes these bytes wherever that's cheaper than the choice so far. Their cost leaves out their
-// load, and `lasting` has the loads that stay held from here to `next`.
-inline fn Choices.offer(edit self, bytes: Choice, load_cost: Int, next: Choices, lasting: Held) {
-  each_subset(@carried, held => {
-    is_new = held & bytes.width == 0
-    rest = next.by_held[(held | bytes.width) & lasting]
-    cost = Int(is_new) * load_cost + bytes.cost + rest.cost
-    if cost < @by_held[held].cost { @by_held[held] = Choice { ..bytes, cost } }
-  })
-}
-
-// The best cut at each byte of a field that's all in this load. As in `choose`, the shorter piece
-// wins a tie.
-fn cuts(machine: Machine, field: Field, load: Access) -> [Cut; 9] {
-  var best = [Cut { size: 0, cost: 0 }; 9]
+// How best to cut a field that's all in this load, and the cost of its pieces. As in `choose`, the
+// shorter piece wins a tie.
+fn cheapest_cuts(machine: Machine, field: Field, load: Access) -> (Cuts, Int) {
+  var cuts: [Cuts; 9] = [0; 9], costs = [0; 9]
   for done in reverse 0..field.size() {
     for size in 1..=min(field.size() - done, longest_piece(machine, field)) {
-      cost = piece_cost(machine, field, load, field.offset + done, size) + best[done + size].cost
-      if size == 1 or cost < best[done].cost { best[done] = Cut { size, cost } }
+      cost = piece_cost(machine, field, load, field.offset + done, size) + costs[done + size]
+      if size == 1 or cost < costs[done] {
+        cuts[done] = cuts[done + size] | (u8(1) << done)
+        costs[done] = cost
+      }
     }
   }
 
-  best
+  (cuts[0], costs[0])
 }
 
 fn piece_cost(machine: Machine, field: Field, load: Access, offset: Int, size: Int) -> Int {
@@ -150,31 +162,25 @@ fn extraction(machine: Machine, field: Field, load: Access, offset: Int, size: I
   move.cheapest(machine)
 }
 
-fn emit(machine: Machine, request: Request, site: Site, best: [Choices]) -> Sequence {
-  var sequence = Sequence(), loaded = Map<Access, Register>()
-  var at = 0, held: Held = 0
-  for position, field in request.fields {
+fn emit(machine: Machine, fields: [Field], site: Site, best: [Choices]) -> Sequence {
+  var sequence = Sequence(), at = 0, held: Held = 0
+  var latest: [Register?; 9] = [none; 9]  // The latest load of each width.
+  for position, field in fields {
     var value: Register? = none, offset = field.offset
     while offset < field.end() {
-      Choice { width, size, .. } = best[at].by_held[held]
-      load = site.access_covering(offset, Int(width)) else panic("the search chose it")
-      source = loaded.get_or_insert_by(load, () => sequence.emit(:load(load)))
-      end = offset + size
-      while offset < end {
-        piece_size = if request.is_unsplit {
-          cuts(machine, field, load)[offset - field.offset].size
-        } else {
-          Int(size)
-        }
-
-        piece = extraction(machine, field, load, offset, piece_size).emit(edit sequence, source)
+      portion = best[at].portions[held] else panic("the search went on from here")
+      load = site.access_covering(offset, Int(portion.width)) else panic("the search chose it")
+      if held & load.width == 0 { latest[load.width] = sequence.emit(:load(load)) }
+      source = latest[load.width] else panic("a load that's held has been made")
+      portion.each_piece(size => {
+        piece = extraction(machine, field, load, offset, size).emit(edit sequence, source)
         value = sequence.combine(value, piece)
-        offset += piece_size
-      }
+        offset += size
+      })
 
       held |= load.width
-      for later in best[at + 1..=at + size] { held &= later.carried }
-      at += size
+      for later in best[at + 1..=at + portion.size] { held &= later.carried }
+      at += portion.size
     }
 
     _ = sequence.emit(:output(position, value else panic("a field has at least one byte")))
