@@ -3,30 +3,29 @@
 // They come from one load of any width, or from several. Aligned loads are nested or apart, so if
 // there are several, none crosses the middle of the narrowest access that has all of the bits.
 import ./machine { Access, Machine, Mask, Register, Sequence, bit_run }
+import ./moves { Recipe, mask_then_shift }
 import ./remainders { widths }
 
 // Some `bits` of a store's value that have to be loaded, by aligned parts of `reach`.
 pub data Kept { store: Access, bits: Mask, reach: Access } where bits != 0
 
-// A load, and what's done to it. `left` is negative for a shift to the right.
-data Rescue { load: Access, mask: Mask?, left: Int, cost: Int }
+// A way to keep the bits. `single_load` is none if each half is kept by itself.
+data Way { single_load: Access?, cost: Int }
 
-// `single` is none if it's cheaper to keep each half by itself.
-data Choice { single: Rescue?, cost: Int }
+pub fn Kept.cost(self, machine: Machine) -> Int { @cheapest_way(machine).cost }
 
-pub fn Kept.cost(self, machine: Machine) -> Int { @choose(machine).cost }
-
-fn Kept.choose(self, machine: Machine) -> Choice {
+// One load wins a tie with several.
+fn Kept.cheapest_way(self, machine: Machine) -> Way {
   span = @span(machine)
   single = @cheapest_single(machine, span)
-  if single is some(rescue) and (span.width == 1 or rescue.cost <= least_for_several(machine)) {
-    return Choice { single, cost: rescue.cost }
+  if single is some(way) and (span.width == 1 or way.cost <= least_for_several(machine)) {
+    return way
   }
 
   (first, second) = @halves(machine, span)
   cost = first.cost(machine) + second.cost(machine) + machine.merge
-  if single is some(rescue) and rescue.cost <= cost { return Choice { single, cost: rescue.cost } }
-  Choice { single: none, cost }
+  if single is some(way) and way.cost <= cost { return way }
+  Way { single_load: none, cost }
 }
 
 // Only one of several loads can be in place without a shift. This mostly spares pricing them.
@@ -63,21 +62,25 @@ fn Kept.lowest_bit_of(self, machine: Machine, load: Access) -> Int {
 }
 
 // The narrower load wins a tie.
-fn Kept.cheapest_single(self, machine: Machine, span: Access) -> Rescue? {
-  var best: Rescue? = none
+fn Kept.cheapest_single(self, machine: Machine, span: Access) -> Way? {
+  var best: Way? = none
   for width in widths {
     if not (span.width <= width <= @reach.width) { continue }
     load_cost = machine.loads.of(width) else continue
     load = @reach.part_covering(span.offset, width)
-    left = @lowest_bit_of(machine, load)
-    in_load = if left >= 0 { @bits >> left } else { @bits << -left }
-    mask: Mask? = if in_load == bit_run(0, 8 * width) { none } else { in_load }
-    cost = load_cost + Int(mask is not none) * machine.mask + Int(left != 0) * machine.shift
+    cost = load_cost + @recipe_from(machine, load).cost(machine)
     if best is some(other) and other.cost <= cost { continue }
-    best = Rescue { load, mask, left, cost }
+    best = Way { single_load: load, cost }
   }
 
   best
+}
+
+// Moves the bits into place from a load that has all of them.
+fn Kept.recipe_from(self, machine: Machine, load: Access) -> Recipe {
+  left = @lowest_bit_of(machine, load)
+  in_load = if left >= 0 { @bits >> left } else { @bits << -left }
+  mask_then_shift(if in_load == bit_run(0, 8 * load.width) { none } else { in_load }, left)
 }
 
 // Adds the bits to the value so far, a load at a time.
@@ -87,20 +90,13 @@ pub fn Kept.emit(
   edit sequence: Sequence,
   so_far: Register? = none,
 ) -> Register {
-  if @choose(machine).single is some(rescue) {
-    part = rescue.emit(edit sequence)
+  if @cheapest_way(machine).single_load is some(load) {
+    loaded = sequence.emit(:load(load))
+    part = @recipe_from(machine, load).emit(edit sequence, loaded)
     return sequence.combine(so_far, part)
   }
 
   (first, second) = @halves(machine, @span(machine))
   with_first = first.emit(machine, edit sequence, so_far)
   second.emit(machine, edit sequence, with_first)
-}
-
-fn Rescue.emit(self, edit sequence: Sequence) -> Register {
-  var value = sequence.emit(:load(@load))
-  if @mask is some(kept) { value = sequence.emit(:apply(:mask(kept), value)) }
-  if @left > 0 { value = sequence.emit(:apply(:shift_left(@left), value)) }
-  if @left < 0 { value = sequence.emit(:apply(:shift_right(-@left), value)) }
-  value
 }

@@ -10,13 +10,20 @@ pub data Move {
   is_signed: Bool = false,  // Whether the bits above the run take its sign, in place of zeros.
 }
 
-// Every move is these four steps, in order. A shift by no bits is left out.
+// Up to three shifts, in this order, and a mask before or after them. A shift by no bits is left
+// out.
 pub type Recipe {
   left: Int,
   right: Int = 0,
   is_right_signed: Bool = false,
   last_left: Int = 0,
   mask: Mask? = none,
+  is_mask_first: Bool = false,
+}
+
+// Masks a value, and then shifts it. `left` is negative for a shift to the right.
+pub fn mask_then_shift(mask: Mask?, left: Int) -> Recipe {
+  Recipe { ..directly(0, left), mask, is_mask_first: true }
 }
 
 pub fn Move.cheapest(self, machine: Machine) -> Recipe {
@@ -60,6 +67,7 @@ pub fn Recipe.cost(self, machine: Machine) -> Int {
 
 pub fn Recipe.emit(self, edit sequence: Sequence, source: Register) -> Register {
   var value = source
+  if @is_mask_first { value = @emit_mask(edit sequence, value) }
   if @left > 0 { value = sequence.emit(:apply(:shift_left(@left), value)) }
   if @right > 0 and @is_right_signed {
     value = sequence.emit(:apply(:shift_right_signed(@right), value))
@@ -71,6 +79,10 @@ pub fn Recipe.emit(self, edit sequence: Sequence, source: Register) -> Register 
     value = sequence.emit(:apply(:shift_left(@last_left), value))
   }
 
-  if @mask is some(kept) { value = sequence.emit(:apply(:mask(kept), value)) }
-  value
+  if @is_mask_first { value } else { @emit_mask(edit sequence, value) }
+}
+
+fn Recipe.emit_mask(self, edit sequence: Sequence, source: Register) -> Register {
+  kept = @mask else return source
+  sequence.emit(:apply(:mask(kept), source))
 }
