@@ -10,8 +10,7 @@ pub data Move {
   is_signed: Bool = false,  // Whether the bits above the run take its sign, in place of zeros.
 }
 
-// Up to three shifts, in this order, and a mask before or after them. A shift by no bits is left
-// out.
+// Three shifts in this order, and a mask before or after them. A shift by no bits is left out.
 pub type Recipe {
   left: Int,
   right: Int = 0,

@@ -11,25 +11,23 @@ import ./remainders { widths }
 import ./request { Field, Request }
 import ./site { Known, Site, WantedByte }
 
-// The next store and its reach, how many wanted bytes it writes, and the cost of it and of all that
-// follow.
-data Choice { store: Access, reach: Access, count: Int, cost: Int }
+// A run of `count` wanted bytes, its store, that store's reach and the other bits that it keeps.
+// `total` is the cost of the run and of all that follow.
+data Run { store: Access, reach: Access, count: Int, kept: Mask, total: Int }
 
 // Returns none if the request is unsplit, and no store can write one of its fields.
 pub fn cheapest(machine: Machine, request: Request, known: Known) -> Sequence? {
   site = Site(request, known)
   best = search(machine, request, site)
-  if best[0] is none { return none }
+  if total_from(best, 0) is none { return none }
 
   emit(machine, request.fields, site, best)
 }
 
-// Returns the best choice at each wanted byte, or none if no runs can go from there to the end.
-fn search(machine: Machine, request: Request, site: Site) -> List<Choice?> {
-  var best = List<Choice?>()
+// Returns the best run from each wanted byte, or none if no runs can go from there to the end.
+fn search(machine: Machine, request: Request, site: Site) -> List<Run?> {
+  var best = List<Run?>()
   best.grow_by(site.bytes.size, none)
-  unused = Access { offset: 0, width: 1 }
-  best.push(Choice { store: unused, reach: unused, count: 0, cost: 0 })
   last = site.bytes.last() else return best
   var reach = reach_of(request, site, last.offset)
   for at, byte in reverse site.bytes {
@@ -39,6 +37,11 @@ fn search(machine: Machine, request: Request, site: Site) -> List<Choice?> {
   }
 
   best
+}
+
+// The cost of storing the wanted bytes from `at` on, which is nothing if there are no more.
+fn total_from(best: [Run?], at: Size) -> Int? {
+  if at == best.size { 0 } else { best[at]?.total }
 }
 
 // The widest access that includes this wanted byte, and is aligned, inside the record and clear of
@@ -66,9 +69,9 @@ fn choose(
   site: Site,
   reach: Access,
   at: Size,
-  best: [Choice?],
-) -> Choice? {
-  var choice: Choice? = none
+  best: [Run?],
+) -> Run? {
+  var chosen: Run? = none
   for width in widths {
     if width > reach.width { break }
     store_cost = machine.stores.of(width) else continue
@@ -76,28 +79,28 @@ fn choose(
     for count in 1..=site.bytes.size - at {
       if site.bytes[at + count - 1].offset >= store.end() { break }
 
-      rest = best[at + count] else continue
-      var cost = store_cost + rest.cost
-      if not beats(cost, choice) { continue }
+      rest = total_from(best, at + count) else continue
+      var cost = store_cost + rest
+      if not beats(cost, chosen) { continue }
 
       (inserting, kept) = insertions(machine, fields, store, site.bytes[at..at + count])
       cost += inserting
       if kept != 0 {
         cost += machine.merge
-        if not beats(cost, choice) { continue }
+        if not beats(cost, chosen) { continue }
         cost += Kept { store, bits: kept, reach }.cost(machine)
       }
 
-      if beats(cost, choice) { choice = Choice { store, reach, count, cost } }
+      if beats(cost, chosen) { chosen = Run { store, reach, count, kept, total: cost } }
     }
   }
 
-  choice
+  chosen
 }
 
-fn beats(cost: Int, choice: Choice?) -> Bool {
-  rival = choice else return true
-  cost < rival.cost
+fn beats(cost: Int, chosen: Run?) -> Bool {
+  rival = chosen else return true
+  cost < rival.total
 }
 
 // The cost of moving and merging the run's pieces, and the bits of the store that they don't fill.
@@ -142,13 +145,12 @@ fn each_insertion(
   }
 }
 
-fn emit(machine: Machine, fields: [Field], site: Site, best: [Choice?]) -> Sequence {
+fn emit(machine: Machine, fields: [Field], site: Site, best: [Run?]) -> Sequence {
   var sequence = Sequence(), inputs = List<Register>(), at = 0
   while at < site.bytes.size {
-    Choice { store, reach, count, .. } = best[at] else panic("the search went on from here")
+    Run { store, reach, count, kept, .. } = best[at] else panic("the search went on from here")
     run = site.bytes[at..at + count]
     var value: Register? = none
-    (_, kept) = insertions(machine, fields, store, run)
     if kept != 0 {
       value = Kept { store, bits: kept, reach }.emit(machine, edit sequence)
     }

@@ -63,7 +63,7 @@ test "the search's costs are those of the instructions" (
   request = any_request.request(:store)
   site = Site(request, Known { alignment: any_request.alignment() })
   best = search(machine, request, site)
-  expect emit(machine, request.fields, site, best).cost(machine) == best[0]?.cost
+  expect emit(machine, request.fields, site, best).cost(machine) == total_from(best, 0)
 }
 
 test "an unsplit field takes one store, even if that needs a load" {
