@@ -1,9 +1,9 @@
 // Finds where a stronger starting alignment would help most, by pricing every request again at each
 // alignment that its record could be given.
 import ./branch_search { BranchSearch, price }
+import ./bytewise { bytewise_cost }
 import ./job { Entry, Job }
 import ./machine { Machine }
-import ./planner
 import ./remainders { Alignment, widths }
 
 // What would be saved if the record named `root` started with this alignment. Costs count each
@@ -66,7 +66,7 @@ pub fn advise(job: Job) -> Advice {
     edit priced = by_root.get_or_insert_by(entry.root, () => candidates(job.machine, entry.root))
     cost = add_gains(edit priced, job.machine, entry, proof_only(job.entries[..at]))
     advice.total += i128(cost) * entry.times
-    advice.bytewise_total += i128(planner.bytewise_cost(job.machine, entry.request)) * entry.times
+    advice.bytewise_total += i128(bytewise_cost(job.machine, entry.request)) * entry.times
     prove job.entries[..at + 1] == job.entries[..at] + [entry]
   }
 

@@ -1,32 +1,44 @@
 // Decides which bits of the pointer are worth testing. Plans and advice both get their costs here.
+import ./bytewise { bytewise_cost }
 import ./loads
 import ./machine { Machine, Sequence }
-import ./planner
 import ./pointer { Pointer, distances_taking }
 import ./remainders { Alignment, Remainders, any_address, anywhere }
 import ./request { Request }
 import ./site { Known }
 import ./stores
 
+// Each branch tests a new bit of the pointer, and a remainder by 8 has only three. `next_test` has
+// no more tests by then, so this limit changes no plan. It shows the prover that the search ends.
+const max_branches = 3
+
 // The remainders that a record may start at, and those that the pointer may then have.
 pub data Addresses { start: Remainders, pointer: Remainders }
 
 // Why an unsplit request has no plan. Any other can be planned a byte at a time.
-pub type Refusal = split | too_dear(cost: Int, bytewise_cost: Int)
+pub type Refusal = split | too_dear(cost: Int, limit: Int)
 
 pub fn Refusal.message(self) -> Text {
   match self {
     :split => "this request can't be planned without splitting a field"
-    :too_dear(cost, bytewise_cost) =>
-      "an unsplit plan would cost {cost}, which is more than one byte at a time ({bytewise_cost})"
+    :too_dear(cost, limit) =>
+      "an unsplit plan would cost {cost}, which is more than one byte at a time ({limit})"
   }
 }
 
 // What the request's plan costs, or none if it's refused.
 pub spec fn price(machine: Machine, request: Request) -> Int? {
+  movable = request.starting_at(anywhere)
   addresses = Addresses { start: request.pointer.start, pointer: request.pointer.remainders() }
-  cost = try price_when(machine, request.starting_at(anywhere), addresses, any_address, 0)
-  if cost <= try cost_limit(machine, request.starting_at(anywhere)) { cost } else { none }
+  cost = try price_when(machine, movable, addresses, any_address, 0)
+
+  // No plan may cost more than working one byte at a time, even to keep its fields unsplit. A proof
+  // needs `returns _` to know that the call didn't panic.
+  if bytewise_cost(machine, movable) returns _ and cost <= bytewise_cost(machine, movable) {
+    cost
+  } else {
+    none
+  }
 }
 
 // The worst cost for the pointers that are aligned as `when`, with the branches that lead there.
@@ -38,12 +50,12 @@ pub spec fn price_when(
   when: Alignment,
   branches: Int,
 ) -> Int? {
-  decreases 3 - branches
+  decreases max_branches - branches
 
   exact = try known_when(addresses, when)
   known = exact.widened(site.obstacles(request, exact.alignment))
   unbranched = Leaf { when, known, branches }.price(machine, request)
-  if branches >= 3 { return unbranched }
+  if branches >= max_branches { return unbranched }
 
   (clear, set) = next_test(machine, known.alignment) else return unbranched
   if_clear = price_when(machine, request, addresses, clear, branches + 1) else return unbranched
@@ -69,7 +81,7 @@ pub type BranchSearch {
   costs: Map<Known, Int?>,
 }
   claim @request.pointer.start == anywhere
-  claim cost_limit(@machine, @request) == @limit
+  claim bytewise_cost(@machine, @request) returns _ and bytewise_cost(@machine, @request) == @limit
   claim every alignment, found in @obstacles { site.obstacles(@request, alignment) == found }
   claim every known, cost in @costs { straight_price(@machine, @request, known) == cost }
 
@@ -84,7 +96,7 @@ pub spec fn Leaf.price(self, machine: Machine, request: Request) -> Int? {
 
 pub fn BranchSearch.new(machine: Machine, request: Request) -> BranchSearch {
   movable = request.starting_at(anywhere)
-  limit = cost_limit(machine, movable) else panic("every request has a limit")
+  limit = bytewise_cost(machine, movable)
   BranchSearch { machine, request: movable, limit, obstacles: Map(), costs: Map() }
 }
 
@@ -122,7 +134,7 @@ fn BranchSearch.cheapest(edit self, addresses: Addresses, when: Alignment, branc
     cost: branches * (@machine.branch else 0) + cost,
   })
 
-  if branches >= 3 { return unbranched }
+  if branches >= max_branches { return unbranched }
   (clear, set) = next_test(@machine, known.alignment) else return unbranched
 
   if_clear = @cheapest(addresses, clear, branches + 1) else return unbranched
@@ -173,16 +185,10 @@ pub fn sequence_for(machine: Machine, request: Request, known: Known) -> Sequenc
   straight_line(machine, request, known) else panic("a leaf has a sequence")
 }
 
-// This and `cost_limit` are optional so that `price` can call them. To a proof, an optional is none
-// where the call would panic.
+// It's optional so that `price` can call it. To a proof, an optional is none where it would panic.
 fn known_when(addresses: Addresses, when: Alignment) -> Known? {
   taking = Remainders.matching(each => addresses.pointer.has(each) and when.has(each))
   Known { alignment: taking.alignment(), distances: distances_taking(when, addresses.start) }
-}
-
-// No plan may cost more than working one byte at a time, even to keep its fields unsplit.
-fn cost_limit(machine: Machine, request: Request) -> Int? {
-  planner.bytewise_cost(machine, request)
 }
 
 fn straight_line(machine: Machine, request: Request, known: Known) -> Sequence? {

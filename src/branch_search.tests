@@ -1,11 +1,10 @@
 // Compares plans with a plain model, which finds a case's reach by walking every start and index.
 import random { Rng }
 import ./job
-import ./planner
+import ./machine { AccessCosts }
 import ./planned_jobs { PlannedJob }
 import ./random_jobs { RandomJob }
 import ./request { Field }
-import ./machine { AccessCosts }
 import ./samples { field_at, request_for, typical_machine, unsplit }
 
 // A permitted start, and how far some indexes move the pointer from it.
@@ -64,11 +63,7 @@ const refused = Int.max_value()
 
 fn Walk.planned_cost(self, visits: [Visit]) -> Int {
   cost = @cost(visits) else return refused
-  if @model.is_unsplit and cost > planner.bytewise_cost(@machine, @request) {
-    refused
-  } else {
-    cost
-  }
+  if @model.is_unsplit and cost > bytewise_cost(@machine, @request) { refused } else { cost }
 }
 
 // Reach matters most where branches are cheap and bytes are dear.

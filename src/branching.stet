@@ -1,5 +1,5 @@
 // Checks each case's count of branches, by building the branches and following them.
-import ./planner { Case }
+import ./plans { Case }
 import ./remainders { Remainder }
 
 // Code that tests one bit of the pointer at a time, and ends at a position in a plan's cases.

@@ -6,7 +6,7 @@ import ./indexing { listed_values }
 import ./layout { Layouts, TypeId }
 import ./machine { Machine }
 import ./places { IndexValues }
-import ./planner { Plan }
+import ./planner
 import ./pointer { distance }
 import ./remainders { Remainders }
 import ./request { Direction, Field, Request, moves_with }

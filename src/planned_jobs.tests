@@ -2,7 +2,8 @@
 // planner's code.
 import ./job { Entry }
 import ./machine { Machine }
-import ./planner { Plan }
+import ./planner
+import ./plans { Plan }
 import ./random_jobs { RandomJob }
 import ./report
 

@@ -1,47 +1,14 @@
 // Makes a request's plan. The searches only propose, and no plan leaves here without being checked.
 import ./branch_search { BranchSearch, price, sequence_for }
 import ./branching { Tests }
+import ./bytewise { bytewise_cost }
 import ./execution { Scene, moves_unsplit }
-import ./layout { Number }
-import ./machine { Machine, Sequence }
-import ./remainders { Alignment, Remainders }
-import ./request { Direction, Request }
+import ./machine { Machine }
+import ./plans { Case, Plan }
+import ./remainders { Remainders }
+import ./request { Request }
 import ./safety { is_aligned_as, is_harmless, is_permitted }
 import ./symbolic
-
-// A sequence that runs when the pointer is aligned as `when`. `branches` is how many tests of the
-// pointer's bits it takes to find that out.
-pub data Case { when: Alignment, branches: Int, sequence: Sequence }
-
-pub data Plan { cases: List<Case> }
-
-pub spec fn Case.price(self, machine: Machine) -> Int {
-  @branches * (machine.branch else 0) + @sequence.price(machine)
-}
-
-pub fn Case.cost(self, machine: Machine) -> Int {
-  claim result == @price(machine)
-
-  choosing = if @branches == 0 {
-    0
-  } else {
-    @branches * (machine.branch else panic("it can branch"))
-  }
-
-  choosing + @sequence.cost(machine)
-}
-
-pub spec fn Plan.has_worst_case(self, machine: Machine, cost: Int) -> Bool {
-  (every case in @cases { case.price(machine) <= cost })
-    and any case in @cases { case.price(machine) == cost }
-}
-
-// A plan costs as much as its worst case.
-pub fn Plan.cost(self, machine: Machine) -> Int {
-  claim @has_worst_case(machine, result)
-
-  @cases.map(case => case.cost(machine)).max() else panic("a plan has a case")
-}
 
 // The request has to be one that isn't refused.
 pub fn plan(machine: Machine, request: Request) -> Plan {
@@ -140,49 +107,4 @@ fn propose(machine: Machine, request: Request) -> Plan {
   }
 
   Plan { cases }
-}
-
-// The cost of working one byte at a time, with each field alone. It limits what the searches may
-// spend, so it doesn't ask them what a move costs.
-pub fn bytewise_cost(machine: Machine, request: Request) -> Int {
-  var total = 0
-  for field in request.fields {
-    for byte in 0..field.size() {
-      total += byte_cost(machine, request.direction, field.number, byte)
-    }
-  }
-
-  total
-}
-
-// `byte` counts from the first that the number touches.
-fn byte_cost(machine: Machine, direction: Direction, number: Number, byte: Int) -> Int {
-  first = max(number.skipped, 8 * byte)
-  bits = min(number.skipped + number.bits, 8 * byte + 8) - first
-
-  // One of these is 0, so a shift into place leaves nothing below the bits.
-  in_byte = number.order.lane(first - 8 * byte, bits, 8)
-  in_value = number.order.lane(first - number.skipped, bits, number.bits)
-
-  // What's above them is cleared by a mask, or by a shift to the top of the register and back.
-  has_room_above = in_value + bits < machine.register_bits()
-  var placing = Int(in_byte != in_value) * machine.shift
-  if has_room_above and in_byte + bits < 8 {
-    placing = min(placing + machine.mask, 2 * Int(machine.shift))
-  }
-
-  match direction {
-    :load => {
-      // Only a shift down from the top of the register spreads a sign.
-      if has_room_above and number.is_signed and in_value + bits == number.bits {
-        placing = (Int(in_byte + bits < machine.register_bits()) + 1) * machine.shift
-      }
-
-      placing + machine.loads.byte + Int(byte > 0) * machine.merge
-    }
-    :store => {
-      keeping = Int(machine.loads.byte) + machine.mask + machine.merge
-      placing + machine.stores.byte + Int(bits < 8) * keeping
-    }
-  }
 }

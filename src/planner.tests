@@ -1,5 +1,6 @@
 import ./machine { ByteOrder }
-import ./remainders { Width, any_address }
+import ./remainders { Alignment, Width, any_address }
+import ./request { Direction }
 import ./samples { AnyMachine, AnyRequest, bits_at, field_at, request_for, typical_machine }
 import ./site { Known }
 

@@ -1,8 +1,9 @@
 // Writes plans and advice as text.
 import ./advice { Advice }
+import ./bytewise { bytewise_cost }
 import ./job { Entry }
 import ./machine { Access, Instruction, Machine, Operation, Sequence }
-import ./planner { Plan }
+import ./plans { Plan }
 import ./pointer { Pointer }
 import ./remainders { Alignment, Remainders, Width }
 import ./request { Field }
@@ -14,9 +15,7 @@ pub fn plan_text(machine: Machine, entry: Entry, plan: Plan) -> Text {
   if request.is_unsplit { out.add(", unsplit") }
   out.add(if entry.times == 1 { "\n" } else { ", {entry.times} times\n" })
   add_pointer(edit out, entry.root, request.pointer, machine.widest_access())
-  out.add(
-    "  cost {plan.cost(machine)} (one byte at a time: {planner.bytewise_cost(machine, request)})\n"
-  )
+  out.add("  cost {plan.cost(machine)} (one byte at a time: {bytewise_cost(machine, request)})\n")
   for case in plan.cases {
     if case.branches > 0 {
       out.add("  when p is {case.when.remainder} mod {case.when.modulus}: ")
