@@ -1,8 +1,7 @@
 // An access path, such as log.frames[i].samples[2*j+1].level, followed through the layouts.
-import ./indexing { listed_values }
 import ./layout { Layouts, Member, Number, TypeId }
 import ./places { IndexValues, Place, Step, Subscript, locate, value_of }
-import ./pointer { Index, are_in_range }
+import ./pointer { Index, are_in_range, listed_values }
 import ./remainders { Remainders, nowhere }
 import ./surroundings { Level, are_nested, max_reach, shows_foreign }
 

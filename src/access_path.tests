@@ -1,3 +1,4 @@
+import ./indexing
 import ./layout { Record }
 import ./places { Term }
 

@@ -2,12 +2,11 @@
 // claims on `Request.new` to those on `planner.plan`, so a gap between the two would show here.
 import ./access_path { AccessPath }
 import ./execution { Scene, loads_exactly, moves_unsplit, stores_exactly }
-import ./indexing { listed_values }
 import ./layout { Layouts, TypeId }
 import ./machine { Machine }
 import ./places { IndexValues }
 import ./planner
-import ./pointer { distance }
+import ./pointer { distance, listed_values }
 import ./remainders { Remainders }
 import ./request { Direction, Field, Request, moves_with }
 import ./safety

@@ -1,13 +1,8 @@
 // Turns the subscripts of a request's paths into the indexes of the pointer that they share.
 import ./access_path { AccessPath, IndexUse, are_in_bounds, displacement }
 import ./places { IndexValues, value_of }
-import ./pointer { Index, are_in_range, distance }
-import ./request { RequestError }
-
-// The values of these indexes, in their order.
-pub spec fn listed_values(indexes: [Index], values: IndexValues) -> [Int] {
-  indexes.map(index => value_of(values, index.name))
-}
+import ./pointer { Index, are_in_range, distance, listed_values }
+import ./request_error { RequestError }
 
 // Each index takes the values that keep all of its subscripts in bounds, in all of the paths.
 pub fn shared_indexes(paths: [AccessPath]) -> List<Index> {

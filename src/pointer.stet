@@ -4,12 +4,18 @@
 // Its distance is how far it is from the record's start. A set of remainders that's called
 // `distances` stands for all values of the indexes at which the distance leaves one of them.
 import ./machine { Access }
+import ./places { IndexValues, value_of }
 import ./remainders { Alignment, Remainders, advanced, steps_repeat }
 
 // An index that takes each value from 0 up to, but not including, `count`.
 pub data Index { name: Text, stride: Size, count: Size } where count >= 1
 
 pub data Pointer { start: Remainders, record_size: Size, indexes: List<Index> }
+
+// The values of these indexes, in their order.
+pub spec fn listed_values(indexes: [Index], values: IndexValues) -> [Int] {
+  indexes.map(index => value_of(values, index.name))
+}
 
 // Whether `values` has a value in range for each index.
 pub spec fn are_in_range(indexes: [Index], values: [Int]) -> Bool {

@@ -1,8 +1,7 @@
 // Sets of values of a request's indexes. An index has one value in all of its subscripts, so what
 // one subscript asks of it narrows it for the others.
-import ./indexing { listed_values }
 import ./places { IndexValues, value_of }
-import ./pointer { Index, are_in_range, distance }
+import ./pointer { Index, are_in_range, distance, listed_values }
 import ./remainders { Remainders, nowhere }
 
 // The values from `first` up to, but not including, `end`. There may be none.

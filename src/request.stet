@@ -1,11 +1,12 @@
 // A group of fields to load or store together, with all that the planner has to know of the record.
 import ./access_path { AccessPath }
-import ./indexing { listed_values, shared_indexes }
+import ./indexing { shared_indexes }
 import ./layout { Layouts, Number }
 import ./machine { Access }
 import ./places { IndexValues }
-import ./pointer { Index, Pointer, are_in_range, distance }
+import ./pointer { Index, Pointer, are_in_range, distance, listed_values }
 import ./remainders { Remainders, anywhere, nowhere }
+import ./request_error { RequestError }
 import ./surroundings { max_reach }
 
 pub type Direction = load | store
@@ -71,26 +72,6 @@ pub fn Request.may_touch(self, access: Access, distances: Remainders) -> Bool {
 // Whether a store may touch the byte at this offset when the pointer has moved this distance.
 pub spec fn Request.has_cleared(self, offset: Int, moved: Int) -> Bool {
   @suspected.get(offset) is some(distances) and not distances.covers(moved)
-}
-
-// Each case holds the paths that it's about.
-pub type RequestError =
-  | different_pointers(Text, Text)
-  | repeated(Text)
-  | foreign_store(Text)
-  | shared_byte_store(Text)
-  | stride_too_large(Text)
-
-pub fn RequestError.message(self) -> Text {
-  match self {
-    :different_pointers(first, other) =>
-      "{other} isn't at a fixed distance from {first}, so it needs its own request"
-    :repeated(path) => "{path} is listed twice"
-    :foreign_store(path) => "{path} is another thread's, so it can't be stored"
-    :shared_byte_store(path) =>
-      "{path} shares a byte with another thread's field, so it can't be stored"
-    :stride_too_large(path) => "an index's step in {path} is too large for any address space"
-  }
 }
 
 // Whether the pointer's indexes take just the values that keep all of the paths in bounds, and it's
