@@ -1,12 +1,10 @@
 // An access path, such as log.frames[i].samples[2*j+1].level, followed through the layouts.
 import ./layout { Layouts, Member, Number, TypeId }
-import ./places { IndexValues, Place, Step, Subscript, locate, value_of }
+import ./levels { Level, are_in_bounds, are_nested, displacement }
+import ./places { IndexValues, Place, Step, Subscript, locate }
 import ./pointer { Index, are_in_range, listed_values }
 import ./remainders { Remainders, nowhere }
-import ./surroundings { Level, are_nested, max_reach, shows_foreign }
-
-// One subscript's use of an index: the bytes that a step moves, and how many values stay in bounds.
-pub data IndexUse { index: Text, stride: Size, count: Size }
+import ./surroundings { max_reach, shows_foreign }
 
 // Only a number can share a byte with another thread's field.
 pub type Ownership = own | shares_foreign_byte | foreign
@@ -17,10 +15,9 @@ pub type AccessPath {
   pub readonly steps: ProofOnly<List<Step>> = proof_only([]),
   pub readonly text: Text,
   pub readonly offset: Size = 0,  // From the record's start, when every index is 0.
-  pub readonly index_uses: List<IndexUse> = [],
   pub readonly ownership: Ownership = :own,
   pub readonly type_id: TypeId,
-  levels: List<Level> = [],
+  pub readonly levels: List<Level> = [],  // From the outermost record in.
 }
 
 pub table PathError | message: Str {
@@ -31,20 +28,12 @@ pub table PathError | message: Str {
   stride_too_large  | "this index's step is too large for any address space"
 }
 
-pub spec fn are_in_bounds(uses: [IndexUse], values: IndexValues) -> Bool {
-  every used in uses { value_of(values, used.index) < used.count }
-}
-
-pub spec fn displacement(uses: [IndexUse], values: IndexValues) -> Int {
-  uses.sum(used => value_of(values, used.index) * used.stride)
-}
-
 pub spec fn AccessPath.place(self, layouts: Layouts, values: IndexValues) -> Place? {
   locate(layouts, @root_type, @steps, values)
 }
 
-// Whether the path's offset, strides and counts say just where its steps lead in these layouts, and
-// its levels what's around that.
+// Whether the path's offset and levels say just where its steps lead in these layouts, and what's
+// around that.
 pub spec fn AccessPath.follows(self, layouts: Layouts) -> Bool {
   are_nested(layouts, @levels, @type_id)
     and (every values: IndexValues { @is_right_at(layouts, values) })
@@ -62,10 +51,10 @@ spec fn AccessPath.sees_surroundings_at(self, layouts: Layouts, values: IndexVal
 }
 
 pub spec fn AccessPath.is_right_at(self, layouts: Layouts, values: IndexValues) -> Bool {
-  place = @place(layouts, values) else return not are_in_bounds(@index_uses, values)
-  are_in_bounds(@index_uses, values)
+  place = @place(layouts, values) else return not are_in_bounds(@levels, values)
+  are_in_bounds(@levels, values)
     and place.type_id == @type_id
-    and place.offset == @offset + displacement(@index_uses, values)
+    and place.offset == @offset + displacement(@levels, values)
 }
 
 pub fn AccessPath.new(root: Str, type_id: TypeId) -> AccessPath {
@@ -125,7 +114,6 @@ pub fn AccessPath.enter_element(edit self, layouts: Layouts, subscript: Subscrip
     level.index = term.index
     level.stride = Size.of(i128(term.scale) * element_size) else fail PathError.stride_too_large
     level.count = (length - subscript.first).ceil_div(term.scale)
-    @index_uses.push(IndexUse { index: term.index, stride: level.stride, count: level.count })
   }
 
   @descend(level, element, "[{subscript.text()}]")

@@ -25,7 +25,8 @@ test "a subscript gives an offset, a stride and the count of its values in bound
   path.enter_member(layouts, "bytes")
   path.enter_element(layouts, every_nth(4, first: 1))
   expect path.text == "r.bytes[4*i+1]" and path.offset == 2
-  expect path.index_uses == [IndexUse { index: "i", stride: 4, count: 3 }]
+  expect path.levels.map(level => level.index) == [none, "i"]
+  expect (path.levels[1].stride, path.levels[1].count) == (4, 3)
 }
 
 test "a foreign byte is found if any one index comes near it" {

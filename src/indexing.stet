@@ -1,5 +1,6 @@
 // Turns the subscripts of a request's paths into the indexes of the pointer that they share.
-import ./access_path { AccessPath, IndexUse, are_in_bounds, displacement }
+import ./access_path { AccessPath }
+import ./levels { Level, are_in_bounds, displacement }
 import ./places { IndexValues, value_of }
 import ./pointer { Index, are_in_range, distance, listed_values }
 import ./request_error { RequestError }
@@ -13,14 +14,14 @@ pub fn shared_indexes(paths: [AccessPath]) -> List<Index> {
   claim every values: IndexValues {
     if succeeds {
       are_in_range(result, listed_values(result, values))
-        == every path in paths { are_in_bounds(path.index_uses, values) }
+        == every path in paths { are_in_bounds(path.levels, values) }
     }
   }
 
   claim every values: IndexValues {
     if succeeds and are_in_range(result, listed_values(result, values)) {
       every path in paths {
-        distance(result, listed_values(result, values)) == displacement(path.index_uses, values)
+        distance(result, listed_values(result, values)) == displacement(path.levels, values)
       }
     }
   }
@@ -30,7 +31,7 @@ pub fn shared_indexes(paths: [AccessPath]) -> List<Index> {
   moving = moving_strides(first, counts)
   for at, path in paths {
     invariant every done in paths[..at] {
-      done.root == first.root and has_strides_below(done.index_uses, moving, counts)
+      done.root == first.root and has_strides_below(done.levels, moving, counts)
     }
 
     own_moving = moving_strides(path, counts)
@@ -42,9 +43,9 @@ pub fn shared_indexes(paths: [AccessPath]) -> List<Index> {
   }
 
   // The first path needn't use an index that can only be 0.
-  var strides = strides_of(first.text, first.index_uses)
+  var strides = strides_of(first.text, first.levels)
   for name, _ in counts {
-    invariant has_strides(first.index_uses, strides)
+    invariant has_strides(first.levels, strides)
 
     if not strides.has(name) { strides[name] = 0 }
   }
@@ -54,11 +55,11 @@ pub fn shared_indexes(paths: [AccessPath]) -> List<Index> {
 
 fn shared_counts(paths: [AccessPath]) -> Map<Text, Size> {
   claim every values: IndexValues {
-    are_below(values, result) == every path in paths { are_in_bounds(path.index_uses, values) }
+    are_below(values, result) == every path in paths { are_in_bounds(path.levels, values) }
   }
 
   var counts = Map<Text, Size>()
-  for path in paths { limit_counts(edit counts, path.index_uses) }
+  for path in paths { limit_counts(edit counts, path.levels) }
 
   counts
 }
@@ -109,19 +110,20 @@ spec fn are_below(values: IndexValues, counts: Map<Text, Size>) -> Bool {
   every name, count in counts { value_of(values, name) < count }
 }
 
-fn limit_counts(edit counts: Map<Text, Size>, uses: [IndexUse]) {
+fn limit_counts(edit counts: Map<Text, Size>, levels: [Level]) {
   claim every values: IndexValues {
-    are_below(values, counts) == (are_below(values, old counts) and are_in_bounds(uses, values))
+    are_below(values, counts) == (are_below(values, old counts) and are_in_bounds(levels, values))
   }
 
-  for at, used in uses {
+  for at, level in levels {
     invariant every values: IndexValues {
       are_below(values, counts)
-        == (are_below(values, old counts) and are_in_bounds(uses[..at], values))
+        == (are_below(values, old counts) and are_in_bounds(levels[..at], values))
     }
 
-    edit count = counts.get_or_insert(used.index, used.count)
-    count = min(count, used.count)
+    name = level.index else continue
+    edit count = counts.get_or_insert(name, level.count)
+    count = min(count, level.count)
   }
 }
 
@@ -129,41 +131,46 @@ spec fn total_stride(strides: Map<Text, Size>, values: IndexValues) -> Int {
   strides.entry_list().sum(entry => value_of(values, entry.key) * entry.value)
 }
 
-spec fn has_strides(uses: [IndexUse], strides: Map<Text, Size>) -> Bool {
-  every values: IndexValues { total_stride(strides, values) == displacement(uses, values) }
+spec fn has_strides(levels: [Level], strides: Map<Text, Size>) -> Bool {
+  every values: IndexValues {
+    total_stride(strides, values) == displacement(levels, values)
+  }
 }
 
 spec fn has_strides_below(
-  uses: [IndexUse],
+  levels: [Level],
   strides: Map<Text, Size>,
   counts: Map<Text, Size>,
 ) -> Bool {
   every values: IndexValues {
-    if are_below(values, counts) { total_stride(strides, values) == displacement(uses, values) }
+    if are_below(values, counts) {
+      total_stride(strides, values) == displacement(levels, values)
+    }
   }
 }
 
 // Leaves out each index that can only be 0, since its stride moves nothing.
 fn moving_strides(path: AccessPath, counts: Map<Text, Size>) -> Map<Text, Size> {
-  claim if succeeds { has_strides_below(path.index_uses, result, counts) }
+  claim if succeeds { has_strides_below(path.levels, result, counts) }
 
-  strides_of(path.text, path.index_uses.filter(used => counts[used.index] > 1))
+  strides_of(path.text, path.levels.filter(level => level.index is some(name) and counts[name] > 1))
 }
 
-fn strides_of(path_text: Str, uses: [IndexUse]) -> Map<Text, Size> {
-  claim if succeeds { has_strides(uses, result) }
+fn strides_of(path_text: Str, levels: [Level]) -> Map<Text, Size> {
+  claim if succeeds { has_strides(levels, result) }
 
   var strides = Map<Text, Size>()
-  for used in uses {
-    earlier = strides.get(used.index) else 0
-    stride = Size.of(earlier + used.stride) else fail RequestError.stride_too_large(path_text)
+  for level in levels {
+    name = level.index else continue
+    earlier = strides.get(name) else 0
+    stride = Size.of(earlier + level.stride) else fail RequestError.stride_too_large(path_text)
     spec before = strides
-    strides[used.index] = stride
+    strides[name] = stride
     prove every values: IndexValues {
       total_stride(strides, values)
-        == total_stride(before, values) + value_of(values, used.index) * used.stride
+        == total_stride(before, values) + value_of(values, name) * level.stride
     } by {
-      spec value = value_of(values, used.index)
+      spec value = value_of(values, name)
       prove total_stride(strides, values)
         == total_stride(before, values) + value * stride - value * earlier
     }

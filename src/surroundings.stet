@@ -1,46 +1,12 @@
 // Looks for another thread's bytes near a field, through the records and arrays that it's nested
 // in.
 import ./layout { Layouts, TypeId }
-import ./places { IndexValues, value_of }
+import ./levels { Level, are_nested }
+import ./places { IndexValues }
 import ./regions { Limit, Region, Span }
 
 // No access that includes a byte of a field reaches farther from it than this.
 pub const max_reach = 7
-
-// A record or an array on a path. The path goes on at one of `count` offsets in it, which `index`
-// chooses.
-pub data Level {
-  container: TypeId,
-  first: Size,
-  index: Text? = none,
-  stride: Size = 0,
-  count: Size = 1,
-}
-
-pub spec fn Level.step_at(self, values: IndexValues) -> Int {
-  if @index is some(name) { value_of(values, name) } else { 0 }
-}
-
-// Where a byte is in the container, given its offset from the part that the path goes on in.
-pub spec fn Level.offset_at(self, step: Int, inner_offset: Int) -> Int {
-  @first + step * @stride + inner_offset
-}
-
-// Whether each of the level's steps has room for an `inner`, and they're whole elements apart.
-pub spec fn Level.holds(self, layouts: Layouts, inner: TypeId) -> Bool {
-  @count >= 1
-    and @offset_at(@count - 1, layouts.size_of(inner)) <= layouts.size_of(@container)
-    and (@count == 1
-      or layouts.shape_of(@container) is some(:array(element, _))
-        and @stride >= 1
-        and @stride % layouts.size_of(element) == 0)
-}
-
-// `levels` goes from the outermost record in, and the last of them holds an `inner`.
-pub spec fn are_nested(layouts: Layouts, levels: [Level], inner: TypeId) -> Bool {
-  level = levels.last() else return true
-  level.holds(layouts, inner) and are_nested(layouts, levels[..levels.size - 1], level.container)
-}
 
 // Whether the levels show a foreign byte at `offset` from an `inner`, at these values of the
 // indexes.
@@ -206,10 +172,10 @@ fn Findings.add_steps(
 
   size = layouts.types[level.container].size
   first = level.first + sighting.offset
-  steps = level.steps_in(sighting.region)
+  steps = steps_in(level, sighting.region)
   var low = steps.first, high = steps.end
   while low < high and first + low * level.stride < 0 {
-    @outside.push(level.sighting_at(low, sighting))
+    @outside.push(sighting_at(level, low, sighting))
     low += 1
   }
 
@@ -217,34 +183,41 @@ fn Findings.add_steps(
     invariant @follow_outside(layouts, level, sighting, Span { first: low, end: high })
 
     high -= 1
-    @outside.push(level.sighting_at(high, sighting))
+    @outside.push(sighting_at(level, high, sighting))
   }
 
   // The steps that are left are whole elements apart, so the first speaks for them all.
   if low < high and layouts.is_foreign(level.container, first + low * level.stride) {
-    @foreign.push(level.narrowed(copy sighting.region, Span { first: low, end: high }))
+    @foreign.push(narrowed(level, copy sighting.region, Span { first: low, end: high }))
   }
 }
 
-fn Level.steps_in(self, region: Region) -> Span {
-  if @index is some(name) { region.span_of(name, @count) } else { Span { first: 0, end: 1 } }
+fn steps_in(level: Level, region: Region) -> Span {
+  if level.index is some(name) {
+    region.span_of(name, level.count)
+  } else {
+    Span { first: 0, end: 1 }
+  }
 }
 
 // The same byte, seen from the container at one of the level's steps.
-fn Level.sighting_at(self, step: Size, within: Sighting) -> Sighting {
+fn sighting_at(level: Level, step: Size, within: Sighting) -> Sighting {
   Sighting {
-    offset: @first + step * @stride + within.offset,
-    region: @narrowed(within.region, Span { first: step, end: step + 1 }),
+    offset: level.first + step * level.stride + within.offset,
+    region: narrowed(level, within.region, Span { first: step, end: step + 1 }),
   }
 }
 
 // The part of the region that takes these steps, which have to be among its own. An index with no
 // choice isn't listed, which keeps a region small however deep the path is.
-fn Level.narrowed(self, take region: Region, steps: Span) -> Region {
+fn narrowed(level: Level, take region: Region, steps: Span) -> Region {
   claim every values: IndexValues {
-    if (old region).has(values) and steps.has(@step_at(values)) { result.has(values) }
+    if (old region).has(values) and steps.has(level.step_at(values)) { result.has(values) }
   }
 
-  if @count > 1 and @index is some(name) { region.limits.push(Limit { index: name, span: steps }) }
+  if level.count > 1 and level.index is some(name) {
+    region.limits.push(Limit { index: name, span: steps })
+  }
+
   region
 }
