@@ -2,7 +2,7 @@
 import ./layout { Layouts, Member, Number, TypeId }
 import ./levels { Level, are_in_bounds, are_nested, displacement }
 import ./places { IndexValues, Place, Step, Subscript, locate }
-import ./pointer { Index, are_in_range, listed_values }
+import ./pointer { Index, are_in_range, distance, listed_values }
 import ./remainders { Remainders, nowhere }
 import ./surroundings { max_reach, shows_foreign }
 
@@ -43,9 +43,9 @@ pub spec fn AccessPath.follows(self, layouts: Layouts) -> Bool {
 // Whether the levels show each foreign byte near the path's place, unless that place is in one.
 spec fn AccessPath.sees_surroundings_at(self, layouts: Layouts, values: IndexValues) -> Bool {
   place = @place(layouts, values) else return true
-  @ownership is not :own or every distance in -max_reach..layouts.size_of(@type_id) + max_reach {
-    if layouts.marks_foreign(@root_type, place.offset + distance) {
-      shows_foreign(layouts, @levels, @type_id, distance, values)
+  @ownership is not :own or every from_field in -max_reach..layouts.size_of(@type_id) + max_reach {
+    if layouts.marks_foreign(@root_type, place.offset + from_field) {
+      shows_foreign(layouts, @levels, @type_id, from_field, values)
     }
   }
 }
@@ -188,42 +188,42 @@ pub fn AccessPath.number(self, layouts: Layouts) -> Number? {
   number
 }
 
-// Whether the byte at this distance from the field is foreign, while these indexes are in range,
-// only when they've moved the pointer by an amount that leaves one of these remainders.
+// Whether the byte at this offset from the field is foreign, while these indexes are in range,
+// only when they've moved the pointer by one of these distances.
 pub spec fn AccessPath.is_foreign_only_at(
   self,
   layouts: Layouts,
   indexes: [Index],
-  distance: Int,
-  remainders: Remainders,
+  from_field: Int,
+  distances: Remainders,
 ) -> Bool {
   every values: IndexValues {
     listed = listed_values(indexes, values)
     if are_in_range(indexes, listed)
         and @place(layouts, values) is some(place)
-        and layouts.marks_foreign(@root_type, place.offset + distance) {
-      remainders.covers(pointer.distance(indexes, listed))
+        and layouts.marks_foreign(@root_type, place.offset + from_field) {
+      distances.covers(distance(indexes, listed))
     }
   }
 }
 
-// The pointer's distances at which the byte that's this far from the start of the field is another
+// The pointer's distances at which the byte at this offset from the start of the field is another
 // thread's. `indexes` are the whole request's, since its other paths may leave them fewer values.
 pub fn AccessPath.foreign_distances(
   self,
   layouts: Layouts,
   indexes: [Index],
-  distance: Int,
+  from_field: Int,
 ) -> Remainders {
   proved require @follows(layouts)
     and @ownership is :own
     and layouts.shape_of(@type_id) is some(:number(_))
-  require -max_reach <= distance < layouts.types[@type_id].size + max_reach
+  require -max_reach <= from_field < layouts.types[@type_id].size + max_reach
 
-  claim @is_foreign_only_at(layouts, indexes, distance, result)
+  claim @is_foreign_only_at(layouts, indexes, from_field, result)
 
   var found = nowhere
-  for region in surroundings.foreign_regions(layouts, @levels, @type_id, distance) {
+  for region in surroundings.foreign_regions(layouts, @levels, @type_id, from_field) {
     found = found.union(region.distances(indexes))
   }
 

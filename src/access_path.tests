@@ -38,14 +38,14 @@ test "a foreign byte is found if any one index comes near it" {
         path.enter_member(layouts, "bytes")
         path.enter_element(layouts, every_nth(scale, first))
         indexes = indexing.shared_indexes([path])
-        for distance in -7..=7 {
+        for from_field in -7..=7 {
           var expected = List<Size>()
           for element in first..length by scale {
-            offset = 1 + element + distance
+            offset = 1 + element + from_field
             if offset == 0 or offset == length + 3 { expected.push(element - first) }
           }
 
-          expect path.foreign_distances(layouts, indexes, distance)
+          expect path.foreign_distances(layouts, indexes, from_field)
             == Remainders.modulo(8, expected)
         }
       }

@@ -33,6 +33,7 @@ pub data Request {
 
   // For each offset near a store's fields, the pointer's distances at which that byte is another
   // thread's. A store touches no other offsets, so a byte that was never looked at is safe from it.
+  // The top of surroundings.stet says how this is found and used.
   suspected: Map<Int, Remainders> = Map(),
 }
 

@@ -33,7 +33,8 @@ fn aligned_access(alignment: Alignment, offset: Int, width: Width) -> Access {
   Access { offset: offset - ((offset + alignment.remainder) & (width - 1)), width }
 }
 
-// For each access that a search might try, the distances that forbid it, without repeats.
+// For each access that a search might try, the distances that forbid it, without repeats. The top
+// of surroundings.stet says where this fits in.
 pub fn obstacles(request: Request, alignment: Alignment) -> List<Remainders> {
   // Without an index, every case is at the same distance.
   if request.pointer.indexes.is_empty() { return [] }

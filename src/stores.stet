@@ -46,6 +46,7 @@ fn total_from(best: [Run?], at: Size) -> Int? {
 
 // The widest access that includes this wanted byte, and is aligned, inside the record and clear of
 // foreign bytes. Its aligned parts are all the others, and each of its bytes has the same reach.
+// The top of surroundings.stet says how the foreign bytes are found.
 fn reach_of(request: Request, site: Site, offset: Int) -> Access {
   for width in reverse widths {
     access = site.access_covering(offset, width) else continue

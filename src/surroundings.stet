@@ -1,5 +1,22 @@
 // Looks for another thread's bytes near a field, through the records and arrays that it's nested
-// in.
+// in. That's the first of the steps that decide how far a store may reach:
+//
+// 1. For one byte near a stored field, `foreign_regions` finds the values of the indexes at which
+//    it's another thread's. They're a list of regions, which regions.stet defines.
+// 2. `Region.distances` turns each region into the distances that the pointer has then moved from
+//    the record's start. Only their remainders by 8 are kept.
+// 3. `Request.suspected` holds those distances for each byte within `max_reach` of a field. It's
+//    worked out once, since it doesn't depend on where the record starts.
+// 4. Each case of a plan runs at only some distances, which are in its `Known`. `stores.reach_of`
+//    takes the widest aligned access that's inside the record at all of them, and has no byte
+//    that's suspected at any. That's the reach, and the store and the loads of its kept bits stay
+//    in it.
+// 5. `site.obstacles` changes no reach, and only saves time. It lists the distances that forbid
+//    each access, so that cases which may use the same accesses can share one search.
+//
+// `safety.is_safe` then checks the finished plan against `Request.suspected` again.
+//
+// A distance is always a move of the pointer. A byte's place is an offset, such as `from_field`.
 import ./layout { Layouts, TypeId }
 import ./levels { Level, are_nested }
 import ./places { IndexValues }
@@ -47,8 +64,9 @@ spec fn Findings.are_foreign_at(self, values: IndexValues) -> Bool {
   any region in @foreign { region.has(values) }
 }
 
-// Whether the findings for an `inner` allow for the byte being foreign at these values.
-spec fn Findings.allow_foreign(
+// Whether, at these values, the byte has been found to be foreign, or is sighted outside the
+// `inner` at a place that the remaining levels show to be foreign.
+spec fn Findings.may_be_foreign_at(
   self,
   layouts: Layouts,
   levels: [Level],
@@ -62,19 +80,19 @@ spec fn Findings.allow_foreign(
   }
 }
 
-// The values of the indexes at which the byte at this distance from the start of a `field` is
+// The values of the indexes at which the byte at this offset from the start of a `field` is
 // another thread's. Any that put a subscript out of bounds mean nothing.
 pub fn foreign_regions(
   layouts: Layouts,
   levels: [Level],
   field: TypeId,
-  distance: Int,
+  from_field: Int,
 ) -> List<Region> {
-  require -max_reach <= distance < layouts.types[field].size + max_reach
+  require -max_reach <= from_field < layouts.types[field].size + max_reach
   proved require are_nested(layouts, levels, field)
   claim every values: IndexValues {
-    if not is_inside(layouts, field, distance)
-        and shows_foreign(layouts, levels, field, distance, values) {
+    if not is_inside(layouts, field, from_field)
+        and shows_foreign(layouts, levels, field, from_field, values) {
       any region in result { region.has(values) }
     }
   }
@@ -82,16 +100,16 @@ pub fn foreign_regions(
   // Work outward. Wherever the byte falls outside a container, the next one decides.
   var findings = Findings {
     foreign: [],
-    outside: [Sighting { offset: distance, region: Region {} }],
+    outside: [Sighting { offset: from_field, region: Region {} }],
   }
 
   spec var inner = field
   for at, level in reverse levels {
     invariant are_nested(layouts, levels[..at], inner)
     invariant every values: IndexValues {
-      if not is_inside(layouts, field, distance)
-          and shows_foreign(layouts, levels, field, distance, values) {
-        findings.allow_foreign(layouts, levels[..at], inner, values)
+      if not is_inside(layouts, field, from_field)
+          and shows_foreign(layouts, levels, field, from_field, values) {
+        findings.may_be_foreign_at(layouts, levels[..at], inner, values)
       }
     }
 
@@ -102,7 +120,9 @@ pub fn foreign_regions(
   findings.foreign
 }
 
-spec fn Findings.account_for(
+// Whether the findings have the byte at this offset from the container, at these values: as
+// foreign, if it's inside and marked so, or as a sighting, if it's outside.
+spec fn Findings.has_recorded_byte(
   self,
   layouts: Layouts,
   container: TypeId,
@@ -116,19 +136,24 @@ spec fn Findings.account_for(
   }
 }
 
-// Whether these findings for a level's container say what becomes of a sighting in it.
-spec fn Findings.follow(self, layouts: Layouts, level: Level, sighting: Sighting) -> Bool {
+// Whether these findings for a level's container have a sighted byte at each of the level's steps.
+spec fn Findings.has_recorded_every_step(
+  self,
+  layouts: Layouts,
+  level: Level,
+  sighting: Sighting,
+) -> Bool {
   every values: IndexValues {
     step = level.step_at(values)
     if sighting.region.has(values) and step < level.count {
-      @account_for(layouts, level.container, level.offset_at(step, sighting.offset), values)
+      @has_recorded_byte(layouts, level.container, level.offset_at(step, sighting.offset), values)
     }
   }
 }
 
-// Whether each step that isn't `left` puts the byte outside the container, where it's sighted
-// again.
-spec fn Findings.follow_outside(
+// The same for just the steps at each end, beyond those that are `left`. They have to put the byte
+// outside the container.
+spec fn Findings.has_recorded_end_steps(
   self,
   layouts: Layouts,
   level: Level,
@@ -140,7 +165,7 @@ spec fn Findings.follow_outside(
     offset = level.offset_at(step, sighting.offset)
     if sighting.region.has(values) and step < level.count and not left.has(step) {
       not is_inside(layouts, level.container, offset)
-        and @account_for(layouts, level.container, offset, values)
+        and @has_recorded_byte(layouts, level.container, offset, values)
     }
   }
 }
@@ -150,7 +175,7 @@ fn Findings.look_around(edit self, layouts: Layouts, level: Level, inner: ProofO
   from level
   proved require level.holds(layouts, inner)
   claim every region in old @foreign { @foreign.has(region) }
-  claim every sighting in old @outside { @follow(layouts, level, sighting) }
+  claim every sighting in old @outside { @has_recorded_every_step(layouts, level, sighting) }
 
   for sighting in replace(edit @outside, []) { @add_steps(layouts, level, inner, sighting) }
 }
@@ -168,7 +193,7 @@ fn Findings.add_steps(
   proved require level.holds(layouts, inner)
   claim every region in old @foreign { @foreign.has(region) }
   claim every earlier in old @outside { @outside.has(earlier) }
-  claim @follow(layouts, level, sighting)
+  claim @has_recorded_every_step(layouts, level, sighting)
 
   size = layouts.types[level.container].size
   first = level.first + sighting.offset
@@ -180,7 +205,7 @@ fn Findings.add_steps(
   }
 
   while low < high and first + (high - 1) * level.stride >= size {
-    invariant @follow_outside(layouts, level, sighting, Span { first: low, end: high })
+    invariant @has_recorded_end_steps(layouts, level, sighting, Span { first: low, end: high })
 
     high -= 1
     @outside.push(sighting_at(level, high, sighting))
