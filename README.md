@@ -1,15 +1,126 @@
 # alignplan
 
-Finds cheap sequences of aligned loads, shifts and stores for packed fields, on a machine that can't
-access memory at arbitrary addresses. It also says where a stronger starting alignment would help most.
+alignplan helps you port code that's full of packed records to a processor that can only access memory
+at aligned addresses. You describe the processor, the records and the fields that you want to load or
+store. It prints a cheap sequence of aligned loads, shifts, masks and stores for each request, and says
+where a stronger starting alignment would help most.
+
+## Planning a load
+
+The program reads a text file that's called a job. This one, examples/packet.job, gives the cost of each
+of a machine's instructions. It then asks to load a 24-bit field of a record that starts at an even address.
+
+```
+machine {
+  registers: 32, endian: little
+  load8: 3, load16: 3, load32: 3
+  store8: 8, store16: 8, store32: 8
+  shift: 1, and: 1, or: 1
+}
+
+record Packet { kind: u8, length: u24 }
+start packet: Packet align 2
+
+load packet.length
+```
+
+Build the program and run it on that job, from the top of this project:
 
     stet build -o tmp/alignplan
-    tmp/alignplan examples/log.job
+    tmp/alignplan examples/packet.job
 
-With no file, it reads standard input. It exits with 1 for a mistake in the job, with 2 if the job or
-the command line can't be read, and with 3 if output is lost.
+It prints this:
 
-## A job
+```
+line 11: load 1 field
+  p = packet   at 0, 2 mod 4
+  cost 8 (one byte at a time: 13)
+    r1 = load8 [p+1]
+    r2 = load16 [p+2]
+    r3 = shl r2, 8
+    r4 = or r1, r3
+    r4 is packet.length
+
+total cost 8 (one byte at a time: 13)
+where starting alignment would help most:
+  packet align 4 saves 4 (4 on line 11)
+```
+
+The plan works from `p`, the record's address, which leaves a remainder of 0 or 2 when it's divided by 4.
+It loads the field's two parts and joins them, for a cost of 8, where working one byte at a time would
+cost 13. The last line advises that the load would cost 4 less if the record were aligned to 4 bytes.
+
+With no file, the program reads standard input. It exits with 1 for a mistake in the job, with 2 if the
+job or the command line can't be read, and with 3 if output is lost.
+
+A plan may branch on the bits of `p`, and each sequence that it can then run is called a case. A job may
+mark another thread's field as `foreign`, and ask for an `unsplit` plan, which moves each field by a single
+access. **If threads share your records, read "Threads" below before you use a plan.**
+
+## What is proved and what is only tested
+
+The search for a plan isn't proved. Each plan is checked before it's printed, and the program stops if a
+check fails. The proofs begin with the job as it was read, and end before the plan is written as text.
+
+### Checked on every plan
+
+These checks are proved. What they find holds at every permitted start, for all indexes that keep the
+paths in bounds, and whatever memory and the values to store hold.
+
+- Exactly one case applies, and each of its accesses is aligned and inside the record.
+- A plan that stores neither writes nor reads a byte that has a `foreign` bit.
+- A load gives exactly each field's value, and a store puts exactly the value in each field, in either
+  order and on either kind of machine. No other bit ends up changed, even in a field's own bytes.
+- After each instruction of an unsplit store, each field is all old or all new.
+- An unsplit load gives a value that its field had at one of the loads, whatever other threads write.
+- Testing one bit of `p` at a time can reach each case in just the branches that it pays for.
+
+The rules about values, apart from the unsplit load's, suppose that **no other thread writes the bytes
+that the plan touches while it runs.** If one does, a load can give a field half old and half new, and a
+store can undo a change to a neighbor that isn't marked `foreign`.
+
+src/guarantees.stet states most of these in terms of the job's layouts and paths, and
+src/execution.stet says what each instruction is taken to do.
+
+The program also checks that no plan costs more than the figure for one byte at a time. That figure's
+formula is only tested, against what a machine with only byte accesses spends on each field alone, at
+every width and first bit.
+
+### Proved
+
+- Records and arrays are packed bit by bit, and only a number can begin or end inside a byte.
+- A plan's fields are where the request's paths lead, and its indexes take just the values that keep
+  every path in bounds.
+- The remainders that are worked out for `p` include every one that it can have.
+- A plan's cost is that of its worst case, and the total is the sum of the plans' costs, each counted
+  as many times as it runs.
+- If the advice says `packet align 4 saves 4`, giving that start that alignment lowers the total by
+  just that much, and gets none of its requests refused. The new plans are checked only when you run the
+  changed job.
+
+### Only tested
+
+- Tests check that a job's text is read into the right machine, layouts, starts and paths, and that only
+  jobs with mistakes are refused. That includes each number's order, and the words `foreign` and `unsplit`.
+- Tests check how plans and advice are written as text, and how each instruction's cost is looked up. They
+  run the printed plans for random jobs on a separate emulator, at every permitted remainder and every index.
+- Tests check that the search always finds a plan that passes, and how cheap it is. They compare shifts,
+  masks and loads with exhaustive searches on small cases, and do the same for unsplit stores and for the
+  loads that keep a store's other bits.
+- Tests check that the search misses no unsplit plan of the kinds that it tries, and that the word changes
+  no plan that was unsplit already. So a "split" refusal doesn't prove that the machine has no such plan.
+- Tests check that a case reaches as far as is safe, and that no plan is dearer for it. They compare random
+  jobs' costs with a model that walks every start and index.
+- Tests check that narrowing a start never makes a plan dearer, or gets it refused. They price random jobs
+  at every set of starting remainders.
+- Tests check the rest of the advice: which alignments it lists and in what order, the line and amount in
+  `(4 on line 11)`, and "no other starting alignment would cost less". They paste printed advice into
+  random jobs of several requests, and plan those again.
+- Tests check the total for one byte at a time.
+
+## Writing a job
+
+This longer job is examples/log.job.
 
 ```
 # A data logger's packed records, on a 32-bit big-endian processor.
@@ -46,13 +157,12 @@ The machine comes first, and a name is declared before it's used. `#` begins a c
 - **`load`** and **`store`** ask for one plan for all the fields listed, as in `load a.x, a.y` or
   `load a.{x, y}`. The fields have to lie at fixed distances from each other. A subscript is like `3`,
   `i` or `2*i+1`, and an index takes every value from 0 that keeps its subscripts in bounds. `times`
-  weights the request in the advice. `unsplit` may come before it (see "Unsplit fields").
-- **A load or store promises no order among its fields,** with or without `unsplit`. `store s.value, s.ready`
-  writes `ready` first if it lies first, so another thread can see the flag beside the old value. Where
-  order matters, use separate requests, and run their plans in that order. **Plans contain no barriers,**
-  so add any that your processor or compiler needs between them.
+  weights the request in the advice. `unsplit` may come before it (see "Unsplit fields"). A request
+  promises no order among its fields (see "Threads").
 
-## The output
+## Reading the output
+
+The program prints this for that job:
 
 ```
 line 17: load 2 fields, 400 times
@@ -104,6 +214,8 @@ a field that has been loaded, and `r1 = new …` the value to store.
 Above, two fields share a load, and `log.count` takes two stores because its word holds another
 thread's lock. `packet.length` has a harmless neighbor, so with `align 4` it would take just one.
 
+## How far an access may reach
+
 Each case reaches as far as is safe for the starts and indexes that take it. On a machine with `load32`
 and no `load16`, an element of a `u16[100]` at `align 4` is read by `load32 [p+0]` when `p` is 0 mod 4,
 and by `load32 [p-2]` when it's 2 mod 4. One start and index is enough to forbid an access, so neither
@@ -115,26 +227,9 @@ than the store, by one wider load, or by several narrower ones. Ties go in that 
 narrower single load. Like the store, each load is aligned, inside the record and clear of `foreign` bytes.
 The bits that are kept may include those of a listed field that another store writes.
 
-Plans are cheap, but not always the cheapest possible. Each piece of a field is moved by its own shifts
-and masks, and each store writes one run of the wanted bytes. The search doesn't try shifts by amounts
-found at run time, or overlapping stores of unfinished values. Branches test no more of `p` than its
-remainder by the machine's widest access.
-
-Time grows in step with the job, and not with an array's length. It depends on the fields' widths, and on
-how many alignments the plans and the advice have to try. These times are for 100,000 requests for
-`c[i].{a, b, c}`, with `start c: C[1000]`, on a little-endian machine that branches and has every access:
-
-| Record `C` | `load` | `store` |
-|-|-:|-:|
-| `{ a: u8, b: u16, c: u32 }` | 9 s | 13 s |
-| `{ a: u64, b: u64, c: u64, d: u8 }` | 33 s | 45 s |
-| `big { w: u3, a: u64, x: u64, b: u64, y: u64, c: u64, z: u5 }` | 47 s | 90 s |
-
-They're measurements from one computer, and another may well take twice as long.
-`PROGRAM=tmp/alignplan slow/times.sh` measures them on yours. A store also takes longer the more deeply
-its neighbors are nested, which shows only at hundreds of levels.
-
 ## Bit fields and order
+
+This job is examples/ipv4.job, and its output follows it.
 
 ```
 # The first two words of an IPv4 header, on a 32-bit little-endian processor.
@@ -206,6 +301,8 @@ A field that another thread updates can be read half old and half new if it take
 stores do the same to a reader. Write `unsplit` after a request's paths, and before any `times`, to
 have each of its fields moved by a single access.
 
+This job is examples/queue.job, and its output follows it.
+
 ```
 # A queue that two threads share, on a 32-bit little-endian processor.
 machine {
@@ -245,14 +342,6 @@ no other starting alignment would cost less
 ```
 
 - In a load, all of a field's bits come from one load. In a store, one store writes all of its new bits.
-- **`unsplit` doesn't make a store's load and write one indivisible step.** Above, `q.flags` is loaded
-  and written back, so a change that another thread made to it in between would be lost. Mark such a
-  neighbor `foreign`.
-- **That doesn't work for the elements of one array.** With `start counts: u16[4] align 4`,
-  `store counts[i] unsplit` may write back a neighboring counter, and lose another thread's update to it.
-  `foreign` marks a whole array, and then no element can be stored. Instead, make one element a start of
-  its own, such as `start count: u16 align 2`, and run the plan for `store count unsplit` with `p` at the
-  element. No access leaves a start. Give it only the alignment that every element has.
 - It applies to each listed field by itself, including bit fields, in either order. Fields may share an
   access or use different ones, so two fields needn't be from the same moment, or move in the order that
   they're listed. A wider store may also keep, by a load, a listed field that another store writes.
@@ -261,58 +350,62 @@ no other starting alignment would cost less
   at a time. That figure is the same with or without the word.
 - Advice leaves out any alignment at which one of the record's requests would be such a mistake.
 
-## How sure it is
+## Threads
 
-The search for a plan isn't proved. Each plan is checked before it's printed, and the program stops if a
-check fails. The proofs begin with the job as it was read, and end before the plan is written as text.
+Mark another thread's fields `foreign`, and no store will read or write their bytes. A field that takes
+several accesses can be seen half old and half new, unless its request is `unsplit`. Even with both
+words, these dangers remain.
 
-**Checked on every plan, by checks that are proved.** These hold at every permitted start, for all
-indexes that keep the paths in bounds, and whatever memory and the values to store hold.
-- Exactly one case applies, and each of its accesses is aligned and inside the record.
-- A plan that stores neither writes nor reads a byte that has a `foreign` bit.
-- A load gives exactly each field's value, and a store puts exactly the value in each field, in either
-  order and on either kind of machine. No other bit ends up changed, even in a field's own bytes.
-- After each instruction of an unsplit store, each field is all old or all new.
-- An unsplit load gives a value that its field had at one of the loads, whatever other threads write.
-- Testing one bit of `p` at a time can reach each case in just the branches that it pays for.
+- **A load or store promises no order among its fields,** with or without `unsplit`. `store s.value, s.ready`
+  writes `ready` first if it lies first, so another thread can see the flag beside the old value. Where
+  order matters, use separate requests, and run their plans in that order. **Plans contain no barriers,**
+  so add any that your processor or compiler needs between them.
+- **`unsplit` doesn't make a store's load and write one indivisible step.** In the queue above,
+  `q.flags` is loaded and written back, so a change that another thread made to it in between would be
+  lost. Mark such a neighbor `foreign`.
+- **That doesn't work for the elements of one array.** With `start counts: u16[4] align 4`,
+  `store counts[i] unsplit` may write back a neighboring counter, and lose another thread's update to it.
+  `foreign` marks a whole array, and then no element can be stored. Instead, make one element a start of
+  its own, such as `start count: u16 align 2`, and run the plan for `store count unsplit` with `p` at the
+  element. No access leaves a start. Give it only the alignment that every element has.
 
-The rules about values, apart from the unsplit load's, suppose that **no other thread writes the bytes
-that the plan touches while it runs.** If one does, a load can give a field half old and half new, and a
-store can undo a change to a neighbor that isn't marked `foreign`.
+## Limits of the search
 
-src/guarantees.stet states most of these in terms of the job's layouts and paths, and
-src/execution.stet says what each instruction is taken to do.
+Plans are cheap, but not always the cheapest possible. Each piece of a field is moved by its own shifts
+and masks, and each store writes one run of the wanted bytes. The search doesn't try shifts by amounts
+found at run time, or overlapping stores of unfinished values. Branches test no more of `p` than its
+remainder by the machine's widest access.
 
-**Proved**
-- Records and arrays are packed bit by bit, and only a number can begin or end inside a byte.
-- A plan's fields are where the request's paths lead, and its indexes take just the values that keep
-  every path in bounds.
-- The remainders that are worked out for `p` include every one that it can have.
-- A plan's cost is that of its worst case, and the total is the sum of the plans' costs, each counted
-  as many times as it runs.
-- If the advice says `packet align 4 saves 250`, giving that start that alignment lowers the total by
-  just that much, and gets none of its requests refused. The new plans are checked only when you run the
-  changed job.
+## How long it takes
 
-**Checked on every plan**
-- It costs no more than the figure for one byte at a time. That figure's formula is only tested, against
-  what a machine with only byte accesses spends on each field alone, at every width and first bit.
+Time grows in step with the job, and not with an array's length. It depends on the fields' widths, and on
+how many alignments the plans and the advice have to try. These times are for 100,000 requests for
+`c[i].{a, b, c}`, with `start c: C[1000]`, on a little-endian machine that branches and has every access:
 
-**Only tested**
-- Reading a job's text into a machine, layouts, starts and paths, and refusing only jobs with mistakes.
-  That includes each number's order, and the words `foreign` and `unsplit`.
-- Writing plans and advice as text, and looking up each instruction's cost. The printed plans for
-  random jobs are run on a separate emulator, at every permitted remainder and every index.
-- That the search always finds a plan that passes, and how cheap it is. Shifts, masks and loads are
-  compared with exhaustive searches on small cases, and so are unsplit stores and the loads that keep a
-  store's other bits.
-- That the search misses no unsplit plan of the kinds that it tries, and that the word changes no plan
-  that was unsplit already. So a "split" refusal doesn't prove that the machine has no such plan.
-- That a case reaches as far as is safe, and that no plan is dearer for it. Random jobs' costs are
-  compared with a model that walks every start and index.
-- That narrowing a start never makes a plan dearer, or gets it refused. Random jobs are priced at every
-  set of starting remainders.
-- The rest of the advice: which alignments it lists and in what order, the line and amount in
-  `(250 on line 19)`, and "no other starting alignment would cost less". Printed advice is pasted into
-  random jobs of several requests, which are then planned again.
-- The total for one byte at a time.
+| Record `C` | `load` | `store` |
+|-|-:|-:|
+| `{ a: u8, b: u16, c: u32 }` | 9 s | 13 s |
+| `{ a: u64, b: u64, c: u64, d: u8 }` | 33 s | 45 s |
+| `big { w: u3, a: u64, x: u64, b: u64, y: u64, c: u64, z: u5 }` | 47 s | 90 s |
+
+They're measurements from one computer, and another may well take twice as long.
+`PROGRAM=tmp/alignplan slow/times.sh` measures them on yours. A store also takes longer the more deeply
+its neighbors are nested, which shows only at hundreds of levels.
+
+## Finding your way in the source
+
+The modules in src/ form layers. Each imports only from its own layer and those before it in this list,
+and no imports form a loop.
+
+1. remainders and machine describe addresses and instructions.
+2. layout, places, levels, pointer, regions, surroundings, access_path, indexing, request_error and request
+   turn records and paths into a request. The top of surroundings.stet says how a store's reach is found.
+3. plans and bytewise say what a plan is, what it costs and the most that it may cost.
+4. moves, pieces, site, keeping, loads, stores and branch_search search for a plan.
+5. execution, bit_lemmas, symbolic (with its part, tearing), safety and branching check one.
+6. planner joins the search to the checks, and guarantees states what that gives a user.
+7. tokens, machine_syntax, job, advice, report and main read the job and print the answer.
+
+A module's tests are beside it. The tests of whole jobs are in src/rules/, with a file for each topic, and
+the scripts in test/ run the built program on the examples and on large jobs. NOTES.md has the rules that
+must always hold.

@@ -99,3 +99,12 @@ test "input that can't be read" with scenarios {
       == CommandResult { exit_code: 2, stderr: "alignplan: \"{name}\": no such file or folder\n" }
   })
 }
+
+const readme: Str = embed "../README.md"
+const examples = embed "../examples/"
+
+// test/run.sh checks that each of these jobs prints its .out file.
+test "README.md shows each example's job and output just as they are" {
+  expect examples.size >= 2
+  for (_, contents) in examples { expect readme.contains("```\n{contents.utf8_lossy()}```") }
+}
