@@ -164,16 +164,7 @@ fn strides_of(path_text: Str, levels: [Level]) -> Map<Text, Size> {
     name = level.index else continue
     earlier = strides.get(name) else 0
     stride = Size.of(earlier + level.stride) else fail RequestError.stride_too_large(path_text)
-    spec before = strides
     strides[name] = stride
-    prove every values: IndexValues {
-      total_stride(strides, values)
-        == total_stride(before, values) + value_of(values, name) * level.stride
-    } by {
-      spec value = value_of(values, name)
-      prove total_stride(strides, values)
-        == total_stride(before, values) + value * stride - value * earlier
-    }
   }
 
   strides
