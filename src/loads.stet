@@ -6,7 +6,7 @@
 import ./machine { Access, Machine, Register, Sequence }
 import ./moves { Move, Recipe }
 import ./pieces { Piece, longest_piece }
-import ./remainders { Width, widths }
+import ./remainders { widths }
 import ./request { Field, Request }
 import ./site { Known, Site }
 

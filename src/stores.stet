@@ -5,7 +5,7 @@
 // same run there, and in an unsplit request so are all of a field's bytes.
 import ./keeping { Kept }
 import ./machine { Access, Machine, Mask, Register, Sequence, bit_run }
-import ./moves { Move, Recipe }
+import ./moves { Move }
 import ./pieces { Piece, longest_piece }
 import ./remainders { widths }
 import ./request { Field, Request }
